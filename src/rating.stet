@@ -1,0 +1,98 @@
+// Turns a supplier's points into a rating, and says how far it is from the next one.
+
+pub type Hundredths = Decimal(2)
+pub type Percent = Hundredths where 0 <= it <= 100, "has to be from 0 to 100"
+pub type Minimum = Int where it >= 1, "has to be at least 1"
+
+// What each rating takes: the lowest score for it, and the fewest deliveries that can be rated.
+pub data Standards {
+  preferred: Percent = 95,
+  approved: Percent = 80,
+  minimum_deliveries: Minimum = 5,
+} where approved < preferred, "the score for approved has to be below the score for preferred"
+
+// `rank` says what counts as moving up. Being rated and put on probation doesn't.
+pub table Rating | rank: Int | title: Str {
+  unrated        | 0         | "unrated"
+  probation      | 0         | "on probation"
+  approved       | 1         | "approved"
+  preferred      | 2         | "preferred"
+}
+
+// What a perfect delivery earns.
+pub const full_points = 1_000_000
+const points_per_hundredth = 100
+
+// A supplier's deliveries in a period, and the points that they earned.
+pub data Tally { deliveries: Size, points: Int } where 0 <= points <= deliveries * full_points
+
+// The way up from a rating.
+pub type NextStep =
+  | at_top
+  | perfect_deliveries(Int)  // This many more would move the supplier up.
+  | out_of_reach             // The next rating takes a score of 100, and points were lost.
+
+// The average of the deliveries' scores. It's rounded down, so it never shows a threshold as met
+// when it isn't.
+pub fn Tally.score(self) -> Percent? {
+  if @deliveries == 0 { return none }
+  Hundredths.units(@points / (@deliveries * points_per_hundredth))
+}
+
+// The rating that the rules give, in exact arithmetic.
+pub spec fn rating_for(standards: Standards, deliveries: Int, points: Int) -> Rating {
+  if deliveries < standards.minimum_deliveries { return :unrated }
+  if points * 10_000 >= standards.preferred.units * deliveries * full_points { return :preferred }
+  if points * 10_000 >= standards.approved.units * deliveries * full_points { return :approved }
+  :probation
+}
+
+// Whether `more` perfect deliveries would earn a higher rating than the supplier has now.
+pub spec fn moves_up(standards: Standards, tally: Tally, more: Int) -> Bool {
+  now = rating_for(standards, tally.deliveries, tally.points)
+  rating_for(standards, tally.deliveries + more, tally.points + more * full_points).rank > now.rank
+}
+
+pub spec fn is_right_step(standards: Standards, tally: Tally, step: NextStep) -> Bool {
+  match step {
+    :perfect_deliveries(needed) => needed >= 1
+      and every more: Size { moves_up(standards, tally, more) == (more >= needed) }
+    :at_top | :out_of_reach => every more: Size { not moves_up(standards, tally, more) }
+  }
+}
+
+pub fn Standards.rate(self, tally: Tally) -> Rating {
+  claim result == rating_for(self, tally.deliveries, tally.points)
+  claim (result is :unrated) == (tally.deliveries < @minimum_deliveries)
+
+  if tally.deliveries < @minimum_deliveries { return :unrated }
+  if tally.shortfall(@preferred) <= 0 { return :preferred }
+  if tally.shortfall(@approved) <= 0 { :approved } else { :probation }
+}
+
+pub fn Standards.next_step(self, tally: Tally) -> NextStep {
+  claim is_right_step(self, tally, result)
+
+  target = match @rate(tally) {
+    :unrated | :probation => @approved
+    :approved => @preferred
+    :preferred => return :at_top
+  }
+
+  for_score = tally.perfect_deliveries_to_reach(target) else return :out_of_reach
+  :perfect_deliveries(max(for_score, @minimum_deliveries - tally.deliveries))
+}
+
+// How many points are missing for an average of `target`. It's negative if there are some to spare.
+fn Tally.shortfall(self, target: Percent) -> Int {
+  target.units * points_per_hundredth * @deliveries - @points
+}
+
+fn Tally.perfect_deliveries_to_reach(self, target: Percent) -> Int? {
+  shortfall = @shortfall(target)
+  if shortfall <= 0 { return 0 }
+
+  // A perfect delivery makes up only what it earns above the target.
+  gain = full_points - target.units * points_per_hundredth
+  if gain == 0 { none } else { shortfall.ceil_div(gain) }
+}
