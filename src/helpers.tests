@@ -1,0 +1,50 @@
+// Short ways to write records in tests. Unless a test says otherwise, they're about bolts on line 1
+// of order A, from Acme.
+import time { Date }
+import ./records { DateChange, OrderLine, Party, Promise, Quantity, Receipt }
+
+// Day 1 is 2026-10-01.
+pub fn day(number: Int) -> Date {
+  Date { year: 2026, month: 10, day: 1 }.plus_days(number - 1) else panic("that's a near date")
+}
+
+pub fn ordered(
+  quantity: Quantity,
+  order: Str = "A",
+  line: Int = 1,
+  supplier: Str = "Acme",
+  item: Str = "bolt",
+) -> OrderLine {
+  OrderLine { order, line, supplier, item, quantity }
+}
+
+pub fn promised(
+  quantity: Quantity,
+  for_day: Int,
+  order: Str = "A",
+  line: Int = 1,
+  installment: Int = 1,
+) -> Promise {
+  Promise { order, line, installment, quantity, date: day(for_day) }
+}
+
+pub fn moved(asked_by: Party, on_day: Int, to_day: Int, installment: Int = 1) -> DateChange {
+  DateChange {
+    order: "A",
+    line: 1,
+    installment,
+    asked_by,
+    asked_on: day(on_day),
+    new_date: day(to_day),
+  }
+}
+
+pub fn received(
+  receipt: Str,
+  quantity: Quantity,
+  on_day: Int,
+  order: Str = "A",
+  item: Str = "bolt",
+) -> Receipt {
+  Receipt { receipt, date: day(on_day), order, item, quantity }
+}

@@ -1,0 +1,152 @@
+// What a purchasing manager loads, and the checks that it fits together.
+import time { Date }
+
+pub type Name = Text where not it.is_blank(), "can't be blank"
+pub type Quantity = Int where it >= 1, "has to be at least 1"
+
+pub data OrderLine { order: Name, line: Int, supplier: Name, item: Name, quantity: Quantity }
+
+// A quantity of an order line, and the date for which it was first promised. A line that's due in
+// installments has a promise for each, and `installment` tells them apart.
+pub data Promise { order: Name, line: Int, installment: Int = 1, quantity: Quantity, date: Date }
+
+pub type Party = buyer | supplier
+
+// A new date for a promise. The promise itself keeps its first date.
+pub data DateChange {
+  order: Name,
+  line: Int,
+  installment: Int = 1,
+  asked_by: Party,
+  asked_on: Date,
+  new_date: Date,
+}
+
+// Units of one item that arrived at the dock. `quantity` includes those that were later rejected.
+pub data Receipt { receipt: Name, date: Date, order: Name, item: Name, quantity: Quantity }
+
+pub data Rejection { receipt: Name, quantity: Quantity }
+
+// The lists may be in any order.
+pub data Records {
+  lines: List<OrderLine> = [],
+  promises: List<Promise> = [],
+  changes: List<DateChange> = [],
+  receipts: List<Receipt> = [],
+  rejections: List<Rejection> = [],
+}
+
+pub data LineId { order: Text, line: Int }
+pub data PromiseId { order: Text, line: Int, installment: Int }
+
+pub LineId is Shown {
+  fn text(self) -> Text { "order {@order} line {@line}" }
+}
+
+pub PromiseId is Shown {
+  fn text(self) -> Text { "order {@order} line {@line} installment {@installment}" }
+}
+
+pub fn OrderLine.id(self) -> LineId { LineId { order: @order, line: @line } }
+
+pub fn Promise.line_id(self) -> LineId { LineId { order: @order, line: @line } }
+
+pub fn Promise.id(self) -> PromiseId {
+  PromiseId { order: @order, line: @line, installment: @installment }
+}
+
+pub fn DateChange.promise_id(self) -> PromiseId {
+  PromiseId { order: @order, line: @line, installment: @installment }
+}
+
+// A way in which records contradict each other, so that any rating from them would be a guess.
+pub type Conflict =
+  | repeated_line(LineId)
+  | two_suppliers(order: Text)
+  | repeated_promise(PromiseId)
+  | unknown_line(LineId)
+  | overpromised(LineId)
+  | underpromised(LineId)
+  | unknown_promise(PromiseId)
+  | repeated_receipt(Text)
+  | too_many_units
+  | unknown_receipt(Text)
+  | overrejected(receipt: Text)
+
+pub Conflict is Shown {
+  fn text(self) -> Text {
+    match self {
+      :repeated_line(line) => "{line} is listed twice"
+      :two_suppliers(order) => "order {order} has more than one supplier"
+      :repeated_promise(promise) => "{promise} is promised twice; a new date goes in the changes"
+      :unknown_line(line) => "there's a promise for {line}, but no such order line"
+      :overpromised(line) => "the promises for {line} add up to more than was ordered"
+      :underpromised(line) => "the promises for {line} add up to less than was ordered"
+      :unknown_promise(promise) => "there's a new date for {promise}, but no such promise"
+      :repeated_receipt(receipt) => "receipt {receipt} is listed twice"
+      :too_many_units => "the receipts add up to more than {Int.max_value().with_commas()} units"
+      :unknown_receipt(receipt) => "there's a rejection for receipt {receipt}, but no such receipt"
+      :overrejected(receipt) => "more units of receipt {receipt} were rejected than received"
+    }
+  }
+}
+
+// Fails with the first Conflict that it finds.
+pub fn Records.validate(self) {
+  validate_lines(@lines)
+  validate_promises(@promises, @lines)
+  validate_changes(@changes, @promises)
+  validate_receipts(@receipts)
+  validate_rejections(@rejections, @receipts)
+}
+
+fn validate_lines(lines: [OrderLine]) {
+  var seen = Set<LineId>(), suppliers = Map<Text, Text>()
+  for line in lines {
+    if not seen.add(line.id()) { fail Conflict.repeated_line(line.id()) }
+    if suppliers.get_or_insert(line.order, line.supplier) != line.supplier {
+      fail Conflict.two_suppliers(line.order)
+    }
+  }
+}
+
+// Every ordered unit needs a date, or a supplier could escape its score by promising nothing.
+fn validate_promises(promises: [Promise], lines: [OrderLine]) {
+  var seen = Set<PromiseId>(), unpromised = Map.of(lines, line => (line.id(), Int(line.quantity)))
+  for promise in promises {
+    if not seen.add(promise.id()) { fail Conflict.repeated_promise(promise.id()) }
+    edit left = unpromised.get(promise.line_id()) else fail Conflict.unknown_line(promise.line_id())
+    if promise.quantity > left { fail Conflict.overpromised(promise.line_id()) }
+    left -= promise.quantity
+  }
+
+  for line, left in unpromised {
+    if left > 0 { fail Conflict.underpromised(line) }
+  }
+}
+
+fn validate_changes(changes: [DateChange], promises: [Promise]) {
+  known = Set.of(promises.map(promise => promise.id()))
+  for change in changes {
+    if not known.has(change.promise_id()) { fail Conflict.unknown_promise(change.promise_id()) }
+  }
+}
+
+// The total is checked here so that no later sum of received units can overflow.
+fn validate_receipts(receipts: [Receipt]) {
+  var seen = Set<Text>(), total = 0
+  for receipt in receipts {
+    if not seen.add(receipt.receipt) { fail Conflict.repeated_receipt(receipt.receipt) }
+    total = total.checked_add(receipt.quantity) else fail Conflict.too_many_units
+  }
+}
+
+fn validate_rejections(rejections: [Rejection], receipts: [Receipt]) {
+  var accepted = Map.of(receipts, receipt => (Text(receipt.receipt), Int(receipt.quantity)))
+  for rejection in rejections {
+    edit left =
+      accepted.get(rejection.receipt) else fail Conflict.unknown_receipt(rejection.receipt)
+    if rejection.quantity > left { fail Conflict.overrejected(rejection.receipt) }
+    left -= rejection.quantity
+  }
+}
