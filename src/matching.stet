@@ -1,0 +1,177 @@
+// Applies receipts to the promises that they fulfill.
+import time { Date }
+import ./records { Promise, Quantity, Receipt, Rejection }
+import ./schedule { Due }
+
+pub type Units = Int where it >= 0
+
+// A promise, with what its order line and the buyer's requests add to it.
+pub data Commitment { promise: Promise, supplier: Text, item: Text, due: Due }
+
+// The part of a receipt that went to one promise.
+pub data Fill { receipt: Receipt, accepted: Units, rejected: Units }
+
+// A promise, and all that arrived for it.
+pub type Delivery {
+  pub readonly commitment: Commitment,
+  pub readonly fills: List<Fill> = [],
+  pub readonly accepted: Units = 0,
+}
+  claim @accepted == @fills.sum(fill => fill.accepted)
+  claim @accepted <= @commitment.promise.quantity
+  claim every fill in @fills {
+    fill.receipt.order == @commitment.promise.order and fill.receipt.item == @commitment.item
+  }
+
+pub table Reason | text: Str {
+  not_ordered    | "no line has that order and item"
+  surplus        | "more than was ordered"
+}
+
+// The part of a receipt that no promise took.
+pub data Unapplied { receipt: Receipt, units: Quantity, reason: Reason }
+
+// Where every received unit went. The deliveries are sorted by order, item and due date.
+pub data Trace { deliveries: List<Delivery>, unapplied: List<Unapplied> }
+
+pub spec fn units_applied(deliveries: [Delivery], id: Text) -> Int {
+  deliveries.sum(delivery => units_in(delivery.fills, id))
+}
+
+pub spec fn units_in(fills: [Fill], id: Text) -> Int {
+  fills.sum(fill => if fill.receipt.receipt == id { fill.accepted + fill.rejected } else { 0 })
+}
+
+pub spec fn units_unapplied(unapplied: [Unapplied], id: Text) -> Int {
+  unapplied.sum(part => if part.receipt.receipt == id { Int(part.units) } else { 0 })
+}
+
+pub spec fn units_received(receipts: [Receipt], id: Text) -> Int {
+  receipts.sum(receipt => if receipt.receipt == id { Int(receipt.quantity) } else { 0 })
+}
+
+// Each receipt's units are all accounted for, and none of them twice.
+pub spec fn accounts_for(traced: Trace, receipts: [Receipt]) -> Bool {
+  every id: Text {
+    units_applied(traced.deliveries, id) + units_unapplied(traced.unapplied, id)
+      == units_received(receipts, id)
+  }
+}
+
+// Takes the receipts by date, and applies each to the open promises for its order and item,
+// starting with the one that's wanted first. The records have to be valid.
+pub fn trace_receipts(
+  commitments: [Commitment],
+  receipts: [Receipt],
+  rejections: [Rejection],
+) -> Trace {
+  claim accounts_for(result, receipts)
+
+  var rejected = Map<Text, Int>()
+  for rejection in rejections {
+    rejected.get_or_insert(rejection.receipt, 0) += rejection.quantity
+  }
+
+  var deliveries = commitments
+    .sorted_by(commitment => commitment.turn())
+    .map(commitment => Delivery { commitment })
+  var unapplied = List<Unapplied>()
+  in_turn = receipts.sorted_by(receipt => (receipt.date, receipt.receipt[..]))
+  for at, receipt in in_turn {
+    invariant every id: Text {
+      units_applied(deliveries, id) + units_unapplied(unapplied, id)
+        == units_received(in_turn[..at], id)
+    }
+
+    left = apply(edit deliveries, receipt, rejected.get(receipt.receipt) else 0)
+    if left > 0 {
+      unapplied.push(Unapplied { receipt, units: left, reason: reason_left(deliveries, receipt) })
+    }
+  }
+
+  Trace { deliveries, unapplied }
+}
+
+// Returns the number of units that no promise took.
+fn apply(edit deliveries: [Delivery], receipt: Receipt, rejected: Units) -> Units {
+  require rejected <= receipt.quantity
+  claim every id: Text {
+    units_applied(deliveries, id) - units_applied(old deliveries, id)
+      == if receipt.receipt == id { receipt.quantity - result } else { 0 }
+  }
+
+  var good: Units = receipt.quantity - rejected, bad = rejected
+  var at = first_open(deliveries, receipt)
+  while good + bad > 0 and is_for(deliveries, at, receipt) {
+    invariant every id: Text {
+      units_applied(deliveries, id) - units_applied(old deliveries, id)
+        == if receipt.receipt == id { receipt.quantity - good - bad } else { 0 }
+    }
+
+    room = deliveries[at].missing()
+    accepted = min(good, room)
+
+    // Rejected units go where they would have gone if they were good. The last promise takes any
+    // that are left, so that shipping spares doesn't hide defects.
+    charged = if is_for(deliveries, at + 1, receipt) { min(bad, room - accepted) } else { bad }
+    deliveries[at].add(Fill { receipt, accepted, rejected: charged })
+    good -= accepted
+    bad -= charged
+    at += 1
+  }
+
+  good + bad
+}
+
+// Promises are filled in turn, so those for one order and item that are full come first.
+fn first_open(deliveries: [Delivery], receipt: Receipt) -> Int {
+  wanted = (receipt.order[..], receipt.item[..])
+  deliveries.partition_point(delivery => {
+    goods = delivery.commitment.goods()
+    goods < wanted or (goods == wanted and delivery.missing() == 0)
+  })
+}
+
+fn is_for(deliveries: [Delivery], at: Int, receipt: Receipt) -> Bool {
+  deliveries.get(at) is some(delivery)
+    and delivery.commitment.promise.order == receipt.order
+    and delivery.commitment.item == receipt.item
+}
+
+// Units are left only once every promise for them is full.
+fn reason_left(deliveries: [Delivery], receipt: Receipt) -> Reason {
+  if is_for(deliveries, first_open(deliveries, receipt) - 1, receipt) {
+    :surplus
+  } else {
+    :not_ordered
+  }
+}
+
+fn Commitment.goods(self) -> (Str, Str) { (@promise.order, @item) }
+
+fn Commitment.turn(self) -> (Str, Str, Date, Int, Int) {
+  (@promise.order, @item, @due.wanted_by, @promise.line, @promise.installment)
+}
+
+fn Delivery.add(edit self, take fill: Fill) {
+  proved require fill.accepted <= @missing()
+  proved require fill.receipt.order == @commitment.promise.order
+  proved require fill.receipt.item == @commitment.item
+
+  @accepted += fill.accepted
+  @fills.push(fill)
+}
+
+// The good units that are still owed.
+pub fn Delivery.missing(self) -> Units { @commitment.promise.quantity - @accepted }
+
+pub fn Delivery.rejected(self) -> Units { @fills.sum(fill => fill.rejected) }
+
+// The good units that arrived by the due date.
+pub fn Delivery.on_time(self) -> Units {
+  @fills.sum(fill => if fill.receipt.date <= @commitment.due.on_time_by {
+    fill.accepted
+  } else {
+    0
+  })
+}
