@@ -1,0 +1,55 @@
+// Measures how complete, punctual and defect-free a delivery was, and weighs those into points.
+import ./matching { Delivery, Units }
+import ./rating { Hundredths, Percent, full_points }
+
+pub type Weight = Int where 0 <= it <= 100, "has to be from 0 to 100"
+
+// How much each measure counts, in percent.
+pub data Weights { complete: Weight = 30, punctual: Weight = 40, defect_free: Weight = 30 }
+  where complete + punctual + defect_free == 100, "the weights have to add up to 100"
+
+pub data Measures {
+  complete: Percent,     // good units, of those that were promised
+  punctual: Percent,     // good units that arrived by the due date, of those that were promised
+  defect_free: Percent,  // good units, of those that arrived
+}
+
+// If nothing arrived, all three are 0, so that shipping nothing never beats shipping something.
+pub fn measure(delivery: Delivery) -> Measures {
+  promised = delivery.commitment.promise.quantity
+  Measures {
+    complete: share(delivery.accepted, promised),
+    punctual: share(delivery.on_time(), promised),
+    defect_free: share(delivery.accepted, delivery.accepted + delivery.rejected()),
+  }
+}
+
+// It's rounded down, so that one bad unit in a million still isn't perfect.
+fn share(part: Units, whole: Units) -> Percent {
+  require part <= whole
+  claim (result == 100) == (part == whole and whole > 0)
+
+  if whole == 0 { return 0 }
+  Hundredths.units(part.mul_div(10_000, whole, :floor) else panic("a share is at most 100%"))
+}
+
+pub fn Weights.points(self, measures: Measures) -> Int {
+  claim 0 <= result <= full_points
+  claim if measures == Measures { complete: 100, punctual: 100, defect_free: 100 } {
+    result == full_points
+  }
+
+  @complete * measures.complete.units
+    + @punctual * measures.punctual.units
+    + @defect_free * measures.defect_free.units
+}
+
+// Each delivery counts the same, since units of different items can't be compared.
+pub fn average(measured: [Measures]) -> Measures? {
+  if measured.is_empty() { return none }
+  Measures {
+    complete: measured.sum(one => one.complete).div(measured.size, :floor),
+    punctual: measured.sum(one => one.punctual).div(measured.size, :floor),
+    defect_free: measured.sum(one => one.defect_free).div(measured.size, :floor),
+  }
+}
