@@ -1,0 +1,178 @@
+// The library's entry point: `review` turns purchasing records into a scorecard for each supplier.
+import time { Date }
+import ./matching { Commitment, Delivery, Trace, accounts_for, trace_receipts }
+import ./measures { Measures, Weights, average, measure }
+import ./rating {
+  Hundredths, NextStep, Percent, Rating, Standards, Tally, full_points, is_right_step, rating_for,
+}
+import ./records { OrderLine, Promise, PromiseId, Records }
+import ./schedule { Request }
+
+// Both days are included.
+pub data Period { first: Date, last: Date } where first <= last, "the period ends before it begins"
+
+// What's reviewed, and by which rules.
+pub data Terms {
+  period: Period,
+  weights: Weights = Weights {},
+  standards: Standards = Standards {},
+}
+
+// An order that lowered its supplier's score.
+pub data Loss {
+  order: Text,
+  points: Int,                 // what its deliveries fell short of perfect by
+  cost: Percent,               // how much higher the score would be if they had been perfect
+  deliveries: List<Delivery>,  // those that weren't perfect
+}
+
+pub data Scorecard {
+  supplier: Text,
+  rating: Rating,
+  tally: Tally,
+  measures: Measures?,  // none if no delivery was due
+  next_step: NextStep,
+  losses: List<Loss>,  // the order that hurt most comes first
+}
+
+pub data Review {
+  scorecards: List<Scorecard>,  // one for each supplier, with the best rating and score first
+  traced: Trace,                // of all the records, and not just the period's
+  slips: Map<PromiseId, Date>,  // for information, since no score depends on them
+}
+
+// Fails with a `records.Conflict` if the records contradict each other.
+pub fn review(loaded: Records, terms: Terms) -> Review {
+  claim if succeeds { accounts_for(result.traced, loaded.receipts) }
+  claim if succeeds {
+    every card in result.scorecards { is_fair(card, result.traced.deliveries, terms) }
+  }
+
+  claim if succeeds {
+    has_every_supplier(result.scorecards, result.traced.deliveries)
+  }
+
+  loaded.validate()
+  owed = commitments(loaded.lines, loaded.promises, schedule.buyer_requests(loaded.changes))
+  traced = trace_receipts(owed, loaded.receipts, loaded.rejections)
+  scorecards = score_suppliers(traced.deliveries, terms)
+  Review { scorecards, traced, slips: schedule.slips(loaded.promises, loaded.changes) }
+}
+
+// A card counts the supplier's deliveries in the period, and its rating and its way up are the ones
+// that its tally earns.
+pub spec fn is_fair(card: Scorecard, deliveries: [Delivery], terms: Terms) -> Bool {
+  count = count_due(deliveries, card.supplier, terms.period)
+  card.tally.deliveries == count
+    and (card.rating is :unrated) == (count < terms.standards.minimum_deliveries)
+    and card.rating == rating_for(terms.standards, count, card.tally.points)
+    and is_right_step(terms.standards, card.tally, card.next_step)
+}
+
+pub spec fn has_every_supplier(cards: [Scorecard], deliveries: [Delivery]) -> Bool {
+  every delivery in deliveries {
+    any card in cards { card.supplier == delivery.commitment.supplier }
+  }
+}
+
+pub spec fn count_due(deliveries: [Delivery], supplier: Str, period: Period) -> Int {
+  count_in(deliveries.filter(delivery => delivery.commitment.supplier == supplier), period)
+}
+
+pub spec fn count_in(deliveries: [Delivery], period: Period) -> Int {
+  deliveries.count(delivery => period.first <= delivery.commitment.due.wanted_by <= period.last)
+}
+
+// However suppliers add, move or withdraw dates of their own, every scorecard stays the same.
+pub proof fn suppliers_dates_change_no_scorecard(before: Records, after: Records, terms: Terms) {
+  require after == Records { ..before, changes: after.changes }
+  require after.changes.filter(change => change.asked_by is :buyer)
+    == before.changes.filter(change => change.asked_by is :buyer)
+
+  claim if review(before, terms) returns first {
+    if review(after, terms) returns second { first.scorecards == second.scorecards }
+  }
+}
+
+fn commitments(lines: [OrderLine], promises: [Promise], requests: [Request]) -> List<Commitment> {
+  lines_by_id = Map.of(lines, line => (line.id(), line))
+  requests_by_promise = requests.group_by(request => request.promise)
+  promises.map(promise => {
+    line = lines_by_id.get(promise.line_id()) else panic("the promises were validated")
+    due = schedule.due(promise.date, requests_by_promise.get(promise.id()) else [])
+    Commitment { promise, supplier: line.supplier, item: line.item, due }
+  })
+}
+
+fn score_suppliers(deliveries: [Delivery], terms: Terms) -> List<Scorecard> {
+  claim every card in result { is_fair(card, deliveries, terms) }
+  claim has_every_supplier(result, deliveries)
+
+  var cards = List<Scorecard>()
+  for supplier, own in deliveries.group_by(delivery => delivery.commitment.supplier) {
+    invariant every card in cards { is_fair(card, deliveries, terms) }
+
+    in_period = due_in(terms.period, own)
+    prove own == deliveries.filter(delivery => delivery.commitment.supplier == supplier)
+    prove in_period.size == count_due(deliveries, supplier, terms.period)
+    scored = score_supplier(supplier, in_period, terms)
+    prove is_fair(scored, deliveries, terms)
+    cards.push(scored)
+  }
+
+  cards.sort_by(card => card.place())
+  cards
+}
+
+fn due_in(period: Period, deliveries: [Delivery]) -> List<Delivery> {
+  claim result.size == count_in(deliveries, period)
+
+  deliveries.filter(delivery => period.first <= delivery.commitment.due.wanted_by <= period.last)
+}
+
+// The unrated come last, and by name, since their scores say too little to rank them.
+fn Scorecard.place(self) -> (Bool, Int, Str) {
+  if @rating is not :unrated and @tally.score() is some(score) {
+    (false, -score.units, @supplier)
+  } else {
+    (true, 0, @supplier)
+  }
+}
+
+fn score_supplier(supplier: Str, deliveries: [Delivery], terms: Terms) -> Scorecard {
+  claim result.supplier == supplier and result.tally.deliveries == deliveries.size
+  claim result.rating == rating_for(terms.standards, deliveries.size, result.tally.points)
+  claim is_right_step(terms.standards, result.tally, result.next_step)
+
+  measured = deliveries.map(delivery => measure(delivery))
+  tally = Tally {
+    deliveries: deliveries.size,
+    points: measured.sum(one => terms.weights.points(one)),
+  }
+
+  Scorecard {
+    supplier,
+    rating: terms.standards.rate(tally),
+    tally,
+    measures: average(measured),
+    next_step: terms.standards.next_step(tally),
+    losses: losses(deliveries, terms.weights),
+  }
+}
+
+fn losses(deliveries: [Delivery], weights: Weights) -> List<Loss> {
+  deliveries
+    .filter(delivery => points_lost(delivery, weights) > 0)
+    .group_by(delivery => Text(delivery.commitment.promise.order))
+    .map((order, flawed) => {
+      points = flawed.sum(delivery => points_lost(delivery, weights))
+      cost = points.mul_div(10_000, deliveries.size * full_points, :half_up)
+        else panic("an order loses at most all the points")
+      Loss { order, points, cost: Hundredths.units(cost), deliveries: flawed }
+    })
+    .sorted_by(loss => (-loss.points, loss.order[..]))
+}
+
+fn points_lost(delivery: Delivery, weights: Weights) -> Int {
+  full_points - weights.points(measure(delivery))
+}

@@ -1,0 +1,88 @@
+import ./helpers { day, moved, ordered, promised, received }
+
+fn over_days(first: Int, last: Int, minimum: rating.Minimum = 1) -> Terms {
+  Terms {
+    period: Period { first: day(first), last: day(last) },
+    standards: Standards { minimum_deliveries: minimum },
+  }
+}
+
+fn only_card(loaded: Records, terms: Terms = over_days(1, 92)) -> Scorecard {
+  [card] = review(loaded, terms).scorecards else panic("the test has one supplier")
+  card
+}
+
+// Ten bolts were promised for day 10, and came on day 20.
+fn came_late(changes: List<records.DateChange> = []) -> Records {
+  Records {
+    lines: [ordered(10)],
+    promises: [promised(10, 10)],
+    changes,
+    receipts: [received("R1", 10, 20)],
+  }
+}
+
+// Adds an order for ten bolts on day 10, of which `arrived` came on that day.
+fn Records.add_order(edit self, order: Str, supplier: Str, arrived: Int) {
+  @lines.push(ordered(10, order, supplier: supplier))
+  @promises.push(promised(10, 10, order))
+  if arrived > 0 { @receipts.push(received("R{order}", arrived, 10, order)) }
+}
+
+test "the same late delivery is excused by the buyer's date, and not by the supplier's" {
+  expect only_card(came_late()).tally.score() == 60
+  expect only_card(came_late([moved(:supplier, 2, 20)])) == only_card(came_late())
+  expect only_card(came_late([moved(:buyer, 2, 20)])).rating == :preferred
+}
+
+test "a delivery counts in the period when it's wanted, which only the buyer can move" {
+  expect only_card(came_late(), over_days(10, 10)).tally.deliveries == 1
+  expect only_card(came_late(), each(over_days(1, 9), over_days(11, 30))).tally.deliveries == 0
+  expect only_card(came_late([moved(:supplier, 2, 99)])).tally.deliveries == 1
+  expect only_card(came_late([moved(:buyer, each(2, 15), 99)])).tally.deliveries == 0
+}
+
+test "a postponed promise doesn't take the receipt of one that's due before it" {
+  loaded = Records {
+    lines: [ordered(20)],
+    promises: [promised(10, 10), promised(10, 20, installment: 2)],
+    changes: [moved(:buyer, each(2, 15), 99)],
+    receipts: [received("R1", 10, 20)],
+  }
+
+  expect only_card(loaded).tally == Tally { deliveries: 1, points: full_points }
+}
+
+test "splitting a shipment doesn't help to reach the minimum" {
+  loaded = Records { ..came_late(), receipts: [received("R1", 5, 9), received("R2", 5, 10)] }
+  card = only_card(loaded, over_days(1, 92, minimum: 2))
+  expect card.rating == :unrated and card.next_step == :perfect_deliveries(1)
+}
+
+test "the orders that hurt most come first, and perfect ones are left out" {
+  var loaded = Records {}
+  for (order, arrived) in [("D", 5), ("A", 10), ("C", 0), ("B", 5)] {
+    loaded.add_order(order, "Acme", arrived)
+  }
+
+  card = only_card(loaded)
+  expect card.tally.score() == 57.5
+  expect card.losses.map(loss => "{loss.order} {loss.cost}") == ["C 25.00", "B 8.75", "D 8.75"]
+}
+
+test "the best suppliers come first, and the unrated last" {
+  var loaded = Records {}
+  for at, (supplier, arrived) in [("Dent", 0), ("Cole", 8), ("Borg", 10)] {
+    for order in ["A{at}", "B{at}"] { loaded.add_order(order, supplier, arrived) }
+  }
+
+  loaded.add_order("C", "Acme", 10)
+  cards = review(loaded, over_days(1, 92, minimum: 2)).scorecards
+  expect cards.map(card => "{card.supplier} {card.rating.name}")
+    == ["Borg preferred", "Cole approved", "Dent probation", "Acme unrated"]
+}
+
+test "conflicting records get no review, and no records get an empty one" {
+  expect review(Records { lines: [ordered(1)] }, over_days(1, 92)) fails :underpromised(_)
+  expect review(Records {}, over_days(1, 92)).scorecards.is_empty()
+}
