@@ -1,4 +1,5 @@
 // What a purchasing manager loads, and the checks that it fits together.
+import csv
 import time { Date }
 
 pub type Name = Text where not it.is_blank(), "can't be blank"
@@ -8,7 +9,7 @@ pub data OrderLine { order: Name, line: Int, supplier: Name, item: Name, quantit
 
 // A quantity of an order line, and the date for which it was first promised. A line that's due in
 // installments has a promise for each, and `installment` tells them apart.
-pub data Promise { order: Name, line: Int, installment: Int = 1, quantity: Quantity, date: Date }
+pub data Promise { order: Name, line: Int, installment: Int, quantity: Quantity, date: Date }
 
 pub type Party = buyer | supplier
 
@@ -16,7 +17,7 @@ pub type Party = buyer | supplier
 pub data DateChange {
   order: Name,
   line: Int,
-  installment: Int = 1,
+  installment: Int,
   asked_by: Party,
   asked_on: Date,
   new_date: Date,
@@ -26,6 +27,12 @@ pub data DateChange {
 pub data Receipt { receipt: Name, date: Date, order: Name, item: Name, quantity: Quantity }
 
 pub data Rejection { receipt: Name, quantity: Quantity }
+
+pub OrderLine is csv.Csv
+pub Promise is csv.Csv
+pub DateChange is csv.Csv
+pub Receipt is csv.Csv
+pub Rejection is csv.Csv
 
 // The lists may be in any order.
 pub data Records {
