@@ -1,0 +1,2 @@
+receipt,quantity
+R-08,8
