@@ -25,6 +25,7 @@ data Options {
   approved: Percent = usual_standards.approved,  // the lowest score for approved
   minimum: Minimum = usual_standards.minimum_deliveries,  // the fewest deliveries that are rated
   worst: Size = 3,  // how many orders to show for each supplier
+  trace: Bool,  // print a CSV table of where each receipt went, in place of the scorecards
 }
   where from <= to, "--from is after --to",
     complete + punctual + defect_free == 100,
@@ -49,7 +50,9 @@ fn run(options: Options) -> Text {
   folder = options.folder.path()
   loaded = tables.read_records(source => io.read_text("{folder}/{source.file_name()}"))
   terms = options.terms()
-  report.scorecards(scorecard.review(loaded, terms), terms.period, options.worst)
+  review = scorecard.review(loaded, terms)
+  if options.trace { return report.trace_table(review.traced) }
+  report.scorecards(review, terms.period, options.worst)
 }
 
 fn report_error(exit_code: u8, message: Str) -> u8 {

@@ -51,6 +51,20 @@ test "--worst limits the orders that are shown" with scenarios {
   })
 }
 
+test "--trace shows where each receipt went" with scenarios {
+  with_example(() => {
+    rows = run_command("{quarter} --trace").stdout.lines().map(line => Text(line))
+    expect rows[0] == "receipt,date,order,item,line,installment,due,accepted,rejected,unapplied"
+    expect rows.filter(line => ["R-08", "R-12", "R-15"].any(id => line.starts_with(id))) == [
+      "R-15,2026-12-03,PO-101,bolt,1,3,2026-12-04,1000,0,0",
+      "R-08,2026-11-13,PO-202,cover,2,1,2026-11-16,72,8,0",
+      "R-12,2026-11-23,PO-301,cap,1,2,2026-11-09,200,0,0",
+      "R-12,2026-11-23,PO-301,cap,1,3,2026-12-01,500,0,0",
+      "R-15,2026-12-03,PO-101,bolt,,,,0,0,50",
+    ]
+  })
+}
+
 test "options that contradict each other exit with 2" with scenarios {
   with_example(() => {
     expect run_command("example --from 2026-10-02 --to 2026-10-01")
@@ -81,7 +95,7 @@ test "a name can't steer the terminal" with scenarios {
       write_file("example/{name}", contents.replace("Cole", "\u{1b}[2J").replace("PO-", "\u{1b}"))
     }
 
-    outcome = run_command(quarter)
+    outcome = run_command(quarter + each("", " --trace"))
     expect outcome.exit_code == 0 and not outcome.stdout.contains("\u{1b}")
   })
 }

@@ -1,9 +1,10 @@
 // Writes a review as text for people.
+import csv
 import printf
 import time { Date }
 import unicode
-import ./matching { Delivery, Unapplied }
-import ./records { PromiseId }
+import ./matching { Delivery, Trace, Unapplied }
+import ./records { PromiseId, Receipt }
 import ./scorecard { Period, Review, Scorecard }
 
 // Shows at most `worst` orders for each supplier.
@@ -99,17 +100,45 @@ fn date_notes(delivery: Delivery, slips: Map<PromiseId, Date>) -> List<Text> {
 fn unapplied(parts: [Unapplied]) -> Text {
   var rows: List<List<Text>> = [["Receipt", "Date", "Order", "Item", "Units", "Why"]]
   for part in parts {
-    receipt = part.receipt
-    rows.push([
-      receipt.receipt,
-      "{receipt.date}",
-      receipt.order,
-      receipt.item,
-      "{part.units}",
-      part.reason.text,
-    ])
+    rows.push(receipt_cells(part.receipt) + ["{part.units}", part.reason.text])
   }
 
   "Units that went to no order line\n"
     + unicode.format_table(rows, [:left, :left, :left, :left, :right])
+}
+
+// A CSV table of where each receipt's units went, for checking a scorecard with the supplier. The
+// units that no promise took come last.
+pub fn trace_table(traced: Trace) -> Text {
+  var out = csv.Writer.for_people(',', line_ending: :lf)
+  out.write_row([
+    "receipt", "date", "order", "item", "line", "installment", "due", "accepted", "rejected",
+    "unapplied",
+  ])
+  for delivery in traced.deliveries {
+    owed = delivery.commitment
+    for fill in delivery.fills {
+      out.write_row(
+        receipt_cells(fill.receipt) + [
+          "{owed.promise.line}",
+          "{owed.promise.installment}",
+          "{owed.due.on_time_by}",
+          "{fill.accepted}",
+          "{fill.rejected}",
+          "0",
+        ]
+      )
+    }
+  }
+
+  for part in traced.unapplied {
+    out.write_row(receipt_cells(part.receipt) + ["", "", "", "0", "0", "{part.units}"])
+  }
+
+  out.take_text()
+}
+
+fn receipt_cells(receipt: Receipt) -> List<Text> {
+  cells: List<Text> = [receipt.receipt, "{receipt.date}", receipt.order, receipt.item]
+  cells.map(cell => printf.replace_control_chars(cell))
 }
