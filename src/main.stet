@@ -65,6 +65,12 @@ fn main() -> u8 {
     return report_error(if e is io.Error(_) { 2 } else { 1 }, "{e}")
   }
 
+  if options.to > time.date(Clock.now()) {
+    Log.line(
+      "scorecard: warning: --to is in the future, so deliveries that aren't due yet count as missing"
+    )
+  }
+
   io.with_stdout(add => add(output)) catch e {
     return report_error(3, "the output is incomplete: {e}")
   }

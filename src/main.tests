@@ -1,13 +1,15 @@
 // These tests run the real main on a simulated machine, which has a copy of example/.
 import tasks
-import server/scenarios { CommandResult, run_command, start_command, write_file }
+import server/scenarios { CommandResult, move_clock, run_command, start_command, write_file }
 
 const example = embed "../example/"
 const example_report: Str = embed "../test/example.out"
 const quarter = "example --from 2026-10-01 --to 2026-12-31"
 
+// The scene starts on the quarter's last day.
 fn with_example(scene: fn()) {
   scenarios.run(main, autostart: false, () => {
+    move_clock(Date { year: 2026, month: 12, day: 31 }.start_of_day() - Clock.now())
     for (name, contents) in example { write_file("example/{name}", contents) }
     scene()
   })
@@ -62,6 +64,14 @@ test "--trace shows where each receipt went" with scenarios {
       "R-12,2026-11-23,PO-301,cap,1,3,2026-12-01,500,0,0",
       "R-15,2026-12-03,PO-101,bolt,,,,0,0,50",
     ]
+  })
+}
+
+test "a period that hasn't ended gets a warning" with scenarios {
+  with_example(() => {
+    outcome = run_command("example --from 2026-10-01 --to 2027-01-01")
+    expect outcome.exit_code == 0 and outcome.stdout.contains("Acme")
+    expect outcome.stderr.starts_with("scorecard: warning: --to is in the future")
   })
 }
 
