@@ -1,0 +1,50 @@
+#!/usr/bin/env python3
+# Runs the built program, $PROGRAM, on many small orders, and on one blanket order that holds every
+# promise. Work that's quadratic in either would run into the time limit.
+import csv
+import io
+import os
+import subprocess
+import sys
+
+COUNT = int(sys.argv[1]) if len(sys.argv) > 1 else 100_000
+SUPPLIERS = 100
+
+
+def write(name, header, rows):
+    with open(f"{name}.csv", "w") as file:
+        file.write(header + "\n")
+        file.writelines(row + "\n" for row in rows)
+
+
+def run(*options):
+    command = [os.environ["PROGRAM"], ".", "--from", "2026-10-01", "--to", "2026-12-31", *options]
+    return subprocess.run(command, check=True, capture_output=True, text=True, timeout=60).stdout
+
+
+# Each promise is for ten bolts. The buyer postpones it to the 15th, and the supplier slips it to the
+# 20th. Half of all the bolts come on each of those days.
+def check(order_of, supplier_of, suppliers):
+    each = range(COUNT)
+    write("lines", "order,line,supplier,item,quantity",
+          (f"{order_of(n)},{n},{supplier_of(n)},bolt,10" for n in each))
+    write("promises", "order,line,installment,quantity,date",
+          (f"{order_of(n)},{n},1,10,2026-10-10" for n in each))
+    write("changes", "order,line,installment,asked_by,asked_on,new_date",
+          (f"{order_of(n)},{n},1,{party},2026-10-01,2026-10-{day}"
+           for n in each for party, day in [("buyer", 15), ("supplier", 20)]))
+    write("receipts", "receipt,date,order,item,quantity",
+          (f"R{n}-{day},2026-10-{day},{order_of(n)},bolt,5" for n in each for day in [15, 20]))
+    write("rejections", "receipt,quantity", [])
+
+    rows = [line.split()[1:] for line in run().splitlines()[3:3 + suppliers]]
+    expected = ["approved", str(COUNT // suppliers), "80.00", "100.00%", "50.00%", "100.00%",
+                f"{3 * COUNT // suppliers:,}", "perfect", "deliveries"]
+    assert rows == [expected] * suppliers, rows[0]
+
+    traced = csv.DictReader(io.StringIO(run("--trace")))
+    assert sum(int(row["accepted"]) for row in traced) == 10 * COUNT
+
+
+check(lambda n: f"PO-{n}", lambda n: f"S{n % SUPPLIERS}", SUPPLIERS)
+check(lambda n: "PO-1", lambda n: "S", 1)
