@@ -21,3 +21,30 @@
 4. A supplier isn't marked late for a delay that we asked for in time.
 5. A supplier with fewer deliveries than the minimum is left unrated, and every other is rated.
 6. The number of perfect deliveries that we quote is enough to move up, and one fewer isn't.
+
+## Other rules
+- Every delivery weighs the same, whatever its size, since there are no prices.
+- An early delivery is punctual. There are no days of grace, and a day late is as bad as a month.
+- A receipt that comes after the period still counts toward a delivery that was wanted in it.
+- A delivery for which nothing arrived scores 0 on all three measures.
+- A buyer's request for an earlier date changes nothing, even after a postponement.
+- A postponement that's asked for in time holds even if the supplier had already announced a slip.
+- A supplier's date is reported as a slip only if it's later than any date that was promised, or that
+  the buyer had asked for by that day.
+- Promises that are wanted on the same day are filled by line and then installment. Receipts of the
+  same day are taken by id, compared as text. The order of the rows never matters.
+- A receipt's good units are applied first, and its rejected ones go where they would have gone next.
+  The last promise for that order and item takes any that are left, unless it was already full.
+- Surplus units, and receipts for an order and item that no line has, are listed whatever their date,
+  and affect no score.
+- Each delivery's measures, and the averages, are rounded down to a hundredth of a percent. What an
+  order cost is rounded to the nearest hundredth.
+- To move up, an unrated supplier has to reach both the minimum and approved. The perfect deliveries
+  are counted on top of this period's. A threshold of 100 is out of reach once a point is lost.
+- Suppliers are listed by score and then name, with the unrated last, by name. An unrated supplier's
+  measures are still shown. Orders that hurt equally are listed by id.
+- Names and ids are compared exactly, once the spaces around a CSV cell are dropped.
+- Records that contradict each other stop the whole review: a repeated line, promise or receipt, an
+  order with two suppliers, promises that don't add up to their line, a promise, change or rejection
+  for something that isn't there, or more units rejected than received.
+- If `--to` is after today in UTC, the command warns that deliveries not yet due count as missing.
