@@ -103,6 +103,7 @@ fn apply(edit deliveries: [Delivery], receipt: Receipt, rejected: Units) -> Unit
   var good: Units = receipt.quantity - rejected, bad = rejected
   var at = first_open(deliveries, receipt)
   while good + bad > 0 and is_for(deliveries, at, receipt) {
+    // The promises have gained just the units that this receipt has given up.
     invariant every id: Text {
       units_applied(deliveries, id) - units_applied(old deliveries, id)
         == if receipt.receipt == id { receipt.quantity - good - bad } else { 0 }
