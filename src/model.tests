@@ -1,10 +1,12 @@
 // Compares the library with a slow model of README.md's rules, which moves one unit at a time and
 // calls nothing of the library's.
+import time { Date }
 import ./helpers { day, ordered, promised, received }
+import ./matching { Delivery }
 import ./measures { Weights }
 import ./rating { Standards }
-import ./records { DateChange, Party, Records, Rejection }
-import ./scorecard { Period, Terms, review }
+import ./records { DateChange, Party, PromiseId, Records, Rejection }
+import ./scorecard { Period, Scorecard, Terms, review }
 
 // There are few of everything, so that records often overlap and dates often tie.
 type Day = Int where 1 <= it <= 9
@@ -12,10 +14,12 @@ type Count = Int where 1 <= it <= 6
 type Defects = Int where 0 <= it <= 6
 type Minimum = Int where 1 <= it <= 4
 
+// The suppliers' names aren't in the order of their orders, so that the cards have to be sorted.
 table Order | supplier: Str {
-  a         | "Acme"
-  b         | "Acme"
-  c         | "Borg"
+  a         | "Borg"
+  b         | "Borg"
+  c         | "Cole"
+  d         | "Acme"
 }
 
 table Line | number: Int | item: Str {
@@ -67,6 +71,7 @@ fn records_of(owed: [Owed], trucks: [Truck]) -> Records {
 
 data Account {
   owed: Owed,
+  installment: Int,
   deadline: Int,
   wanted: Int,
   good: Int = 0,
@@ -75,7 +80,7 @@ data Account {
   bad_on_this_truck: Int = 0,
 }
 
-fn open_account(owed: Owed) -> Account {
+fn open_account(owed: Owed, installment: Int) -> Account {
   var deadline = Int(owed.day), wanted = Int(owed.day)
   for today in 1..=9 {
     for move in owed.moves {
@@ -85,7 +90,7 @@ fn open_account(owed: Owed) -> Account {
     }
   }
 
-  Account { owed, deadline, wanted }
+  Account { owed, installment, deadline, wanted }
 }
 
 fn Account.awaits(self, truck: Truck) -> Bool {
@@ -119,11 +124,40 @@ fn unload(edit accounts: [Account], truck: Truck) -> Int {
   spare
 }
 
+// The accounts are in the order in which they're filled. `spares` has each receipt that left units
+// over, with their number and the reason.
+data Dock { accounts: List<Account>, spares: List<Text> }
+
+fn run_dock(owed: [Owed], trucks: [Truck]) -> Dock {
+  var accounts = List.filled_by(owed.size, at => open_account(owed[at], at))
+  accounts.sort_by(account => (account.wanted, account.owed.line.number))
+  var spares = List<Text>()
+  for today in 1..=9 {
+    for at, truck in trucks {
+      if truck.day != today { continue }
+      spare = unload(edit accounts, truck)
+      was_ordered = owed.any(one => one.order == truck.order and one.line.item == truck.line.item)
+      reason = if was_ordered { "surplus" } else { "not_ordered" }
+      if spare > 0 { spares.push("{at.zero_pad(6)} {spare} {reason}") }
+    }
+  }
+
+  Dock { accounts, spares }
+}
+
+// Complete, punctual and defect-free, in hundredths of a percent.
+fn Account.shares(self) -> [Int; 3] {
+  if @good == 0 { return [0, 0, 0] }
+  [
+    @good * 10_000 / @owed.quantity,
+    @punctual * 10_000 / @owed.quantity,
+    @good * 10_000 / (@good + @bad),
+  ]
+}
+
 fn Account.points(self) -> Int {
-  if @good == 0 { return 0 }
-  20 * (@good * 10_000 / @owed.quantity)
-    + 45 * (@punctual * 10_000 / @owed.quantity)
-    + 35 * (@good * 10_000 / (@good + @bad))
+  shares = @shares()
+  20 * shares[0] + 45 * shares[1] + 35 * shares[2]
 }
 
 fn grade(points: [Int], minimum: Int) -> Str {
@@ -144,29 +178,113 @@ fn perfect_needed(points: [Int], minimum: Int) -> Int {
   longer.size - points.size
 }
 
-fn model_card(accounts: [Account], supplier: Str, minimum: Int) -> Text {
+// A scorecard in plain values. The score, the averages and a cost are in hundredths.
+data Card {
+  supplier: Text,
+  rating: Text,
+  deliveries: Int,
+  points: Int,
+  score: Int?,
+  averages: List<Int>,
+  needed: Int,
+  losses: List<Hurt>,
+}
+
+data Hurt { order: Text, points: Int, cost: Int, installments: Set<Int> }
+
+fn model_losses(due: [Account]) -> List<Hurt> {
+  var losses = List<Hurt>()
+  for order in Order.all {
+    flawed = due.filter(account => account.owed.order == order and account.points() < 1_000_000)
+    if flawed.is_empty() { continue }
+    points = flawed.sum(account => 1_000_000 - account.points())
+    losses.push(Hurt {
+      order: order.name,
+      points,
+      cost: (points + 50 * due.size) / (100 * due.size),
+      installments: Set.of(flawed.map(account => account.installment)),
+    })
+  }
+
+  losses.sorted_by(loss => -loss.points)
+}
+
+fn model_card(accounts: [Account], supplier: Str, minimum: Int) -> Card {
   due = accounts.filter(
     account => account.owed.order.supplier == supplier and first_day <= account.wanted <= last_day
   )
 
   points = due.map(account => account.points())
-  losses = Order.all
-    .map(
-      order => (
-        order.name,
-        due.sum(one => if one.owed.order == order { 1_000_000 - one.points() } else { 0 }),
-      )
-    )
-    .filter(loss => loss.1 > 0)
-    .sorted_by(loss => -loss.1)
-
-  "{supplier} {grade(points, minimum)} {points.size} {points.sum()} {perfect_needed(points, minimum)} {losses}"
+  Card {
+    supplier,
+    rating: grade(points, minimum),
+    deliveries: due.size,
+    points: points.sum(),
+    score: if due.is_empty() { none } else { points.sum() / due.size / 100 },
+    averages: if due.is_empty() {
+      []
+    } else {
+      List.filled_by(3, measure => due.sum(account => account.shares()[measure]) / due.size)
+    },
+    needed: perfect_needed(points, minimum),
+    losses: model_losses(due),
+  }
 }
 
-fn real_card(card: scorecard.Scorecard) -> Text {
-  needed = if card.next_step is :perfect_deliveries(count) { count } else { 0 }
-  losses = card.losses.map(loss => (loss.order, loss.points))
-  "{card.supplier} {card.rating.name} {card.tally.deliveries} {card.tally.points} {needed} {losses}"
+fn model_cards(accounts: [Account], minimum: Int) -> List<Card> {
+  names = Set.of(accounts.map(account => account.owed.order.supplier)).keys().sorted()
+  by_name = names.map(name => model_card(accounts, name, minimum))
+  rated = by_name.filter(card => card.rating != "unrated")
+  rated.sorted_by(card => -(card.score else panic("a rated supplier has deliveries")))
+    + by_name.filter(card => card.rating == "unrated")
+}
+
+fn real_card(card: Scorecard) -> Card {
+  Card {
+    supplier: card.supplier,
+    rating: card.rating.name,
+    deliveries: card.tally.deliveries,
+    points: card.tally.points,
+    score: card.tally.score().map(score => Int(score.units)),
+    averages: if card.measures is some(mean) {
+      [mean.complete.units, mean.punctual.units, mean.defect_free.units]
+    } else {
+      []
+    },
+    needed: if card.next_step is :perfect_deliveries(count) { count } else { 0 },
+    losses: card.losses.map(loss => Hurt {
+      order: loss.order,
+      points: loss.points,
+      cost: loss.cost.units,
+      installments: Set.of(loss.deliveries.map(one => one.commitment.promise.installment)),
+    }),
+  }
+}
+
+fn model_delivery(account: Account) -> Text {
+  dates = (day(account.deadline), day(account.wanted))
+  "{account.installment} {dates} {account.good} {account.punctual} {account.bad}"
+}
+
+fn real_delivery(delivery: Delivery) -> Text {
+  owed = delivery.commitment
+  dates = (owed.due.on_time_by, owed.due.wanted_by)
+  "{owed.promise.installment} {dates} {delivery.accepted} {delivery.on_time()} {delivery.rejected()}"
+}
+
+// The furthest of the supplier's dates that went past all that had been agreed when it gave them.
+fn Owed.slip(self) -> Day? {
+  @moves
+    .filter(move => move.asked_by is :supplier and move.to_day > @day)
+    .filter(
+      move => not @moves.any(
+        other => other.asked_by is :buyer
+          and other.on_day <= move.on_day
+          and other.to_day >= move.to_day
+      )
+    )
+    .map(move => move.to_day)
+    .max()
 }
 
 fn terms_with(minimum: Minimum) -> Terms {
@@ -178,15 +296,24 @@ fn terms_with(minimum: Minimum) -> Terms {
 }
 
 test "a review agrees with the model" (owed: List<Owed>, trucks: List<Truck>, minimum: Minimum) {
-  var accounts = owed.map(one => open_account(one)), spare = 0
-  accounts.sort_by(account => (account.wanted, account.owed.line.number))
-  for truck in trucks.sorted_by(truck => truck.day) { spare += unload(edit accounts, truck) }
-
-  suppliers = Set.of(owed.map(one => one.order.supplier)).keys()
+  dock = run_dock(owed, trucks)
   found = review(records_of(owed, trucks), terms_with(minimum))
-  expect found.scorecards.map(card => real_card(card)).sorted()
-    == suppliers.map(supplier => model_card(accounts, supplier, minimum)).sorted()
-  expect found.traced.unapplied.sum(part => part.units) == spare
+  expect found.traced.deliveries.map(delivery => real_delivery(delivery)).sorted()
+    == dock.accounts.map(account => model_delivery(account)).sorted()
+  expect found.traced.unapplied.map(
+    part => "{part.receipt.receipt} {part.units} {part.reason.name}"
+  ) == dock.spares
+  expect found.scorecards.map(card => real_card(card)) == model_cards(dock.accounts, minimum)
+}
+
+test "the slips agree with the model" (owed: List<Owed>) {
+  var slips = Map<PromiseId, Date>()
+  for at, one in owed {
+    id = PromiseId { order: one.order.name, line: one.line.number, installment: at }
+    if one.slip() is some(to_day) { slips[id] = day(to_day) }
+  }
+
+  expect review(records_of(owed, []), terms_with(1)).slips == slips
 }
 
 test "the order of the rows doesn't matter" (owed: List<Owed>, trucks: List<Truck>) {

@@ -70,6 +70,17 @@ test "the orders that hurt most come first, and perfect ones are left out" {
   expect card.losses.map(loss => "{loss.order} {loss.cost}") == ["C 25.00", "B 8.75", "D 8.75"]
 }
 
+test "orders are ranked by what they lost, even where their costs round to the same" {
+  var loaded = Records {}
+  for (order, arrived) in [("A", 9_998), ("B", 9_997)] {
+    loaded.lines.push(ordered(10_000, order))
+    loaded.promises.push(promised(10_000, 10, order))
+    loaded.receipts.push(received("R{order}", arrived, 10, order))
+  }
+
+  expect only_card(loaded).losses.map(loss => "{loss.order} {loss.cost}") == ["B 0.01", "A 0.01"]
+}
+
 test "the best suppliers come first, and the unrated last" {
   var loaded = Records {}
   for at, (supplier, arrived) in [("Dent", 0), ("Cole", 8), ("Borg", 10)] {
