@@ -35,6 +35,18 @@ pub fn due(promised: Date, requests: [Request]) -> Due {
     or any request in requests { request.new_date == result.on_time_by }
   claim if requests.all(request => request.asked_on > promised) { result.on_time_by == promised }
 
+  // Each day of extra time had been asked for by that day, so a request that came in time can't
+  // carry a later one that didn't.
+  claim every day: Date {
+    if promised <= day < result.on_time_by {
+      any request in requests { request.asked_on <= day < request.new_date }
+    }
+  }
+
+  // Only a date that the buyer asked for can move a delivery to another period.
+  claim result.wanted_by == promised
+    or any request in requests { request.new_date == result.wanted_by }
+
   var on_time_by = promised, wanted_by = promised
   in_turn = requests.sorted_by(request => request.asked_on)
   for at, request in in_turn {
