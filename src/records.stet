@@ -98,8 +98,63 @@ pub Conflict is Shown {
   }
 }
 
+// The records have no Conflict.
+pub spec fn is_consistent(loaded: Records) -> Bool {
+  lines_fit(loaded.lines)
+    and promises_fit(loaded.promises, loaded.lines)
+    and changes_fit(loaded.changes, loaded.promises)
+    and receipts_fit(loaded.receipts)
+    and rejections_fit(loaded.rejections, loaded.receipts)
+}
+
+pub spec fn lines_fit(lines: [OrderLine]) -> Bool {
+  lines.all_distinct(line => line.id()) and every a in lines {
+    every b in lines {
+      if a.order == b.order { a.supplier == b.supplier }
+    }
+  }
+}
+
+pub spec fn promises_fit(promises: [Promise], lines: [OrderLine]) -> Bool {
+  promises.all_distinct(promise => promise.id())
+    and (every promise in promises {
+      any line in lines { line.id() == promise.line_id() }
+    })
+    and every line in lines { units_promised(promises, line.id()) == line.quantity }
+}
+
+pub spec fn changes_fit(changes: [DateChange], promises: [Promise]) -> Bool {
+  every change in changes {
+    any promise in promises { promise.id() == change.promise_id() }
+  }
+}
+
+pub spec fn receipts_fit(receipts: [Receipt]) -> Bool {
+  receipts.all_distinct(receipt => receipt.receipt)
+    and receipts.sum(receipt => Int(receipt.quantity)) <= Int.max_value()
+}
+
+pub spec fn rejections_fit(rejections: [Rejection], receipts: [Receipt]) -> Bool {
+  (every rejection in rejections {
+    any receipt in receipts { receipt.receipt == rejection.receipt }
+  })
+    and every receipt in receipts {
+      units_rejected(rejections, receipt.receipt) <= receipt.quantity
+    }
+}
+
+pub spec fn units_promised(promises: [Promise], line: LineId) -> Int {
+  promises.sum(promise => if promise.line_id() == line { Int(promise.quantity) } else { 0 })
+}
+
+pub spec fn units_rejected(rejections: [Rejection], id: Text) -> Int {
+  rejections.sum(rejection => if rejection.receipt == id { Int(rejection.quantity) } else { 0 })
+}
+
 // Fails with the first Conflict that it finds.
 pub fn Records.validate(self) {
+  claim succeeds == is_consistent(self)
+
   validate_lines(@lines)
   validate_promises(@promises, @lines)
   validate_changes(@changes, @promises)
@@ -108,8 +163,20 @@ pub fn Records.validate(self) {
 }
 
 fn validate_lines(lines: [OrderLine]) {
+  claim succeeds == lines_fit(lines)
+
   var seen = Set<LineId>(), suppliers = Map<Text, Text>()
-  for line in lines {
+  for at, line in lines {
+    invariant lines_fit(lines[..at])
+    invariant every id: LineId {
+      seen.has(id) == any done in lines[..at] { done.id() == id }
+    }
+
+    invariant every done in lines[..at] { suppliers.get(done.order) == done.supplier }
+    invariant every order, _ in suppliers {
+      any done in lines[..at] { done.order == order }
+    }
+
     if not seen.add(line.id()) { fail Conflict.repeated_line(line.id()) }
     if suppliers.get_or_insert(line.order, line.supplier) != line.supplier {
       fail Conflict.two_suppliers(line.order)
@@ -119,8 +186,26 @@ fn validate_lines(lines: [OrderLine]) {
 
 // Every ordered unit needs a date, or a supplier could escape its score by promising nothing.
 fn validate_promises(promises: [Promise], lines: [OrderLine]) {
+  proved require lines_fit(lines)
+  claim succeeds == promises_fit(promises, lines)
+
   var seen = Set<PromiseId>(), unpromised = Map.of(lines, line => (line.id(), Int(line.quantity)))
-  for promise in promises {
+  for at, promise in promises {
+    invariant promises[..at].all_distinct(done => done.id())
+    invariant every id: PromiseId {
+      seen.has(id) == any done in promises[..at] { done.id() == id }
+    }
+
+    invariant every done in promises[..at] { unpromised.has(done.line_id()) }
+    invariant every id, left in unpromised {
+      left >= 0 and any line in lines { line.id() == id }
+    }
+
+    invariant every line in lines {
+      unpromised.get(line.id()) is some(left)
+        and left == line.quantity - units_promised(promises[..at], line.id())
+    }
+
     if not seen.add(promise.id()) { fail Conflict.repeated_promise(promise.id()) }
     edit left = unpromised.get(promise.line_id()) else fail Conflict.unknown_line(promise.line_id())
     if promise.quantity > left { fail Conflict.overpromised(promise.line_id()) }
@@ -133,6 +218,8 @@ fn validate_promises(promises: [Promise], lines: [OrderLine]) {
 }
 
 fn validate_changes(changes: [DateChange], promises: [Promise]) {
+  claim succeeds == changes_fit(changes, promises)
+
   known = Set.of(promises.map(promise => promise.id()))
   for change in changes {
     if not known.has(change.promise_id()) { fail Conflict.unknown_promise(change.promise_id()) }
@@ -141,6 +228,8 @@ fn validate_changes(changes: [DateChange], promises: [Promise]) {
 
 // The total is checked here so that no later sum of received units can overflow.
 fn validate_receipts(receipts: [Receipt]) {
+  claim succeeds == receipts_fit(receipts)
+
   var seen = Set<Text>(), total = 0
   for receipt in receipts {
     if not seen.add(receipt.receipt) { fail Conflict.repeated_receipt(receipt.receipt) }
@@ -149,8 +238,21 @@ fn validate_receipts(receipts: [Receipt]) {
 }
 
 fn validate_rejections(rejections: [Rejection], receipts: [Receipt]) {
+  proved require receipts_fit(receipts)
+  claim succeeds == rejections_fit(rejections, receipts)
+
   var accepted = Map.of(receipts, receipt => (Text(receipt.receipt), Int(receipt.quantity)))
-  for rejection in rejections {
+  for at, rejection in rejections {
+    invariant every done in rejections[..at] { accepted.has(done.receipt) }
+    invariant every id, left in accepted {
+      left >= 0 and any receipt in receipts { receipt.receipt == id }
+    }
+
+    invariant every receipt in receipts {
+      accepted.get(receipt.receipt) is some(left)
+        and left == receipt.quantity - units_rejected(rejections[..at], receipt.receipt)
+    }
+
     edit left =
       accepted.get(rejection.receipt) else fail Conflict.unknown_receipt(rejection.receipt)
     if rejection.quantity > left { fail Conflict.overrejected(rejection.receipt) }

@@ -5,7 +5,7 @@ import ./measures { Measures, Weights, average, measure }
 import ./rating {
   Hundredths, NextStep, Percent, Rating, Standards, Tally, full_points, is_right_step, rating_for,
 }
-import ./records { OrderLine, Promise, PromiseId, Records }
+import ./records { OrderLine, Promise, PromiseId, Records, is_consistent }
 import ./schedule { Request }
 
 // Both days are included.
@@ -43,6 +43,7 @@ pub data Review {
 
 // Fails with a `records.Conflict` if the records contradict each other.
 pub fn review(loaded: Records, terms: Terms) -> Review {
+  claim succeeds == is_consistent(loaded)
   claim if succeeds { accounts_for(result.traced, loaded.receipts) }
   claim if succeeds {
     every card in result.scorecards { is_fair(card, result.traced.deliveries, terms) }
