@@ -34,6 +34,10 @@ pub data Unapplied { receipt: Receipt, units: Quantity, reason: Reason }
 // Where every received unit went. The deliveries are sorted by order, item and due date.
 pub data Trace { deliveries: List<Delivery>, unapplied: List<Unapplied> }
 
+pub spec fn commitments_of(deliveries: [Delivery]) -> [Commitment] {
+  deliveries.map(delivery => delivery.commitment)
+}
+
 pub spec fn units_applied(deliveries: [Delivery], id: Text) -> Int {
   deliveries.sum(delivery => units_in(delivery.fills, id))
 }
@@ -65,6 +69,7 @@ pub fn trace_receipts(
   receipts: [Receipt],
   rejections: [Rejection],
 ) -> Trace {
+  claim is_permutation(commitments_of(result.deliveries), commitments)
   claim accounts_for(result, receipts)
 
   var rejected = Map<Text, Int>()
@@ -95,6 +100,7 @@ pub fn trace_receipts(
 // Returns the number of units that no promise took.
 fn apply(edit deliveries: [Delivery], receipt: Receipt, rejected: Units) -> Units {
   require rejected <= receipt.quantity
+  claim commitments_of(deliveries) == commitments_of(old deliveries)
   claim every id: Text {
     units_applied(deliveries, id) - units_applied(old deliveries, id)
       == if receipt.receipt == id { receipt.quantity - result } else { 0 }

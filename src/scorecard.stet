@@ -44,20 +44,47 @@ pub data Review {
 // Fails with a `records.Conflict` if the records contradict each other.
 pub fn review(loaded: Records, terms: Terms) -> Review {
   claim succeeds == is_consistent(loaded)
+  claim if succeeds { follows_promises(result.traced.deliveries, loaded) }
   claim if succeeds { accounts_for(result.traced, loaded.receipts) }
   claim if succeeds {
     every card in result.scorecards { is_fair(card, result.traced.deliveries, terms) }
   }
 
-  claim if succeeds {
-    has_every_supplier(result.scorecards, result.traced.deliveries)
-  }
+  claim if succeeds { has_one_card_each(result.scorecards, loaded.lines) }
 
   loaded.validate()
   owed = commitments(loaded.lines, loaded.promises, schedule.buyer_requests(loaded.changes))
   traced = trace_receipts(owed, loaded.receipts, loaded.rejections)
+  proof permutation_map(matching.commitments_of(traced.deliveries), owed, one => one.promise)
+  prove traced.deliveries.map(delivery => delivery.commitment.promise)
+    == matching.commitments_of(traced.deliveries).map(one => one.promise)
   scorecards = score_suppliers(traced.deliveries, terms)
   Review { scorecards, traced, slips: schedule.slips(loaded.promises, loaded.changes) }
+}
+
+// Each promise that was loaded is one delivery, with its order line's supplier and item.
+pub spec fn follows_promises(deliveries: [Delivery], loaded: Records) -> Bool {
+  is_permutation(deliveries.map(delivery => delivery.commitment.promise), loaded.promises)
+    and every delivery in deliveries { matches_line(delivery.commitment, loaded.lines) }
+}
+
+pub spec fn matches_line(owed: Commitment, lines: [OrderLine]) -> Bool {
+  any line in lines {
+    line.id() == owed.promise.line_id()
+      and line.supplier == owed.supplier
+      and line.item == owed.item
+  }
+}
+
+// Every supplier that has an order line has exactly one card, and nobody else has any.
+pub spec fn has_one_card_each(cards: [Scorecard], lines: [OrderLine]) -> Bool {
+  cards.all_distinct(card => card.supplier)
+    and (every line in lines {
+      any card in cards { card.supplier == line.supplier }
+    })
+    and every card in cards {
+      any line in lines { line.supplier == card.supplier }
+    }
 }
 
 // A card counts the supplier's deliveries in the period, and its rating and its way up are the ones
@@ -68,12 +95,6 @@ pub spec fn is_fair(card: Scorecard, deliveries: [Delivery], terms: Terms) -> Bo
     and (card.rating is :unrated) == (count < terms.standards.minimum_deliveries)
     and card.rating == rating_for(terms.standards, count, card.tally.points)
     and is_right_step(terms.standards, card.tally, card.next_step)
-}
-
-pub spec fn has_every_supplier(cards: [Scorecard], deliveries: [Delivery]) -> Bool {
-  every delivery in deliveries {
-    any card in cards { card.supplier == delivery.commitment.supplier }
-  }
 }
 
 pub spec fn count_due(deliveries: [Delivery], supplier: Str, period: Period) -> Int {
@@ -96,6 +117,9 @@ pub proof fn suppliers_dates_change_no_scorecard(before: Records, after: Records
 }
 
 fn commitments(lines: [OrderLine], promises: [Promise], requests: [Request]) -> List<Commitment> {
+  claim result.map(owed => owed.promise) == promises
+  claim every owed in result { matches_line(owed, lines) }
+
   lines_by_id = Map.of(lines, line => (line.id(), line))
   requests_by_promise = requests.group_by(request => request.promise)
   promises.map(promise => {
@@ -107,7 +131,14 @@ fn commitments(lines: [OrderLine], promises: [Promise], requests: [Request]) -> 
 
 fn score_suppliers(deliveries: [Delivery], terms: Terms) -> List<Scorecard> {
   claim every card in result { is_fair(card, deliveries, terms) }
-  claim has_every_supplier(result, deliveries)
+  claim result.all_distinct(card => card.supplier)
+  claim every delivery in deliveries {
+    any card in result { card.supplier == delivery.commitment.supplier }
+  }
+
+  claim every card in result {
+    any delivery in deliveries { delivery.commitment.supplier == card.supplier }
+  }
 
   var cards = List<Scorecard>()
   for supplier, own in deliveries.group_by(delivery => delivery.commitment.supplier) {
