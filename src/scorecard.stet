@@ -6,7 +6,7 @@ import ./rating {
   Hundredths, NextStep, Percent, Rating, Standards, Tally, full_points, is_right_step, rating_for,
 }
 import ./records { OrderLine, Promise, PromiseId, Records, is_consistent }
-import ./schedule { Request }
+import ./schedule { Request, is_right_due, requests_for }
 
 // Both days are included.
 pub data Period { first: Date, last: Date } where first <= last, "the period ends before it begins"
@@ -62,10 +62,19 @@ pub fn review(loaded: Records, terms: Terms) -> Review {
   Review { scorecards, traced, slips: schedule.slips(loaded.promises, loaded.changes) }
 }
 
-// Each promise that was loaded is one delivery, with its order line's supplier and item.
+// Each promise that was loaded is one delivery, with its order line's supplier and item, and the
+// dates that follow from the buyer's requests for it.
 pub spec fn follows_promises(deliveries: [Delivery], loaded: Records) -> Bool {
   is_permutation(deliveries.map(delivery => delivery.commitment.promise), loaded.promises)
-    and every delivery in deliveries { matches_line(delivery.commitment, loaded.lines) }
+    and every delivery in deliveries {
+      owed = delivery.commitment
+      matches_line(owed, loaded.lines)
+        and is_right_due(
+          owed.due,
+          owed.promise.date,
+          requests_for(loaded.changes, owed.promise.id()),
+        )
+    }
 }
 
 pub spec fn matches_line(owed: Commitment, lines: [OrderLine]) -> Bool {
@@ -119,6 +128,13 @@ pub proof fn suppliers_dates_change_no_scorecard(before: Records, after: Records
 fn commitments(lines: [OrderLine], promises: [Promise], requests: [Request]) -> List<Commitment> {
   claim result.map(owed => owed.promise) == promises
   claim every owed in result { matches_line(owed, lines) }
+  claim every owed in result {
+    is_right_due(
+      owed.due,
+      owed.promise.date,
+      requests.filter(request => request.promise == owed.promise.id()),
+    )
+  }
 
   lines_by_id = Map.of(lines, line => (line.id(), line))
   requests_by_promise = requests.group_by(request => request.promise)
