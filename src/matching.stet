@@ -1,6 +1,6 @@
 // Applies receipts to the promises that they fulfill.
 import time { Date }
-import ./records { Promise, Quantity, Receipt, Rejection }
+import ./records { Promise, Quantity, Receipt, Rejection, receipts_fit, units_rejected }
 import ./schedule { Due }
 
 pub type Units = Int where it >= 0
@@ -62,6 +62,31 @@ pub spec fn accounts_for(traced: Trace, receipts: [Receipt]) -> Bool {
   }
 }
 
+pub spec fn applied_as_good(deliveries: [Delivery], id: Text) -> Int {
+  deliveries.sum(delivery => good_in(delivery.fills, id))
+}
+
+pub spec fn good_in(fills: [Fill], id: Text) -> Int {
+  fills.sum(fill => if fill.receipt.receipt == id { Int(fill.accepted) } else { 0 })
+}
+
+pub spec fn good_units(receipt: Receipt, rejections: [Rejection]) -> Int {
+  receipt.quantity - units_rejected(rejections, receipt.receipt)
+}
+
+// No rejected unit is credited as a good one. If any of the receipt was applied, then all of its
+// rejected units count as defects, and none of its good ones does.
+pub spec fn keeps_defects(
+  deliveries: [Delivery],
+  receipt: Receipt,
+  rejections: [Rejection],
+) -> Bool {
+  applied = units_applied(deliveries, receipt.receipt)
+  good = applied_as_good(deliveries, receipt.receipt)
+  good <= good_units(receipt, rejections)
+    and applied - good == if applied == 0 { 0 } else { units_rejected(rejections, receipt.receipt) }
+}
+
 // Takes the receipts by date, and applies each to the open promises for its order and item,
 // starting with the one that's wanted first. The records have to be valid.
 pub fn trace_receipts(
@@ -69,11 +94,17 @@ pub fn trace_receipts(
   receipts: [Receipt],
   rejections: [Rejection],
 ) -> Trace {
+  proved require receipts_fit(receipts)
   claim is_permutation(commitments_of(result.deliveries), commitments)
   claim accounts_for(result, receipts)
+  claim every receipt in receipts { keeps_defects(result.deliveries, receipt, rejections) }
 
   var rejected = Map<Text, Int>()
-  for rejection in rejections {
+  for at, rejection in rejections {
+    invariant every id: Text {
+      (rejected.get(id) else 0) == units_rejected(rejections[..at], id)
+    }
+
     rejected.get_or_insert(rejection.receipt, 0) += rejection.quantity
   }
 
@@ -82,10 +113,17 @@ pub fn trace_receipts(
     .map(commitment => Delivery { commitment })
   var unapplied = List<Unapplied>()
   in_turn = receipts.sorted_by(receipt => (receipt.date, receipt.receipt[..]))
+  prove in_turn.all_distinct(receipt => receipt.receipt)
   for at, receipt in in_turn {
     invariant every id: Text {
       units_applied(deliveries, id) + units_unapplied(unapplied, id)
         == units_received(in_turn[..at], id)
+    }
+
+    invariant every done in in_turn[..at] { keeps_defects(deliveries, done, rejections) }
+    invariant every later in in_turn[at..] {
+      units_applied(deliveries, later.receipt) == 0
+        and applied_as_good(deliveries, later.receipt) == 0
     }
 
     left = apply(edit deliveries, receipt, rejected.get(receipt.receipt) else 0)
@@ -106,6 +144,17 @@ fn apply(edit deliveries: [Delivery], receipt: Receipt, rejected: Units) -> Unit
       == if receipt.receipt == id { receipt.quantity - result } else { 0 }
   }
 
+  // Unless it's all left over, what's left is good.
+  claim result == receipt.quantity or result <= receipt.quantity - rejected
+  claim every id: Text {
+    applied_as_good(deliveries, id) - applied_as_good(old deliveries, id)
+      == if receipt.receipt == id and result < receipt.quantity {
+        receipt.quantity - rejected - result
+      } else {
+        0
+      }
+  }
+
   var good: Units = receipt.quantity - rejected, bad = rejected
   var at = first_open(deliveries, receipt)
   while good + bad > 0 and is_for(deliveries, at, receipt) {
@@ -114,6 +163,14 @@ fn apply(edit deliveries: [Delivery], receipt: Receipt, rejected: Units) -> Unit
       units_applied(deliveries, id) - units_applied(old deliveries, id)
         == if receipt.receipt == id { receipt.quantity - good - bad } else { 0 }
     }
+
+    invariant every id: Text {
+      applied_as_good(deliveries, id) - applied_as_good(old deliveries, id)
+        == if receipt.receipt == id { receipt.quantity - rejected - good } else { 0 }
+    }
+
+    invariant good <= receipt.quantity - rejected and bad <= rejected
+    invariant bad == 0 or is_for(deliveries, at, receipt) or good + bad == receipt.quantity
 
     room = deliveries[at].missing()
     accepted = min(good, room)
@@ -127,6 +184,7 @@ fn apply(edit deliveries: [Delivery], receipt: Receipt, rejected: Units) -> Unit
     at += 1
   }
 
+  prove bad == 0 or (good == receipt.quantity - rejected and bad == rejected)
   good + bad
 }
 

@@ -1,6 +1,6 @@
 // The library's entry point: `review` turns purchasing records into a scorecard for each supplier.
 import time { Date }
-import ./matching { Commitment, Delivery, Trace, accounts_for, trace_receipts }
+import ./matching { Commitment, Delivery, Trace, accounts_for, keeps_defects, trace_receipts }
 import ./measures { Measures, Weights, average, measure }
 import ./rating {
   Hundredths, NextStep, Percent, Rating, Standards, Tally, full_points, is_right_step, rating_for,
@@ -46,6 +46,12 @@ pub fn review(loaded: Records, terms: Terms) -> Review {
   claim succeeds == is_consistent(loaded)
   claim if succeeds { follows_promises(result.traced.deliveries, loaded) }
   claim if succeeds { accounts_for(result.traced, loaded.receipts) }
+  claim if succeeds {
+    every receipt in loaded.receipts {
+      keeps_defects(result.traced.deliveries, receipt, loaded.rejections)
+    }
+  }
+
   claim if succeeds {
     every card in result.scorecards { is_fair(card, result.traced.deliveries, terms) }
   }
