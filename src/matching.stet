@@ -1,6 +1,10 @@
 // Applies receipts to the promises that they fulfill.
+part proofs/matching
+
 import time { Date }
-import ./records { Promise, Quantity, Receipt, Rejection, receipts_fit, units_rejected }
+import ./records {
+  Promise, Quantity, Receipt, Rejection, receipts_fit, rejections_fit, units_rejected,
+}
 import ./schedule { Due }
 
 pub type Units = Int where it >= 0
@@ -87,6 +91,61 @@ pub spec fn keeps_defects(
     and applied - good == if applied == 0 { 0 } else { units_rejected(rejections, receipt.receipt) }
 }
 
+pub spec fn Commitment.is_of(self, order: Str, item: Str) -> Bool {
+  @promise.order == order and @item == item
+}
+
+// The good units of an order and item that these receipts brought.
+pub spec fn good_arrived(
+  receipts: [Receipt],
+  rejections: [Rejection],
+  order: Str,
+  item: Str,
+) -> Int {
+  receipts.sum(receipt => if receipt.order == order and receipt.item == item {
+    good_units(receipt, rejections)
+  } else {
+    0
+  })
+}
+
+pub spec fn units_owed(owed: [Commitment], order: Str, item: Str) -> Int {
+  owed.sum(one => if one.is_of(order, item) { Int(one.promise.quantity) } else { 0 })
+}
+
+// Of `arrived` good units of its order and item, the promise at `at` gets what those before it
+// leave.
+pub spec fn share_of(owed: [Commitment], at: Int, arrived: Int) -> Int {
+  one = owed.get(at) else return 0
+  ahead = units_owed(owed[..at], one.promise.order, one.item)
+  min(max(arrived - ahead, 0), one.promise.quantity)
+}
+
+// Of two promises for the same order and item, the one that's wanted first comes first.
+pub spec fn is_in_turn(owed: [Commitment]) -> Bool {
+  every at, later in owed {
+    every earlier in owed[..at] {
+      if earlier.is_of(later.promise.order, later.item) {
+        (earlier.due.wanted_by, earlier.promise.line, earlier.promise.installment)
+          <= (later.due.wanted_by, later.promise.line, later.promise.installment)
+      }
+    }
+  }
+}
+
+// Each promise has its share of all the good units that came.
+pub spec fn fills_in_turn(
+  deliveries: [Delivery],
+  receipts: [Receipt],
+  rejections: [Rejection],
+) -> Bool {
+  every at, delivery in deliveries {
+    owed = delivery.commitment
+    arrived = good_arrived(receipts, rejections, owed.promise.order, owed.item)
+    delivery.accepted == share_of(commitments_of(deliveries), at, arrived)
+  }
+}
+
 // Takes the receipts by date, and applies each to the open promises for its order and item,
 // starting with the one that's wanted first. The records have to be valid.
 pub fn trace_receipts(
@@ -94,10 +153,12 @@ pub fn trace_receipts(
   receipts: [Receipt],
   rejections: [Rejection],
 ) -> Trace {
-  proved require receipts_fit(receipts)
+  proved require receipts_fit(receipts), rejections_fit(rejections, receipts)
   claim is_permutation(commitments_of(result.deliveries), commitments)
   claim accounts_for(result, receipts)
   claim every receipt in receipts { keeps_defects(result.deliveries, receipt, rejections) }
+  claim is_in_turn(commitments_of(result.deliveries))
+  claim fills_in_turn(result.deliveries, receipts, rejections)
 
   var rejected = Map<Text, Int>()
   for at, rejection in rejections {
@@ -111,6 +172,9 @@ pub fn trace_receipts(
   var deliveries = commitments
     .sorted_by(commitment => commitment.turn())
     .map(commitment => Delivery { commitment })
+  spec owed = commitments_of(deliveries)
+  prove is_grouped(owed)
+  prove is_in_turn(owed)
   var unapplied = List<Unapplied>()
   in_turn = receipts.sorted_by(receipt => (receipt.date, receipt.receipt[..]))
   prove in_turn.all_distinct(receipt => receipt.receipt)
@@ -126,7 +190,17 @@ pub fn trace_receipts(
         and applied_as_good(deliveries, later.receipt) == 0
     }
 
-    left = apply(edit deliveries, receipt, rejected.get(receipt.receipt) else 0)
+    invariant commitments_of(deliveries) == owed
+    invariant fills_in_turn(deliveries, in_turn[..at], rejections)
+
+    spec earlier = good_arrived(in_turn[..at], rejections, receipt.order, receipt.item)
+    prove 0
+      <= earlier
+      <= in_turn[..at].sum(done => Int(done.quantity))
+      <= in_turn.sum(done => Int(done.quantity))
+      <= Int.max_value()
+    left =
+      apply(edit deliveries, receipt, rejected.get(receipt.receipt) else 0, proof_only(earlier))
     if left > 0 {
       unapplied.push(Unapplied { receipt, units: left, reason: reason_left(deliveries, receipt) })
     }
@@ -135,9 +209,22 @@ pub fn trace_receipts(
   Trace { deliveries, unapplied }
 }
 
-// Returns the number of units that no promise took.
-fn apply(edit deliveries: [Delivery], receipt: Receipt, rejected: Units) -> Units {
+// Returns the number of units that no promise took. `earlier` is the number of good units of the
+// same order and item that came before.
+fn apply(
+  edit deliveries: [Delivery],
+  receipt: Receipt,
+  rejected: Units,
+  earlier: ProofOnly<Int>,
+) -> Units {
   require rejected <= receipt.quantity
+  proved require is_grouped(commitments_of(deliveries))
+  proved require earlier >= 0, shares_out(deliveries, receipt.order, receipt.item, earlier)
+  claim shares_out(deliveries, receipt.order, receipt.item, earlier + receipt.quantity - rejected)
+  claim every at, delivery in deliveries {
+    delivery.commitment.is_of(receipt.order, receipt.item) or delivery == (old deliveries)[at]
+  }
+
   claim commitments_of(deliveries) == commitments_of(old deliveries)
   claim every id: Text {
     units_applied(deliveries, id) - units_applied(old deliveries, id)
@@ -156,7 +243,11 @@ fn apply(edit deliveries: [Delivery], receipt: Receipt, rejected: Units) -> Unit
   }
 
   var good: Units = receipt.quantity - rejected, bad = rejected
+  spec owed = commitments_of(deliveries)
+  spec arrived = earlier + good
+  proof full_come_first(deliveries, receipt, earlier)
   var at = first_open(deliveries, receipt)
+  proof full_promises_arrived(owed, receipt.order, receipt.item, at, earlier)
   while good + bad > 0 and is_for(deliveries, at, receipt) {
     // The promises have gained just the units that this receipt has given up.
     invariant every id: Text {
@@ -172,6 +263,22 @@ fn apply(edit deliveries: [Delivery], receipt: Receipt, rejected: Units) -> Unit
     invariant good <= receipt.quantity - rejected and bad <= rejected
     invariant bad == 0 or is_for(deliveries, at, receipt) or good + bad == receipt.quantity
 
+    invariant commitments_of(deliveries) == owed and 0 <= at <= deliveries.size
+    invariant every i in at..deliveries.size {
+      owed[i].goods() >= (receipt.order[..], receipt.item[..])
+    }
+
+    invariant every i, delivery in deliveries {
+      if i < at and owed[i].is_of(receipt.order, receipt.item) {
+        delivery.accepted == share_of(owed, i, arrived)
+      } else {
+        delivery == (old deliveries)[i]
+      }
+    }
+
+    invariant good
+      == max(arrived - max(earlier, units_owed(owed[..at], receipt.order, receipt.item)), 0)
+
     room = deliveries[at].missing()
     accepted = min(good, room)
 
@@ -184,12 +291,22 @@ fn apply(edit deliveries: [Delivery], receipt: Receipt, rejected: Units) -> Unit
     at += 1
   }
 
+  prove every i in at..owed.size {
+    units_owed(owed[..at], receipt.order, receipt.item)
+      <= units_owed(owed[..i], receipt.order, receipt.item)
+  }
+
   prove bad == 0 or (good == receipt.quantity - rejected and bad == rejected)
   good + bad
 }
 
 // Promises are filled in turn, so those for one order and item that are full come first.
 fn first_open(deliveries: [Delivery], receipt: Receipt) -> Int {
+  claim 0 <= result <= deliveries.size
+  claim if deliveries.is_partitioned(delivery => is_passed(delivery, receipt)) {
+    every at, delivery in deliveries { is_passed(delivery, receipt) == (at < result) }
+  }
+
   wanted = (receipt.order[..], receipt.item[..])
   deliveries.partition_point(delivery => {
     goods = delivery.commitment.goods()

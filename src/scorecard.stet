@@ -1,6 +1,9 @@
 // The library's entry point: `review` turns purchasing records into a scorecard for each supplier.
 import time { Date }
-import ./matching { Commitment, Delivery, Trace, accounts_for, keeps_defects, trace_receipts }
+import ./matching {
+  Commitment, Delivery, Trace, accounts_for, commitments_of, fills_in_turn, is_in_turn,
+  keeps_defects, trace_receipts,
+}
 import ./measures { Measures, Weights, average, measure }
 import ./rating {
   Hundredths, NextStep, Percent, Rating, Standards, Tally, full_points, is_right_step, rating_for,
@@ -52,6 +55,11 @@ pub fn review(loaded: Records, terms: Terms) -> Review {
     }
   }
 
+  claim if succeeds { is_in_turn(commitments_of(result.traced.deliveries)) }
+  claim if succeeds {
+    fills_in_turn(result.traced.deliveries, loaded.receipts, loaded.rejections)
+  }
+
   claim if succeeds {
     every card in result.scorecards { is_fair(card, result.traced.deliveries, terms) }
   }
@@ -61,9 +69,9 @@ pub fn review(loaded: Records, terms: Terms) -> Review {
   loaded.validate()
   owed = commitments(loaded.lines, loaded.promises, schedule.buyer_requests(loaded.changes))
   traced = trace_receipts(owed, loaded.receipts, loaded.rejections)
-  proof permutation_map(matching.commitments_of(traced.deliveries), owed, one => one.promise)
+  proof permutation_map(commitments_of(traced.deliveries), owed, one => one.promise)
   prove traced.deliveries.map(delivery => delivery.commitment.promise)
-    == matching.commitments_of(traced.deliveries).map(one => one.promise)
+    == commitments_of(traced.deliveries).map(one => one.promise)
   scorecards = score_suppliers(traced.deliveries, terms)
   Review { scorecards, traced, slips: schedule.slips(loaded.promises, loaded.changes) }
 }
