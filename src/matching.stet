@@ -109,6 +109,23 @@ pub spec fn good_arrived(
   })
 }
 
+// The same, of the receipts up to and including `day`.
+pub spec fn good_arrived_by(
+  day: Date,
+  receipts: [Receipt],
+  rejections: [Rejection],
+  order: Str,
+  item: Str,
+) -> Int {
+  receipts.sum(
+    receipt => if receipt.date <= day and receipt.order == order and receipt.item == item {
+      good_units(receipt, rejections)
+    } else {
+      0
+    }
+  )
+}
+
 pub spec fn units_owed(owed: [Commitment], order: Str, item: Str) -> Int {
   owed.sum(one => if one.is_of(order, item) { Int(one.promise.quantity) } else { 0 })
 }
@@ -146,6 +163,28 @@ pub spec fn fills_in_turn(
   }
 }
 
+pub spec fn punctual_units(delivery: Delivery) -> Int {
+  delivery.fills.sum(fill => if fill.receipt.date <= delivery.commitment.due.on_time_by {
+    Int(fill.accepted)
+  } else {
+    0
+  })
+}
+
+// A promise's punctual units are its share of the good units that had come by its due date.
+pub spec fn credits_punctual_units(
+  deliveries: [Delivery],
+  receipts: [Receipt],
+  rejections: [Rejection],
+) -> Bool {
+  every at, delivery in deliveries {
+    owed = delivery.commitment
+    arrived =
+      good_arrived_by(owed.due.on_time_by, receipts, rejections, owed.promise.order, owed.item)
+    punctual_units(delivery) == share_of(commitments_of(deliveries), at, arrived)
+  }
+}
+
 // Takes the receipts by date, and applies each to the open promises for its order and item,
 // starting with the one that's wanted first. The records have to be valid.
 pub fn trace_receipts(
@@ -159,6 +198,7 @@ pub fn trace_receipts(
   claim every receipt in receipts { keeps_defects(result.deliveries, receipt, rejections) }
   claim is_in_turn(commitments_of(result.deliveries))
   claim fills_in_turn(result.deliveries, receipts, rejections)
+  claim credits_punctual_units(result.deliveries, receipts, rejections)
 
   var rejected = Map<Text, Int>()
   for at, rejection in rejections {
@@ -192,6 +232,15 @@ pub fn trace_receipts(
 
     invariant commitments_of(deliveries) == owed
     invariant fills_in_turn(deliveries, in_turn[..at], rejections)
+    invariant credits_punctual_units(deliveries, in_turn[..at], rejections)
+
+    // The receipts are taken by date, so if this one is in time, then so were all before it.
+    prove every day: Date {
+      if receipt.date <= day {
+        good_arrived_by(day, in_turn[..at], rejections, receipt.order, receipt.item)
+          == good_arrived(in_turn[..at], rejections, receipt.order, receipt.item)
+      }
+    }
 
     spec earlier = good_arrived(in_turn[..at], rejections, receipt.order, receipt.item)
     prove 0
@@ -226,6 +275,7 @@ fn apply(
   }
 
   claim commitments_of(deliveries) == commitments_of(old deliveries)
+  claim every at, delivery in deliveries { gained_from(receipt, (old deliveries)[at], delivery) }
   claim every id: Text {
     units_applied(deliveries, id) - units_applied(old deliveries, id)
       == if receipt.receipt == id { receipt.quantity - result } else { 0 }
@@ -278,6 +328,10 @@ fn apply(
 
     invariant good
       == max(arrived - max(earlier, units_owed(owed[..at], receipt.order, receipt.item)), 0)
+
+    invariant every i, delivery in deliveries {
+      gained_from(receipt, (old deliveries)[i], delivery)
+    }
 
     room = deliveries[at].missing()
     accepted = min(good, room)
@@ -351,6 +405,8 @@ pub fn Delivery.rejected(self) -> Units { @fills.sum(fill => fill.rejected) }
 
 // The good units that arrived by the due date.
 pub fn Delivery.on_time(self) -> Units {
+  claim result == punctual_units(self)
+
   @fills.sum(fill => if fill.receipt.date <= @commitment.due.on_time_by {
     fill.accepted
   } else {

@@ -1,8 +1,8 @@
 // The library's entry point: `review` turns purchasing records into a scorecard for each supplier.
 import time { Date }
 import ./matching {
-  Commitment, Delivery, Trace, accounts_for, commitments_of, fills_in_turn, is_in_turn,
-  keeps_defects, trace_receipts,
+  Commitment, Delivery, Trace, accounts_for, commitments_of, credits_punctual_units, fills_in_turn,
+  is_in_turn, keeps_defects, trace_receipts,
 }
 import ./measures { Measures, Weights, average, measure }
 import ./rating {
@@ -58,6 +58,10 @@ pub fn review(loaded: Records, terms: Terms) -> Review {
   claim if succeeds { is_in_turn(commitments_of(result.traced.deliveries)) }
   claim if succeeds {
     fills_in_turn(result.traced.deliveries, loaded.receipts, loaded.rejections)
+  }
+
+  claim if succeeds {
+    credits_punctual_units(result.traced.deliveries, loaded.receipts, loaded.rejections)
   }
 
   claim if succeeds {

@@ -56,3 +56,13 @@ proof fn full_come_first(deliveries: [Delivery], receipt: Receipt, arrived: Int)
     ahead_grows(commitments_of(deliveries), receipt.order, receipt.item, earlier, later)
   }
 }
+
+// The good units that a promise gained are punctual if this receipt was.
+spec fn gained_from(receipt: Receipt, before: Delivery, after: Delivery) -> Bool {
+  punctual_units(after) - punctual_units(before)
+    == if receipt.date <= before.commitment.due.on_time_by {
+      after.accepted - before.accepted
+    } else {
+      0
+    }
+}
