@@ -185,6 +185,22 @@ pub spec fn credits_punctual_units(
   }
 }
 
+// Units are listed as unapplied only if no promise is still waiting for them.
+pub spec fn is_spare(receipt: Receipt, deliveries: [Delivery]) -> Bool {
+  every delivery in deliveries {
+    if delivery.commitment.is_of(receipt.order, receipt.item) {
+      delivery.accepted == delivery.commitment.promise.quantity
+    }
+  }
+}
+
+// The trace shows each receipt as it was loaded, with its own date, order and item.
+pub spec fn quotes_receipts(traced: Trace, receipts: [Receipt]) -> Bool {
+  (every delivery in traced.deliveries {
+    every fill in delivery.fills { receipts.has(fill.receipt) }
+  }) and every part in traced.unapplied { receipts.has(part.receipt) }
+}
+
 // Takes the receipts by date, and applies each to the open promises for its order and item,
 // starting with the one that's wanted first. The records have to be valid.
 pub fn trace_receipts(
@@ -195,6 +211,8 @@ pub fn trace_receipts(
   proved require receipts_fit(receipts), rejections_fit(rejections, receipts)
   claim is_permutation(commitments_of(result.deliveries), commitments)
   claim accounts_for(result, receipts)
+  claim quotes_receipts(result, receipts)
+  claim every part in result.unapplied { is_spare(part.receipt, result.deliveries) }
   claim every receipt in receipts { keeps_defects(result.deliveries, receipt, rejections) }
   claim is_in_turn(commitments_of(result.deliveries))
   claim fills_in_turn(result.deliveries, receipts, rejections)
@@ -228,6 +246,14 @@ pub fn trace_receipts(
     invariant every later in in_turn[at..] {
       units_applied(deliveries, later.receipt) == 0
         and applied_as_good(deliveries, later.receipt) == 0
+    }
+
+    invariant every delivery in deliveries {
+      every fill in delivery.fills { receipts.has(fill.receipt) }
+    }
+
+    invariant every part in unapplied {
+      receipts.has(part.receipt) and is_spare(part.receipt, deliveries)
     }
 
     invariant commitments_of(deliveries) == owed
@@ -281,6 +307,8 @@ fn apply(
       == if receipt.receipt == id { receipt.quantity - result } else { 0 }
   }
 
+  claim if result > 0 { is_spare(receipt, deliveries) }
+
   // Unless it's all left over, what's left is good.
   claim result == receipt.quantity or result <= receipt.quantity - rejected
   claim every id: Text {
@@ -332,6 +360,8 @@ fn apply(
     invariant every i, delivery in deliveries {
       gained_from(receipt, (old deliveries)[i], delivery)
     }
+
+    invariant if good > 0 or good + bad == receipt.quantity { is_spare(receipt, deliveries[..at]) }
 
     room = deliveries[at].missing()
     accepted = min(good, room)

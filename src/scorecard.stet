@@ -2,7 +2,7 @@
 import time { Date }
 import ./matching {
   Commitment, Delivery, Trace, accounts_for, commitments_of, credits_punctual_units, fills_in_turn,
-  is_in_turn, keeps_defects, trace_receipts,
+  is_in_turn, is_spare, keeps_defects, quotes_receipts, trace_receipts,
 }
 import ./measures { Measures, Weights, average, measure }
 import ./rating {
@@ -53,6 +53,11 @@ pub fn review(loaded: Records, terms: Terms) -> Review {
     every receipt in loaded.receipts {
       keeps_defects(result.traced.deliveries, receipt, loaded.rejections)
     }
+  }
+
+  claim if succeeds { quotes_receipts(result.traced, loaded.receipts) }
+  claim if succeeds {
+    every part in result.traced.unapplied { is_spare(part.receipt, result.traced.deliveries) }
   }
 
   claim if succeeds { is_in_turn(commitments_of(result.traced.deliveries)) }

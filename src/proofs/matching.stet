@@ -57,12 +57,11 @@ proof fn full_come_first(deliveries: [Delivery], receipt: Receipt, arrived: Int)
   }
 }
 
-// The good units that a promise gained are punctual if this receipt was.
+// A promise gained nothing but units of this receipt, and the good ones are punctual if it was.
 spec fn gained_from(receipt: Receipt, before: Delivery, after: Delivery) -> Bool {
-  punctual_units(after) - punctual_units(before)
-    == if receipt.date <= before.commitment.due.on_time_by {
-      after.accepted - before.accepted
-    } else {
-      0
-    }
+  gained = after.accepted - before.accepted
+  is_punctual = receipt.date <= before.commitment.due.on_time_by
+  gained >= 0
+    and punctual_units(after) - punctual_units(before) == (if is_punctual { gained } else { 0 })
+    and every fill in after.fills { fill.receipt == receipt or before.fills.has(fill) }
 }
