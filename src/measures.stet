@@ -1,5 +1,5 @@
 // Measures how complete, punctual and defect-free a delivery was, and weighs those into points.
-import ./matching { Delivery, Units }
+import ./matching { Delivery, Units, punctual_units }
 import ./rating { Hundredths, Percent, full_points }
 
 pub type Weight = Int where 0 <= it <= 100, "has to be from 0 to 100"
@@ -14,8 +14,29 @@ pub data Measures {
   defect_free: Percent,  // good units, of those that arrived
 }
 
+// A share in hundredths of a percent, rounded down.
+pub spec fn exact_share(part: Int, whole: Int) -> Int {
+  if whole <= 0 { 0 } else { part * 10_000 / whole }
+}
+
+// The points that the rules give a delivery.
+pub spec fn points_for(delivery: Delivery, weights: Weights) -> Int {
+  promised = delivery.commitment.promise.quantity
+  arrived = delivery.accepted + delivery.fills.sum(fill => fill.rejected)
+  weights.complete * exact_share(delivery.accepted, promised)
+    + weights.punctual * exact_share(punctual_units(delivery), promised)
+    + weights.defect_free * exact_share(delivery.accepted, arrived)
+}
+
 // If nothing arrived, all three are 0, so that shipping nothing never beats shipping something.
 pub fn measure(delivery: Delivery) -> Measures {
+  claim result.complete.units
+    == exact_share(delivery.accepted, delivery.commitment.promise.quantity)
+  claim result.punctual.units
+    == exact_share(punctual_units(delivery), delivery.commitment.promise.quantity)
+  claim result.defect_free.units
+    == exact_share(delivery.accepted, delivery.accepted + delivery.fills.sum(fill => fill.rejected))
+
   promised = delivery.commitment.promise.quantity
   Measures {
     complete: share(delivery.accepted, promised),
@@ -28,6 +49,7 @@ pub fn measure(delivery: Delivery) -> Measures {
 fn share(part: Units, whole: Units) -> Percent {
   require part <= whole
   claim (result == 100) == (part == whole and whole > 0)
+  claim result.units == exact_share(part, whole)
 
   if whole == 0 { return 0 }
   Hundredths.units(part.mul_div(10_000, whole, :floor) else panic("a share is at most 100%"))

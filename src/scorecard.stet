@@ -4,7 +4,7 @@ import ./matching {
   Commitment, Delivery, Trace, accounts_for, commitments_of, credits_punctual_units, fills_in_turn,
   is_in_turn, is_spare, keeps_defects, quotes_receipts, trace_receipts,
 }
-import ./measures { Measures, Weights, average, measure }
+import ./measures { Measures, Weights, average, measure, points_for }
 import ./rating {
   Hundredths, NextStep, Percent, Rating, Standards, Tally, full_points, is_right_step, rating_for,
 }
@@ -119,22 +119,24 @@ pub spec fn has_one_card_each(cards: [Scorecard], lines: [OrderLine]) -> Bool {
     }
 }
 
-// A card counts the supplier's deliveries in the period, and its rating and its way up are the ones
-// that its tally earns.
+// A card counts the supplier's deliveries in the period and adds up their points. Its rating and
+// its way up are the ones that those earn.
 pub spec fn is_fair(card: Scorecard, deliveries: [Delivery], terms: Terms) -> Bool {
-  count = count_due(deliveries, card.supplier, terms.period)
+  due = due_from(deliveries, card.supplier, terms.period)
+  count = due.size
   card.tally.deliveries == count
+    and card.tally.points == due.sum(delivery => points_for(delivery, terms.weights))
     and (card.rating is :unrated) == (count < terms.standards.minimum_deliveries)
     and card.rating == rating_for(terms.standards, count, card.tally.points)
     and is_right_step(terms.standards, card.tally, card.next_step)
 }
 
-pub spec fn count_due(deliveries: [Delivery], supplier: Str, period: Period) -> Int {
-  count_in(deliveries.filter(delivery => delivery.commitment.supplier == supplier), period)
+pub spec fn due_from(deliveries: [Delivery], supplier: Str, period: Period) -> [Delivery] {
+  wanted_in(deliveries.filter(delivery => delivery.commitment.supplier == supplier), period)
 }
 
-pub spec fn count_in(deliveries: [Delivery], period: Period) -> Int {
-  deliveries.count(delivery => period.first <= delivery.commitment.due.wanted_by <= period.last)
+pub spec fn wanted_in(deliveries: [Delivery], period: Period) -> [Delivery] {
+  deliveries.filter(delivery => period.first <= delivery.commitment.due.wanted_by <= period.last)
 }
 
 // However suppliers add, move or withdraw dates of their own, every scorecard stays the same.
@@ -189,7 +191,7 @@ fn score_suppliers(deliveries: [Delivery], terms: Terms) -> List<Scorecard> {
 }
 
 fn due_in(period: Period, deliveries: [Delivery]) -> List<Delivery> {
-  claim result.size == count_in(deliveries, period)
+  claim result == wanted_in(deliveries, period)
 
   deliveries.filter(delivery => period.first <= delivery.commitment.due.wanted_by <= period.last)
 }
@@ -205,6 +207,7 @@ fn Scorecard.place(self) -> (Bool, Int, Str) {
 
 fn score_supplier(supplier: Str, deliveries: [Delivery], terms: Terms) -> Scorecard {
   claim result.supplier == supplier and result.tally.deliveries == deliveries.size
+  claim result.tally.points == deliveries.sum(delivery => points_for(delivery, terms.weights))
   claim result.rating == rating_for(terms.standards, deliveries.size, result.tally.points)
   claim is_right_step(terms.standards, result.tally, result.next_step)
 
