@@ -328,3 +328,37 @@ test "the order of the rows doesn't matter" (owed: List<Owed>, trucks: List<Truc
 
   expect review(reversed, terms_with(2)) == review(loaded, terms_with(2))
 }
+
+// Adds orders to `loaded` that came whole, sound and on their day.
+fn with_perfect_deliveries(loaded: Records, supplier: Str, count: Int) -> Records {
+  var longer = copy loaded
+  for number in 0..count {
+    order = "perfect {number}"
+    longer.lines.push(ordered(3, order, supplier: supplier))
+    longer.promises.push(promised(3, last_day, order))
+    longer.receipts.push(received(order, 3, last_day, order))
+  }
+
+  longer
+}
+
+test "making the quoted perfect deliveries moves a supplier up, and one fewer doesn't" (
+  owed: List<Owed>,
+  trucks: List<Truck>,
+  minimum: Minimum,
+) {
+  loaded = records_of(owed, trucks)
+  for card in review(loaded, terms_with(minimum)).scorecards {
+    :perfect_deliveries(needed) = card.next_step else continue
+    for count in [needed - 1, needed] {
+      cards = review(
+        with_perfect_deliveries(loaded, card.supplier, count),
+        terms_with(minimum),
+      ).scorecards
+      later = cards.first_where(other => other.supplier == card.supplier)
+        else panic("it still has orders")
+      has_moved_up = later.rating != card.rating and later.rating is :approved | :preferred
+      expect has_moved_up == (count == needed)
+    }
+  }
+}

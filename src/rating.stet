@@ -35,6 +35,13 @@ pub type NextStep =
 // The average of the deliveries' scores. It's rounded down, so it never shows a threshold as met
 // when it isn't.
 pub fn Tally.score(self) -> Percent? {
+  claim (result is none) == (@deliveries == 0)
+  claim if result is some(score) {
+    score.units * @deliveries * full_points
+      <= @points * 10_000
+      < (score.units + 1) * @deliveries * full_points
+  }
+
   if @deliveries == 0 { return none }
   Hundredths.units(@points / (@deliveries * points_per_hundredth))
 }
@@ -54,10 +61,12 @@ pub spec fn moves_up(standards: Standards, tally: Tally, more: Int) -> Bool {
 }
 
 pub spec fn is_right_step(standards: Standards, tally: Tally, step: NextStep) -> Bool {
+  is_preferred = rating_for(standards, tally.deliveries, tally.points) is :preferred
   match step {
     :perfect_deliveries(needed) => needed >= 1
-      and every more: Size { moves_up(standards, tally, more) == (more >= needed) }
-    :at_top | :out_of_reach => every more: Size { not moves_up(standards, tally, more) }
+      and every more in 0..=Int.max_value() { moves_up(standards, tally, more) == (more >= needed) }
+    :at_top | :out_of_reach => (step is :at_top) == is_preferred
+      and every more in 0..=Int.max_value() { not moves_up(standards, tally, more) }
   }
 }
 
@@ -68,6 +77,17 @@ pub fn Standards.rate(self, tally: Tally) -> Rating {
   if tally.deliveries < @minimum_deliveries { return :unrated }
   if tally.shortfall(@preferred) <= 0 { return :preferred }
   if tally.shortfall(@approved) <= 0 { :approved } else { :probation }
+}
+
+// Nobody is shown a score that meets a threshold beside a rating that doesn't, or the reverse.
+pub proof fn score_agrees_with_rating(standards: Standards, tally: Tally) {
+  require tally.deliveries >= standards.minimum_deliveries
+
+  spec rated = rating_for(standards, tally.deliveries, tally.points)
+  claim if tally.score() returns some(score) {
+    (rated is :preferred) == (score >= standards.preferred)
+      and (rated is :probation) == (score < standards.approved)
+  }
 }
 
 pub fn Standards.next_step(self, tally: Tally) -> NextStep {
