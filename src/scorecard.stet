@@ -1,14 +1,17 @@
 // The library's entry point: `review` turns purchasing records into a scorecard for each supplier.
+part proofs/scorecard
+
 import time { Date }
 import ./matching {
-  Commitment, Delivery, Trace, accounts_for, commitments_of, credits_punctual_units, fills_in_turn,
-  is_in_turn, is_spare, keeps_defects, quotes_receipts, trace_receipts,
+  Commitment, Delivery, Trace, accounts_for, commitments_of, credits_punctual_units,
+  good_arrived_by, fills_in_turn, is_in_turn, is_spare, keeps_defects, punctual_units,
+  quotes_receipts, trace_receipts,
 }
 import ./measures { Measures, Weights, average, measure, points_for }
 import ./rating {
   Hundredths, NextStep, Percent, Rating, Standards, Tally, full_points, is_right_step, rating_for,
 }
-import ./records { OrderLine, Promise, PromiseId, Records, is_consistent }
+import ./records { DateChange, OrderLine, Promise, PromiseId, Records, is_consistent }
 import ./schedule { Request, is_right_due, requests_for }
 
 // Both days are included.
@@ -148,6 +151,65 @@ pub proof fn suppliers_dates_change_no_scorecard(before: Records, after: Records
   claim if review(before, terms) returns first {
     if review(after, terms) returns second { first.scorecards == second.scorecards }
   }
+}
+
+// A supplier that meets a date which the buyer asked for in time gets full marks for punctuality.
+pub proof fn meeting_a_postponed_date_is_punctual(
+  loaded: Records,
+  terms: Terms,
+  change: DateChange,
+) {
+  require loaded.changes.has(change), change.asked_by is :buyer
+
+  claim if review(loaded, terms) returns found {
+    every delivery in found.traced.deliveries {
+      if meets(change, delivery.commitment, commitments_of(found.traced.deliveries), loaded) {
+        punctual_units(delivery) == delivery.commitment.promise.quantity
+      }
+    }
+  }
+
+  if review(loaded, terms) returns found {
+    all = commitments_of(found.traced.deliveries)
+    prove every at, delivery in found.traced.deliveries {
+      if meets(change, delivery.commitment, all, loaded) {
+        punctual_units(delivery) == delivery.commitment.promise.quantity
+      }
+    } by {
+      request_is_allowed(loaded, delivery.commitment, change)
+      later_day_has_more(loaded, delivery.commitment, change.new_date)
+      those_ahead_are_wanted_no_later(all, at)
+    }
+  }
+}
+
+// The change was asked for in time, and the good units that had come by its date cover this promise
+// and those that are wanted no later.
+pub spec fn meets(
+  change: DateChange,
+  owed: Commitment,
+  all: [Commitment],
+  loaded: Records,
+) -> Bool {
+  change.promise_id() == owed.promise.id()
+    and change.asked_on <= owed.due.on_time_by
+    and arrived_for(owed, change.new_date, loaded) >= units_wanted_with(owed, all)
+}
+
+pub spec fn arrived_for(owed: Commitment, day: Date, loaded: Records) -> Int {
+  good_arrived_by(day, loaded.receipts, loaded.rejections, owed.promise.order, owed.item)
+}
+
+// The units of this promise's order and item that are wanted no later than it is, with its own.
+pub spec fn units_wanted_with(owed: Commitment, all: [Commitment]) -> Int {
+  all.sum(
+    other => if other.is_of(owed.promise.order, owed.item)
+        and other.due.wanted_by <= owed.due.wanted_by {
+      Int(other.promise.quantity)
+    } else {
+      0
+    }
+  )
 }
 
 fn commitments(lines: [OrderLine], promises: [Promise], requests: [Request]) -> List<Commitment> {

@@ -1,0 +1,26 @@
+// Why a supplier that meets a postponed date is punctual.
+part of scorecard
+
+proof fn later_day_has_more(loaded: Records, owed: Commitment, day: Date) {
+  require is_consistent(loaded), day <= owed.due.on_time_by
+  claim arrived_for(owed, day, loaded) <= arrived_for(owed, owed.due.on_time_by, loaded)
+}
+
+proof fn those_ahead_are_wanted_no_later(all: [Commitment], at: Int) {
+  require is_in_turn(all), 0 <= at < all.size
+  claim matching.units_owed(all[..at], all[at].promise.order, all[at].item)
+      + all[at].promise.quantity
+    <= units_wanted_with(all[at], all)
+
+  owed = all[at]
+  prove matching.units_owed(all[..at], owed.promise.order, owed.item)
+    == units_wanted_with(owed, all[..at])
+  prove units_wanted_with(owed, all[..at + 1]) <= units_wanted_with(owed, all)
+}
+
+proof fn request_is_allowed(loaded: Records, owed: Commitment, change: DateChange) {
+  require loaded.changes.has(change), change.asked_by is :buyer
+  require change.promise_id() == owed.promise.id(), change.asked_on <= owed.due.on_time_by
+  require is_right_due(owed.due, owed.promise.date, requests_for(loaded.changes, owed.promise.id()))
+  claim change.new_date <= owed.due.on_time_by
+}
