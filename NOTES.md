@@ -1,6 +1,10 @@
 # Notes
 
 ## Open questions about the spec
+- **Should a promise keep its punctual units if it's postponed after it came short?** Here it doesn't.
+  Say 9 of 10 come on their day, and we then put that promise off until after the next one. The 9 go
+  to the next promise, and the first is filled late. Keeping its turn would make the next promise
+  late instead. To spare both, a promise's turn would have to change with each receipt's date.
 - **What is a delivery?** Here it's one promise, a quantity for a date, that fell due in the period.
   So a supplier can't reach the minimum by splitting a shipment over many trucks, and can't stay
   unrated by shipping nothing.
@@ -28,6 +32,8 @@
 - A receipt that comes after the period still counts toward a delivery that was wanted in it.
 - A delivery for which nothing arrived scores 0 on all three measures.
 - A buyer's request for an earlier date changes nothing, even after a postponement.
+- A postponement that's asked for after the due date changes nothing, not even the period, if all that
+  was due of that order and item had come by that date.
 - A postponement that's asked for in time holds even if the supplier had already announced a slip.
 - A supplier's date is reported as a slip only if it's later than any date that was promised, or that
   the buyer had asked for by that day.

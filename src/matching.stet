@@ -3,7 +3,8 @@ part proofs/matching
 
 import time { Date }
 import ./records {
-  Promise, Quantity, Receipt, Rejection, receipts_fit, rejections_fit, units_rejected,
+  Promise, Quantity, Receipt, Rejection, receipts_fit, rejected_by_receipt, rejections_fit,
+  units_rejected,
 }
 import ./schedule { Due }
 
@@ -218,15 +219,7 @@ pub fn trace_receipts(
   claim fills_in_turn(result.deliveries, receipts, rejections)
   claim credits_punctual_units(result.deliveries, receipts, rejections)
 
-  var rejected = Map<Text, Int>()
-  for at, rejection in rejections {
-    invariant every id: Text {
-      (rejected.get(id) else 0) == units_rejected(rejections[..at], id)
-    }
-
-    rejected.get_or_insert(rejection.receipt, 0) += rejection.quantity
-  }
-
+  rejected = rejected_by_receipt(rejections)
   var deliveries = commitments
     .sorted_by(commitment => commitment.turn())
     .map(commitment => Delivery { commitment })

@@ -93,6 +93,16 @@ fn open_account(owed: Owed, installment: Int) -> Account {
   Account { owed, installment, deadline, wanted }
 }
 
+// Whether all that was due of its order and item had come by its deadline.
+fn Account.was_met(self, accounts: [Account], trucks: [Truck]) -> Bool {
+  goods = (@owed.order, @owed.line.item)
+  due = accounts.filter(
+    other => (other.owed.order, other.owed.line.item) == goods and other.deadline <= @deadline
+  )
+  came = trucks.filter(truck => (truck.order, truck.line.item) == goods and truck.day <= @deadline)
+  came.sum(truck => truck.quantity - truck.bad()) >= due.sum(other => other.owed.quantity)
+}
+
 fn Account.awaits(self, truck: Truck) -> Bool {
   @owed.order == truck.order and @owed.line.item == truck.line.item and @good < @owed.quantity
 }
@@ -130,6 +140,10 @@ data Dock { accounts: List<Account>, spares: List<Text> }
 
 fn run_dock(owed: [Owed], trucks: [Truck]) -> Dock {
   var accounts = List.filled_by(owed.size, at => open_account(owed[at], at))
+  for at in 0..accounts.size {
+    if accounts[at].was_met(accounts, trucks) { accounts[at].wanted = accounts[at].deadline }
+  }
+
   accounts.sort_by(account => (account.wanted, account.owed.line.number))
   var spares = List<Text>()
   for today in 1..=9 {
@@ -360,5 +374,19 @@ test "making the quoted perfect deliveries moves a supplier up, and one fewer do
       has_moved_up = later.rating != card.rating and later.rating is :approved | :preferred
       expect has_moved_up == (count == needed)
     }
+  }
+}
+
+test "a supplier that ships each promise on its due date loses no points" (owed: List<Owed>) {
+  trucks = owed.map(one => Truck {
+    order: one.order,
+    line: one.line,
+    quantity: one.quantity,
+    defects: 0,
+    day: open_account(one, 0).deadline,
+  })
+
+  for card in review(records_of(owed, trucks), terms_with(1)).scorecards {
+    expect card.tally.points == card.tally.deliveries * 1_000_000
   }
 }

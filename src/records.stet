@@ -151,6 +151,22 @@ pub spec fn units_rejected(rejections: [Rejection], id: Text) -> Int {
   rejections.sum(rejection => if rejection.receipt == id { Int(rejection.quantity) } else { 0 })
 }
 
+// The rejected units of each receipt that has any.
+pub fn rejected_by_receipt(rejections: [Rejection]) -> Map<Text, Int> {
+  claim every id: Text { (result.get(id) else 0) == units_rejected(rejections, id) }
+
+  var rejected = Map<Text, Int>()
+  for at, rejection in rejections {
+    invariant every id: Text {
+      (rejected.get(id) else 0) == units_rejected(rejections[..at], id)
+    }
+
+    rejected.get_or_insert(rejection.receipt, 0) += rejection.quantity
+  }
+
+  rejected
+}
+
 // Fails with the first Conflict that it finds.
 pub fn Records.validate(self) {
   claim succeeds == is_consistent(self)

@@ -2,6 +2,7 @@
 part proofs/scorecard
 
 import time { Date }
+import ./backlog { drop_needless_postponements, was_met }
 import ./matching {
   Commitment, Delivery, Trace, accounts_for, commitments_of, credits_punctual_units,
   good_arrived_by, fills_in_turn, is_in_turn, is_spare, keeps_defects, punctual_units,
@@ -12,7 +13,9 @@ import ./rating {
   Hundredths, NextStep, Percent, Rating, Standards, Tally, full_points, is_right_step, rating_for,
 }
 import ./records { DateChange, OrderLine, Promise, PromiseId, Records, is_consistent }
-import ./schedule { Request, is_right_due, requests_for }
+import ./schedule {
+  Request, allows_no_more, allows_what_was_asked, is_right_due, is_wanted_last, requests_for,
+}
 
 // Both days are included.
 pub data Period { first: Date, last: Date } where first <= last, "the period ends before it begins"
@@ -79,11 +82,30 @@ pub fn review(loaded: Records, terms: Terms) -> Review {
   claim if succeeds { has_one_card_each(result.scorecards, loaded.lines) }
 
   loaded.validate()
-  owed = commitments(loaded.lines, loaded.promises, schedule.buyer_requests(loaded.changes))
+  asked = commitments(loaded.lines, loaded.promises, schedule.buyer_requests(loaded.changes))
+  spec requested = asked
+  owed = drop_needless_postponements(asked, loaded.receipts, loaded.rejections)
+  prove owed.map(one => one.promise) == loaded.promises
+  prove every at, one in owed {
+    matches_line(one, loaded.lines) and has_right_dates(one, owed, loaded)
+  } by {
+    same_units_due(requested, owed, at)
+    prove is_right_due(
+      requested[at].due,
+      one.promise.date,
+      requests_for(loaded.changes, one.promise.id()),
+    )
+  }
+
   traced = trace_receipts(owed, loaded.receipts, loaded.rejections)
   proof permutation_map(commitments_of(traced.deliveries), owed, one => one.promise)
   prove traced.deliveries.map(delivery => delivery.commitment.promise)
     == commitments_of(traced.deliveries).map(one => one.promise)
+  prove every one in commitments_of(traced.deliveries) {
+    backlog.units_due_with(one, commitments_of(traced.deliveries))
+      == backlog.units_due_with(one, owed)
+  }
+
   scorecards = score_suppliers(traced.deliveries, terms)
   Review { scorecards, traced, slips: schedule.slips(loaded.promises, loaded.changes) }
 }
@@ -93,13 +115,19 @@ pub fn review(loaded: Records, terms: Terms) -> Review {
 pub spec fn follows_promises(deliveries: [Delivery], loaded: Records) -> Bool {
   is_permutation(deliveries.map(delivery => delivery.commitment.promise), loaded.promises)
     and every delivery in deliveries {
-      owed = delivery.commitment
-      matches_line(owed, loaded.lines)
-        and is_right_due(
-          owed.due,
-          owed.promise.date,
-          requests_for(loaded.changes, owed.promise.id()),
-        )
+      matches_line(delivery.commitment, loaded.lines)
+        and has_right_dates(delivery.commitment, commitments_of(deliveries), loaded)
+    }
+}
+
+pub spec fn has_right_dates(owed: Commitment, all: [Commitment], loaded: Records) -> Bool {
+  requests = requests_for(loaded.changes, owed.promise.id())
+  allows_what_was_asked(owed.due, owed.promise.date, requests)
+    and allows_no_more(owed.due, owed.promise.date, requests)
+    and if was_met(owed, all, loaded.receipts, loaded.rejections) {
+      owed.due.wanted_by == owed.due.on_time_by
+    } else {
+      is_wanted_last(owed.due, owed.promise.date, requests)
     }
 }
 

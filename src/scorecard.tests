@@ -53,6 +53,52 @@ test "a postponed promise doesn't take the receipt of one that's due before it" 
   expect only_card(loaded).tally == Tally { deliveries: 1, points: full_points }
 }
 
+// Ten bolts were promised for day 10, and `arrived` came then. Ten more were promised for day 20,
+// and came then. On day 15, the buyer postponed the first ten to day 30.
+fn postponed_afterward(arrived: records.Quantity) -> Records {
+  Records {
+    lines: [ordered(20)],
+    promises: [promised(10, 10), promised(10, 20, installment: 2)],
+    changes: [moved(:buyer, 15, 30)],
+    receipts: [received("R1", arrived, 10), received("R2", 10, 20)],
+  }
+}
+
+fn punctual_by_installment(loaded: Records) -> List<(Int, Int)> {
+  review(loaded, over_days(1, 92)).traced.deliveries
+    .map(delivery => (delivery.commitment.promise.installment, Int(delivery.on_time())))
+    .sorted()
+}
+
+test "postponing a promise that was already met changes nothing" {
+  loaded = postponed_afterward(10)
+  terms = over_days(1, each(10, 92))
+  expect punctual_by_installment(loaded) == [(1, 10), (2, 10)]
+  expect review(loaded, terms) == review(Records { ..loaded, changes: [] }, terms)
+}
+
+// NOTES.md asks whether the first installment should keep its punctual units.
+test "a promise that was short on its due date gives up its turn when it's postponed" {
+  rejected = Records {
+    ..postponed_afterward(10),
+    rejections: [records.Rejection { receipt: "R1", quantity: 1 }],
+  }
+
+  expect punctual_by_installment(each(postponed_afterward(9), rejected)) == [(1, 0), (2, 10)]
+}
+
+test "a late postponement is judged even if what's due is more than an Int holds" {
+  most = Int.max_value()
+  loaded = Records {
+    lines: [ordered(most), ordered(most, line: 2)],
+    promises: [promised(most, 10), promised(most, 10, line: 2)],
+    changes: [moved(:buyer, 15, 99)],
+    receipts: [received("R1", most, 10)],
+  }
+
+  expect only_card(loaded).tally == Tally { deliveries: 1, points: full_points }
+}
+
 test "splitting a shipment doesn't help to reach the minimum" {
   loaded = Records { ..came_late(), receipts: [received("R1", 5, 9), received("R2", 5, 10)] }
   card = only_card(loaded, over_days(1, 92, minimum: 2))

@@ -23,28 +23,33 @@ def run(*options):
 
 
 # Each promise is for ten bolts. The buyer postpones it to the 15th, and the supplier slips it to the
-# 20th. Half of all the bolts come on each of those days.
-def check(order_of, supplier_of, suppliers):
+# 20th. Half of all the bolts come on each of those days. If the buyer asks after the 10th, none of
+# them is punctual.
+def check(order_of, supplier_of, suppliers, asked_on):
     each = range(COUNT)
     write("lines", "order,line,supplier,item,quantity",
           (f"{order_of(n)},{n},{supplier_of(n)},bolt,10" for n in each))
     write("promises", "order,line,installment,quantity,date",
           (f"{order_of(n)},{n},1,10,2026-10-10" for n in each))
     write("changes", "order,line,installment,asked_by,asked_on,new_date",
-          (f"{order_of(n)},{n},1,{party},2026-10-01,2026-10-{day}"
+          (f"{order_of(n)},{n},1,{party},2026-10-{asked_on:02},2026-10-{day}"
            for n in each for party, day in [("buyer", 15), ("supplier", 20)]))
     write("receipts", "receipt,date,order,item,quantity",
           (f"R{n}-{day},2026-10-{day},{order_of(n)},bolt,5" for n in each for day in [15, 20]))
     write("rejections", "receipt,quantity", [])
 
     rows = [line.split()[1:] for line in run().splitlines()[3:3 + suppliers]]
-    expected = ["approved", str(COUNT // suppliers), "80.00", "100.00%", "50.00%", "100.00%",
-                f"{3 * COUNT // suppliers:,}", "perfect", "deliveries"]
-    assert rows == [expected] * suppliers, rows[0]
+    count = COUNT // suppliers
+    if asked_on <= 10:
+        expected = f"approved {count} 80.00 100.00% 50.00% 100.00% {3 * count:,} perfect deliveries"
+    else:
+        expected = f"on probation {count} 60.00 100.00% 0.00% 100.00% {count:,} perfect deliveries"
+    assert rows == [expected.split()] * suppliers, rows[0]
 
     traced = csv.DictReader(io.StringIO(run("--trace")))
     assert sum(int(row["accepted"]) for row in traced) == 10 * COUNT
 
 
-check(lambda n: f"PO-{n}", lambda n: f"S{n % SUPPLIERS}", SUPPLIERS)
-check(lambda n: "PO-1", lambda n: "S", 1)
+for asked_on in [1, 11]:
+    check(lambda n: f"PO-{n}", lambda n: f"S{n % SUPPLIERS}", SUPPLIERS, asked_on)
+    check(lambda n: "PO-1", lambda n: "S", 1, asked_on)

@@ -21,6 +21,22 @@ proof fn those_ahead_are_wanted_no_later(all: [Commitment], at: Int) {
 proof fn request_is_allowed(loaded: Records, owed: Commitment, change: DateChange) {
   require loaded.changes.has(change), change.asked_by is :buyer
   require change.promise_id() == owed.promise.id(), change.asked_on <= owed.due.on_time_by
-  require is_right_due(owed.due, owed.promise.date, requests_for(loaded.changes, owed.promise.id()))
+  require allows_what_was_asked(
+    owed.due,
+    owed.promise.date,
+    requests_for(loaded.changes, owed.promise.id()),
+  )
   claim change.new_date <= owed.due.on_time_by
+}
+
+// What fell due doesn't depend on when it's wanted.
+proof fn same_units_due(before: [Commitment], after: [Commitment], at: Int) {
+  require before.size == after.size, 0 <= at < after.size
+  require every i, one in after {
+    one.promise == before[i].promise
+      and one.item == before[i].item
+      and one.due.on_time_by == before[i].due.on_time_by
+  }
+
+  claim backlog.units_due_with(after[at], after) == backlog.units_due_with(before[at], before)
 }
