@@ -181,6 +181,40 @@ pub proof fn suppliers_dates_change_no_scorecard(before: Records, after: Records
   }
 }
 
+// Whatever the buyer asked for, and whenever, a supplier that had delivered all that was due of an
+// order and item isn't marked late.
+pub proof fn a_promise_that_was_met_is_punctual(loaded: Records, terms: Terms) {
+  claim if review(loaded, terms) returns found {
+    every delivery in found.traced.deliveries {
+      if was_met(
+        delivery.commitment,
+        commitments_of(found.traced.deliveries),
+        loaded.receipts,
+        loaded.rejections,
+      ) {
+        punctual_units(delivery) == delivery.commitment.promise.quantity
+      }
+    }
+  }
+
+  if review(loaded, terms) returns found {
+    all = commitments_of(found.traced.deliveries)
+    prove every one in all { one.due.on_time_by <= one.due.wanted_by } by {
+      due_before_wanted(one, all, loaded)
+    }
+
+    prove every at, delivery in found.traced.deliveries {
+      if was_met(delivery.commitment, all, loaded.receipts, loaded.rejections) {
+        punctual_units(delivery) == delivery.commitment.promise.quantity
+      }
+    } by {
+      prove units_wanted_with(delivery.commitment, all)
+        <= backlog.units_due_with(delivery.commitment, all)
+      those_ahead_are_wanted_no_later(all, at)
+    }
+  }
+}
+
 // A supplier that meets a date which the buyer asked for in time gets full marks for punctuality.
 pub proof fn meeting_a_postponed_date_is_punctual(
   loaded: Records,

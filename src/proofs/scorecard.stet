@@ -40,3 +40,14 @@ proof fn same_units_due(before: [Commitment], after: [Commitment], at: Int) {
 
   claim backlog.units_due_with(after[at], after) == backlog.units_due_with(before[at], before)
 }
+
+proof fn due_before_wanted(owed: Commitment, all: [Commitment], loaded: Records) {
+  require has_right_dates(owed, all, loaded)
+  claim owed.due.on_time_by <= owed.due.wanted_by
+
+  day = owed.due.wanted_by
+  requests = requests_for(loaded.changes, owed.promise.id())
+  prove if owed.promise.date <= day < owed.due.on_time_by {
+    any request in requests { day < request.new_date }
+  }
+}
