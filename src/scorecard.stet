@@ -90,11 +90,6 @@ pub fn review(loaded: Records, terms: Terms) -> Review {
     matches_line(one, loaded.lines) and has_right_dates(one, owed, loaded)
   } by {
     same_units_due(requested, owed, at)
-    prove is_right_due(
-      requested[at].due,
-      one.promise.date,
-      requests_for(loaded.changes, one.promise.id()),
-    )
   }
 
   traced = trace_receipts(owed, loaded.receipts, loaded.rejections)
@@ -208,8 +203,6 @@ pub proof fn a_promise_that_was_met_is_punctual(loaded: Records, terms: Terms) {
         punctual_units(delivery) == delivery.commitment.promise.quantity
       }
     } by {
-      prove units_wanted_with(delivery.commitment, all)
-        <= backlog.units_due_with(delivery.commitment, all)
       those_ahead_are_wanted_no_later(all, at)
     }
   }

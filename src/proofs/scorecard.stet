@@ -11,11 +11,6 @@ proof fn those_ahead_are_wanted_no_later(all: [Commitment], at: Int) {
   claim matching.units_owed(all[..at], all[at].promise.order, all[at].item)
       + all[at].promise.quantity
     <= units_wanted_with(all[at], all)
-
-  owed = all[at]
-  prove matching.units_owed(all[..at], owed.promise.order, owed.item)
-    == units_wanted_with(owed, all[..at])
-  prove units_wanted_with(owed, all[..at + 1]) <= units_wanted_with(owed, all)
 }
 
 proof fn request_is_allowed(loaded: Records, owed: Commitment, change: DateChange) {
@@ -44,10 +39,4 @@ proof fn same_units_due(before: [Commitment], after: [Commitment], at: Int) {
 proof fn due_before_wanted(owed: Commitment, all: [Commitment], loaded: Records) {
   require has_right_dates(owed, all, loaded)
   claim owed.due.on_time_by <= owed.due.wanted_by
-
-  day = owed.due.wanted_by
-  requests = requests_for(loaded.changes, owed.promise.id())
-  prove if owed.promise.date <= day < owed.due.on_time_by {
-    any request in requests { day < request.new_date }
-  }
 }
