@@ -1,5 +1,5 @@
 // Applies receipts to the promises that they fulfill.
-part proofs/matching
+part rules/matching, proofs/matching
 
 import time { Date }
 import ./records {
@@ -39,169 +39,6 @@ pub data Unapplied { receipt: Receipt, units: Quantity, reason: Reason }
 // Where every received unit went. The deliveries are sorted by order, item and due date.
 pub data Trace { deliveries: List<Delivery>, unapplied: List<Unapplied> }
 
-pub spec fn commitments_of(deliveries: [Delivery]) -> [Commitment] {
-  deliveries.map(delivery => delivery.commitment)
-}
-
-pub spec fn units_applied(deliveries: [Delivery], id: Text) -> Int {
-  deliveries.sum(delivery => units_in(delivery.fills, id))
-}
-
-pub spec fn units_in(fills: [Fill], id: Text) -> Int {
-  fills.sum(fill => if fill.receipt.receipt == id { fill.accepted + fill.rejected } else { 0 })
-}
-
-pub spec fn units_unapplied(unapplied: [Unapplied], id: Text) -> Int {
-  unapplied.sum(part => if part.receipt.receipt == id { Int(part.units) } else { 0 })
-}
-
-pub spec fn units_received(receipts: [Receipt], id: Text) -> Int {
-  receipts.sum(receipt => if receipt.receipt == id { Int(receipt.quantity) } else { 0 })
-}
-
-// Each receipt's units are all accounted for, and none of them twice.
-pub spec fn accounts_for(traced: Trace, receipts: [Receipt]) -> Bool {
-  every id: Text {
-    units_applied(traced.deliveries, id) + units_unapplied(traced.unapplied, id)
-      == units_received(receipts, id)
-  }
-}
-
-pub spec fn applied_as_good(deliveries: [Delivery], id: Text) -> Int {
-  deliveries.sum(delivery => good_in(delivery.fills, id))
-}
-
-pub spec fn good_in(fills: [Fill], id: Text) -> Int {
-  fills.sum(fill => if fill.receipt.receipt == id { Int(fill.accepted) } else { 0 })
-}
-
-pub spec fn good_units(receipt: Receipt, rejections: [Rejection]) -> Int {
-  receipt.quantity - units_rejected(rejections, receipt.receipt)
-}
-
-// No rejected unit is credited as a good one. If any of the receipt was applied, then all of its
-// rejected units count as defects, and none of its good ones does.
-pub spec fn keeps_defects(
-  deliveries: [Delivery],
-  receipt: Receipt,
-  rejections: [Rejection],
-) -> Bool {
-  applied = units_applied(deliveries, receipt.receipt)
-  good = applied_as_good(deliveries, receipt.receipt)
-  good <= good_units(receipt, rejections)
-    and applied - good == if applied == 0 { 0 } else { units_rejected(rejections, receipt.receipt) }
-}
-
-pub spec fn Commitment.is_of(self, order: Str, item: Str) -> Bool {
-  @promise.order == order and @item == item
-}
-
-// The good units of an order and item that these receipts brought.
-pub spec fn good_arrived(
-  receipts: [Receipt],
-  rejections: [Rejection],
-  order: Str,
-  item: Str,
-) -> Int {
-  receipts.sum(receipt => if receipt.order == order and receipt.item == item {
-    good_units(receipt, rejections)
-  } else {
-    0
-  })
-}
-
-// The same, of the receipts up to and including `day`.
-pub spec fn good_arrived_by(
-  day: Date,
-  receipts: [Receipt],
-  rejections: [Rejection],
-  order: Str,
-  item: Str,
-) -> Int {
-  receipts.sum(
-    receipt => if receipt.date <= day and receipt.order == order and receipt.item == item {
-      good_units(receipt, rejections)
-    } else {
-      0
-    }
-  )
-}
-
-pub spec fn units_owed(owed: [Commitment], order: Str, item: Str) -> Int {
-  owed.sum(one => if one.is_of(order, item) { Int(one.promise.quantity) } else { 0 })
-}
-
-// Of `arrived` good units of its order and item, the promise at `at` gets what those before it
-// leave.
-pub spec fn share_of(owed: [Commitment], at: Int, arrived: Int) -> Int {
-  one = owed.get(at) else return 0
-  ahead = units_owed(owed[..at], one.promise.order, one.item)
-  min(max(arrived - ahead, 0), one.promise.quantity)
-}
-
-// Of two promises for the same order and item, the one that's wanted first comes first.
-pub spec fn is_in_turn(owed: [Commitment]) -> Bool {
-  every at, later in owed {
-    every earlier in owed[..at] {
-      if earlier.is_of(later.promise.order, later.item) {
-        (earlier.due.wanted_by, earlier.promise.line, earlier.promise.installment)
-          <= (later.due.wanted_by, later.promise.line, later.promise.installment)
-      }
-    }
-  }
-}
-
-// Each promise has its share of all the good units that came.
-pub spec fn fills_in_turn(
-  deliveries: [Delivery],
-  receipts: [Receipt],
-  rejections: [Rejection],
-) -> Bool {
-  every at, delivery in deliveries {
-    owed = delivery.commitment
-    arrived = good_arrived(receipts, rejections, owed.promise.order, owed.item)
-    delivery.accepted == share_of(commitments_of(deliveries), at, arrived)
-  }
-}
-
-pub spec fn punctual_units(delivery: Delivery) -> Int {
-  delivery.fills.sum(fill => if fill.receipt.date <= delivery.commitment.due.on_time_by {
-    Int(fill.accepted)
-  } else {
-    0
-  })
-}
-
-// A promise's punctual units are its share of the good units that had come by its due date.
-pub spec fn credits_punctual_units(
-  deliveries: [Delivery],
-  receipts: [Receipt],
-  rejections: [Rejection],
-) -> Bool {
-  every at, delivery in deliveries {
-    owed = delivery.commitment
-    arrived =
-      good_arrived_by(owed.due.on_time_by, receipts, rejections, owed.promise.order, owed.item)
-    punctual_units(delivery) == share_of(commitments_of(deliveries), at, arrived)
-  }
-}
-
-// Units are listed as unapplied only if no promise is still waiting for them.
-pub spec fn is_spare(receipt: Receipt, deliveries: [Delivery]) -> Bool {
-  every delivery in deliveries {
-    if delivery.commitment.is_of(receipt.order, receipt.item) {
-      delivery.accepted == delivery.commitment.promise.quantity
-    }
-  }
-}
-
-// The trace shows each receipt as it was loaded, with its own date, order and item.
-pub spec fn quotes_receipts(traced: Trace, receipts: [Receipt]) -> Bool {
-  (every delivery in traced.deliveries {
-    every fill in delivery.fills { receipts.has(fill.receipt) }
-  }) and every part in traced.unapplied { receipts.has(part.receipt) }
-}
-
 // Takes the receipts by date, and applies each to the open promises for its order and item,
 // starting with the one that's wanted first. The records have to be valid.
 pub fn trace_receipts(
@@ -235,6 +72,7 @@ pub fn trace_receipts(
         == units_received(in_turn[..at], id)
     }
 
+    // No two receipts have the same id, so each one's units are applied in its own turn alone.
     invariant every done in in_turn[..at] { keeps_defects(deliveries, done, rejections) }
     invariant every later in in_turn[at..] {
       units_applied(deliveries, later.receipt) == 0
@@ -331,9 +169,11 @@ fn apply(
         == if receipt.receipt == id { receipt.quantity - rejected - good } else { 0 }
     }
 
+    // Once a promise has taken anything, no rejected unit gets past the last one.
     invariant good <= receipt.quantity - rejected and bad <= rejected
     invariant bad == 0 or is_for(deliveries, at, receipt) or good + bad == receipt.quantity
 
+    // The promises before `at` have their new shares, and the rest are as they were.
     invariant commitments_of(deliveries) == owed and 0 <= at <= deliveries.size
     invariant every i in at..deliveries.size {
       owed[i].goods() >= (receipt.order[..], receipt.item[..])

@@ -1,5 +1,5 @@
 // The library's entry point: `review` turns purchasing records into a scorecard for each supplier.
-part proofs/scorecard
+part rules/scorecard, proofs/scorecard
 
 import time { Date }
 import ./backlog { drop_needless_postponements, was_met }
@@ -54,6 +54,8 @@ pub data Review {
 pub fn review(loaded: Records, terms: Terms) -> Review {
   claim succeeds == is_consistent(loaded)
   claim if succeeds { follows_promises(result.traced.deliveries, loaded) }
+
+  // Every unit is accounted for once, as good, rejected or spare.
   claim if succeeds { accounts_for(result.traced, loaded.receipts) }
   claim if succeeds {
     every receipt in loaded.receipts {
@@ -66,6 +68,7 @@ pub fn review(loaded: Records, terms: Terms) -> Review {
     every part in result.traced.unapplied { is_spare(part.receipt, result.traced.deliveries) }
   }
 
+  // Good units go to the promise that's wanted first, and are punctual if they came by its date.
   claim if succeeds { is_in_turn(commitments_of(result.traced.deliveries)) }
   claim if succeeds {
     fills_in_turn(result.traced.deliveries, loaded.receipts, loaded.rejections)
@@ -75,6 +78,7 @@ pub fn review(loaded: Records, terms: Terms) -> Review {
     credits_punctual_units(result.traced.deliveries, loaded.receipts, loaded.rejections)
   }
 
+  // Each supplier has one card, which follows from its own deliveries.
   claim if succeeds {
     every card in result.scorecards { is_fair(card, result.traced.deliveries, terms) }
   }
@@ -103,168 +107,6 @@ pub fn review(loaded: Records, terms: Terms) -> Review {
 
   scorecards = score_suppliers(traced.deliveries, terms)
   Review { scorecards, traced, slips: schedule.slips(loaded.promises, loaded.changes) }
-}
-
-// Each promise that was loaded is one delivery, with its order line's supplier and item, and the
-// dates that follow from the buyer's requests for it.
-pub spec fn follows_promises(deliveries: [Delivery], loaded: Records) -> Bool {
-  is_permutation(deliveries.map(delivery => delivery.commitment.promise), loaded.promises)
-    and every delivery in deliveries {
-      matches_line(delivery.commitment, loaded.lines)
-        and has_right_dates(delivery.commitment, commitments_of(deliveries), loaded)
-    }
-}
-
-pub spec fn has_right_dates(owed: Commitment, all: [Commitment], loaded: Records) -> Bool {
-  requests = requests_for(loaded.changes, owed.promise.id())
-  allows_what_was_asked(owed.due, owed.promise.date, requests)
-    and allows_no_more(owed.due, owed.promise.date, requests)
-    and if was_met(owed, all, loaded.receipts, loaded.rejections) {
-      owed.due.wanted_by == owed.due.on_time_by
-    } else {
-      is_wanted_last(owed.due, owed.promise.date, requests)
-    }
-}
-
-pub spec fn matches_line(owed: Commitment, lines: [OrderLine]) -> Bool {
-  any line in lines {
-    line.id() == owed.promise.line_id()
-      and line.supplier == owed.supplier
-      and line.item == owed.item
-  }
-}
-
-// Every supplier that has an order line has exactly one card, and nobody else has any.
-pub spec fn has_one_card_each(cards: [Scorecard], lines: [OrderLine]) -> Bool {
-  cards.all_distinct(card => card.supplier)
-    and (every line in lines {
-      any card in cards { card.supplier == line.supplier }
-    })
-    and every card in cards {
-      any line in lines { line.supplier == card.supplier }
-    }
-}
-
-// A card counts the supplier's deliveries in the period and adds up their points. Its rating and
-// its way up are the ones that those earn.
-pub spec fn is_fair(card: Scorecard, deliveries: [Delivery], terms: Terms) -> Bool {
-  due = due_from(deliveries, card.supplier, terms.period)
-  count = due.size
-  card.tally.deliveries == count
-    and card.tally.points == due.sum(delivery => points_for(delivery, terms.weights))
-    and (card.rating is :unrated) == (count < terms.standards.minimum_deliveries)
-    and card.rating == rating_for(terms.standards, count, card.tally.points)
-    and is_right_step(terms.standards, card.tally, card.next_step)
-}
-
-pub spec fn due_from(deliveries: [Delivery], supplier: Str, period: Period) -> [Delivery] {
-  wanted_in(deliveries.filter(delivery => delivery.commitment.supplier == supplier), period)
-}
-
-pub spec fn wanted_in(deliveries: [Delivery], period: Period) -> [Delivery] {
-  deliveries.filter(delivery => period.first <= delivery.commitment.due.wanted_by <= period.last)
-}
-
-// However suppliers add, move or withdraw dates of their own, every scorecard stays the same.
-pub proof fn suppliers_dates_change_no_scorecard(before: Records, after: Records, terms: Terms) {
-  require after == Records { ..before, changes: after.changes }
-  require after.changes.filter(change => change.asked_by is :buyer)
-    == before.changes.filter(change => change.asked_by is :buyer)
-
-  claim if review(before, terms) returns first {
-    if review(after, terms) returns second { first.scorecards == second.scorecards }
-  }
-}
-
-// Whatever the buyer asked for, and whenever, a supplier that had delivered all that was due of an
-// order and item isn't marked late.
-pub proof fn a_promise_that_was_met_is_punctual(loaded: Records, terms: Terms) {
-  claim if review(loaded, terms) returns found {
-    every delivery in found.traced.deliveries {
-      if was_met(
-        delivery.commitment,
-        commitments_of(found.traced.deliveries),
-        loaded.receipts,
-        loaded.rejections,
-      ) {
-        punctual_units(delivery) == delivery.commitment.promise.quantity
-      }
-    }
-  }
-
-  if review(loaded, terms) returns found {
-    all = commitments_of(found.traced.deliveries)
-    prove every one in all { one.due.on_time_by <= one.due.wanted_by } by {
-      due_before_wanted(one, all, loaded)
-    }
-
-    prove every at, delivery in found.traced.deliveries {
-      if was_met(delivery.commitment, all, loaded.receipts, loaded.rejections) {
-        punctual_units(delivery) == delivery.commitment.promise.quantity
-      }
-    } by {
-      those_ahead_are_wanted_no_later(all, at)
-    }
-  }
-}
-
-// A supplier that meets a date which the buyer asked for in time gets full marks for punctuality.
-pub proof fn meeting_a_postponed_date_is_punctual(
-  loaded: Records,
-  terms: Terms,
-  change: DateChange,
-) {
-  require loaded.changes.has(change), change.asked_by is :buyer
-
-  claim if review(loaded, terms) returns found {
-    every delivery in found.traced.deliveries {
-      if meets(change, delivery.commitment, commitments_of(found.traced.deliveries), loaded) {
-        punctual_units(delivery) == delivery.commitment.promise.quantity
-      }
-    }
-  }
-
-  if review(loaded, terms) returns found {
-    all = commitments_of(found.traced.deliveries)
-    prove every at, delivery in found.traced.deliveries {
-      if meets(change, delivery.commitment, all, loaded) {
-        punctual_units(delivery) == delivery.commitment.promise.quantity
-      }
-    } by {
-      request_is_allowed(loaded, delivery.commitment, change)
-      later_day_has_more(loaded, delivery.commitment, change.new_date)
-      those_ahead_are_wanted_no_later(all, at)
-    }
-  }
-}
-
-// The change was asked for in time, and the good units that had come by its date cover this promise
-// and those that are wanted no later.
-pub spec fn meets(
-  change: DateChange,
-  owed: Commitment,
-  all: [Commitment],
-  loaded: Records,
-) -> Bool {
-  change.promise_id() == owed.promise.id()
-    and change.asked_on <= owed.due.on_time_by
-    and arrived_for(owed, change.new_date, loaded) >= units_wanted_with(owed, all)
-}
-
-pub spec fn arrived_for(owed: Commitment, day: Date, loaded: Records) -> Int {
-  good_arrived_by(day, loaded.receipts, loaded.rejections, owed.promise.order, owed.item)
-}
-
-// The units of this promise's order and item that are wanted no later than it is, with its own.
-pub spec fn units_wanted_with(owed: Commitment, all: [Commitment]) -> Int {
-  all.sum(
-    other => if other.is_of(owed.promise.order, owed.item)
-        and other.due.wanted_by <= owed.due.wanted_by {
-      Int(other.promise.quantity)
-    } else {
-      0
-    }
-  )
 }
 
 fn commitments(lines: [OrderLine], promises: [Promise], requests: [Request]) -> List<Commitment> {

@@ -1,4 +1,4 @@
-// Why a supplier that meets a postponed date is punctual.
+// Lemmas about a review's due dates, and why a supplier that meets them is punctual.
 part of scorecard
 
 proof fn later_day_has_more(loaded: Records, owed: Commitment, day: Date) {
