@@ -66,6 +66,16 @@ pub fn DateChange.promise_id(self) -> PromiseId {
   PromiseId { order: @order, line: @line, installment: @installment }
 }
 
+// The code and its claims both match records by these ids, so a slip in one would be in both.
+pub proof fn ids_match_by_every_field(line: OrderLine, promise: Promise, change: DateChange) {
+  claim (line.id() == promise.line_id())
+    == (line.order == promise.order and line.line == promise.line)
+  claim (promise.id() == change.promise_id())
+    == (promise.order == change.order
+      and promise.line == change.line
+      and promise.installment == change.installment)
+}
+
 // A way in which records contradict each other, so that any rating from them would be a guess.
 pub type Conflict =
   | repeated_line(LineId)
