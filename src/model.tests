@@ -6,6 +6,7 @@ import ./matching { Delivery }
 import ./measures { Weights }
 import ./rating { Standards }
 import ./records { DateChange, Party, PromiseId, Records, Rejection }
+import ./report
 import ./scorecard { Period, Scorecard, Terms, review }
 
 // There are few of everything, so that records often overlap and dates often tie.
@@ -389,4 +390,22 @@ test "a supplier that ships each promise on its due date loses no points" (owed:
   for card in review(records_of(owed, trucks), terms_with(1)).scorecards {
     expect card.tally.points == card.tally.deliveries * 1_000_000
   }
+}
+
+test "the printed trace shows every unit that was received" (
+  owed: List<Owed>,
+  trucks: List<Truck>,
+) {
+  loaded = records_of(owed, trucks)
+  printed = report.trace_table(review(loaded, terms_with(1)).traced)
+  var shown = Map<Text, Int>()
+  for row in printed.lines()[1..] {
+    cells = row.split(',').list()
+    for cell in cells[7..] {
+      shown.get_or_insert(cells[0], 0) += cell.to_int()
+        else panic("the last three cells are counts")
+    }
+  }
+
+  expect shown == Map.of(loaded.receipts, one => (Text(one.receipt), Int(one.quantity)))
 }

@@ -1,0 +1,42 @@
+import ./helpers { day, moved, ordered, promised, received }
+import ./records { Records, Rejection }
+import ./scorecard { Terms }
+
+fn quarter() -> Period { Period { first: day(1), last: day(92) } }
+
+// The first receipt is all rejected, and its replacement comes late and with spares, after the
+// buyer has put it off. The last receipt is for an item that nobody ordered.
+fn troubled() -> Review {
+  loaded = Records {
+    lines: [ordered(10)],
+    promises: [promised(10, 10)],
+    changes: [moved(:buyer, 15, 20)],
+    receipts: [received("R1", 4, 10), received("R2", 12, 20), received("R3", 5, 21, item: "cog")],
+    rejections: [Rejection { receipt: "R1", quantity: 4 }],
+  }
+
+  scorecard.review(loaded, Terms { period: quarter() })
+}
+
+test "the trace has a row for every part of a receipt, with the date that it was judged by" {
+  expect trace_table(troubled().traced).lines()[1..] == [
+    "R1,2026-10-10,A,bolt,1,1,2026-10-10,0,4,0",
+    "R2,2026-10-20,A,bolt,1,1,2026-10-10,10,0,0",
+    "R2,2026-10-20,A,bolt,,,,0,0,2",
+    "R3,2026-10-21,A,cog,,,,0,0,5",
+  ]
+}
+
+test "the report lists all the unapplied units, and mentions more orders only if there are any" {
+  expect scorecards(troubled(), quarter(), worst: 1).lines()[5..] == [
+    "Orders that hurt Acme most",
+    "  A cost 48.57 of the score",
+    "    line 1/1, 10 x bolt due 2026-10-10: 10 late, 4 rejected",
+    "      the buyer postponed it to 2026-10-20 after its due date had passed",
+    "",
+    "Units that went to no order line",
+    "Receipt  Date        Order  Item  Units  Why",
+    "R2       2026-10-20  A      bolt      2  more than was ordered",
+    "R3       2026-10-21  A      cog       5  no line has that order and item",
+  ]
+}
