@@ -25,6 +25,8 @@
 4. A supplier isn't marked late for a delay that we asked for in time.
 5. A supplier with fewer deliveries than the minimum is left unrated, and every other is rated.
 6. The number of perfect deliveries that we quote is enough to move up, and one fewer isn't.
+7. A supplier that had delivered all that was due of an order and item by a promise's due date isn't
+   marked late for that promise, whatever we asked for afterward.
 
 ## Other rules
 - Every delivery weighs the same, whatever its size, since there are no prices.
@@ -52,5 +54,6 @@
 - Names and ids are compared exactly, once the spaces around a CSV cell are dropped.
 - Records that contradict each other stop the whole review: a repeated line, promise or receipt, an
   order with two suppliers, promises that don't add up to their line, a promise, change or rejection
-  for something that isn't there, or more units rejected than received.
+  for something that isn't there, more units rejected than received, or more received in all than a
+  64-bit number holds.
 - If `--to` is after today in UTC, the command warns that deliveries not yet due count as missing.

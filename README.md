@@ -53,7 +53,8 @@ fn main() {
 ## How a rating is worked out
 
 1. **Due dates.** A delivery is one promise. It's due on the date that was first promised, or on a
-   later one that the buyer asked for before it was late. A supplier's new date is only reported.
+   later one that the buyer asked for before it was late. A supplier's new date is only reported. If the
+   buyer asks once it's late, it's *wanted* on the new date, but stays due on the old one.
 2. **Receipts.** Taken by date, each fills the open promises for its order and item, starting with the
    one that's wanted first. Rejected units count as defects, and leave the promise open.
 3. **Measures.** *Complete* is the share of the promised units that came and were accepted. *Punctual*
@@ -66,22 +67,44 @@ fn main() {
 
 ## What's proved, and what's tested
 
-These are proved for every review that the library returns:
-- Each receipt's units add up exactly to those applied to promises plus those listed as unapplied, so
-  none is applied twice or lost.
-- No promise gets more good units than were promised, or any from another order or item.
-- Adding, altering or removing a supplier's changes of date leaves every scorecard the same.
-- Every supplier in the trace has a scorecard, which is unrated exactly when it has fewer deliveries in
-  the period than the minimum. Otherwise its rating is the one that its points earn.
-- The quoted number of perfect deliveries is enough to move up, and no smaller number is.
+These are proved of `review`, for every call that returns. Its claims are in src/scorecard.stet, and
+most of the terms that they use are in src/rules/.
+- **Records.** They're refused exactly when they contradict each other in a way that NOTES.md lists.
+- **Promises.** Each one that was loaded is exactly one delivery, with its line's supplier and item.
+- **Due dates.** A delivery gets all the time that the buyer asked for before it was late, and not a
+  day more. It's wanted on the latest date that was promised or that the buyer asked for, or on its due
+  date if all that was due of that order and item had come by then.
+- **Units.** Each receipt's units add up exactly to those applied to promises plus those listed as
+  unapplied. Units are listed only if every promise for their order and item is full. No rejected unit
+  is credited as a good one, and if any of a receipt is applied, all its rejected units count as defects.
+- **Matching.** A promise gets the good units of its own order and item that are left by the promises
+  wanted before it, up to its quantity. Its punctual units are its share of those that had come by
+  its due date.
+- **The buyer's delays.** If the buyer asked for a date in time, and the good units that had come by
+  then cover that promise and those wanted no later, all its units are punctual. They also are,
+  whatever the buyer asked for, if all that was due of that order and item had come by its due date.
+- **The supplier's dates.** Adding, altering or removing them leaves every scorecard the same.
+- **Cards.** Every supplier with an order line has exactly one, and nobody else has any. It counts the
+  supplier's deliveries that were wanted in the period, and its points are the sum of their weighted
+  measures.
+- **Ratings.** A supplier is unrated exactly when it has fewer deliveries than the minimum. Otherwise
+  its rating is the one that its points earn, and its score is on the same side of each threshold.
+- **Moving up.** The quoted number of perfect deliveries is enough, and no smaller number is. If none
+  is quoted, the supplier is preferred, or no number would be enough.
 
-It's also proved of the due-date rule that it allows all the time that the buyer asked for before the
-delivery was late, and gives no date but the promised one or one that the buyer asked for.
+The proofs start at the `Records` and end at the `Review`. They can't tell if an export overwrote a
+promised date. They don't rule out a panic: overflow, and lookups in records that were validated, are
+checked at run time.
 
-The rest is only tested. Which promise a unit goes to, that each promise becomes one delivery with its
-own supplier and postponements, the points, and the orders that hurt most are compared with a
-unit-by-unit model. Examples cover which records are refused, the slips that are reported, reading
-CSV and the printed report. Overflow is checked at run time.
+The rest is only tested:
+- **Against a unit-by-unit model,** on generated records: which of an order and item's promises a
+  rejected unit is charged to (the defect-free points depend on that), which receipts' units are the
+  spare ones and the reason that's given, a card's three averages, the orders that hurt most and their
+  costs, the order of the cards, and the slips.
+- **On generated records:** that the order of the rows doesn't matter, and that the printed trace
+  shows every unit.
+- **By examples:** reading CSV, the options, the exit codes, which conflict is reported, and the
+  printed report.
 
 The tests run 100,000 promises through the built program. A million, with two million receipts, took
-about 9 seconds and 2.7 GB.
+about 11 seconds and 2.7 GB, or 14 seconds if every promise was postponed after its due date.
