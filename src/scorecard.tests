@@ -99,6 +99,16 @@ test "a late postponement is judged even if what's due is more than an Int holds
   expect only_card(loaded).tally == Tally { deliveries: 1, points: full_points }
 }
 
+test "a rejection counts even if its replacement came that day, with an id that sorts first" {
+  loaded = Records {
+    ..came_late(),
+    receipts: [received("R9", 10, 10), received(each("R90", "R10"), 10, 10)],
+    rejections: [records.Rejection { receipt: "R9", quantity: 10 }],
+  }
+
+  expect only_card(loaded).tally.score() == 85
+}
+
 test "splitting a shipment doesn't help to reach the minimum" {
   loaded = Records { ..came_late(), receipts: [received("R1", 5, 9), received("R2", 5, 10)] }
   card = only_card(loaded, over_days(1, 92, minimum: 2))
