@@ -344,6 +344,44 @@ test "the order of the rows doesn't matter" (owed: List<Owed>, trucks: List<Truc
   expect review(reversed, terms_with(2)) == review(loaded, terms_with(2))
 }
 
+// These put all the records on one order and item, so that receipts compete for its promises.
+fn promises_of_one_item(owed: [Owed]) -> List<Owed> {
+  owed.map(one => Owed { ..one, order: :a, line: if one.line is :third { :third } else { :first } })
+}
+
+fn trucks_of_one_item(trucks: [Truck]) -> List<Truck> {
+  trucks.map(truck => Truck { ..truck, order: :a, line: :first })
+}
+
+// A receipt's id is its truck's position.
+test "the receipts' ids don't change any card" (drawn: List<Owed>, trucks: List<Truck>) {
+  owed = promises_of_one_item(drawn)
+  came = trucks_of_one_item(trucks)
+  first = review(records_of(owed, came), terms_with(1))
+  renamed = review(records_of(owed, came.reversed()), terms_with(1))
+  expect renamed.scorecards.map(card => real_card(card))
+    == first.scorecards.map(card => real_card(card))
+}
+
+fn defects_by(last: Day, owed: [Owed], trucks: [Truck]) -> Int {
+  review(
+    records_of(promises_of_one_item(owed), trucks_of_one_item(trucks)),
+    terms_with(1),
+  ).traced.deliveries
+    .flat_map(delivery => delivery.fills)
+    .filter(fill => fill.receipt.date <= day(last))
+    .sum(fill => fill.rejected)
+}
+
+test "a sound receipt hides no defect of its own day or an earlier one" (
+  owed: List<Owed>,
+  trucks: List<Truck>,
+  extra: Truck,
+) {
+  sound: List<Truck> = [Truck { ..extra, defects: 0 }]
+  expect defects_by(extra.day, owed, sound + trucks) == defects_by(extra.day, owed, trucks)
+}
+
 // Adds orders to `loaded` that came whole, sound and on their day.
 fn with_perfect_deliveries(loaded: Records, supplier: Str, count: Int) -> Records {
   var longer = copy loaded
