@@ -39,8 +39,10 @@
 - A postponement that's asked for in time holds even if the supplier had already announced a slip.
 - A supplier's date is reported as a slip only if it's later than any date that was promised, or that
   the buyer had asked for by that day.
-- Promises that are wanted on the same day are filled by line and then installment. Receipts of the
-  same day are taken by id, compared as text. The order of the rows never matters.
+- Promises that are wanted on the same day are filled by line and then installment. The order of the
+  rows never matters.
+- Of a day's receipts, those with rejections are taken first: the most rejected units, and then the
+  smallest receipt. The rest are taken by id, compared as text. No score depends on a receipt's id.
 - A receipt's good units are applied first, and its rejected ones go where they would have gone next.
   The last promise for that order and item takes any that are left, unless it was already full.
 - Surplus units, and receipts for an order and item that no line has, are listed whatever their date,

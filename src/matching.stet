@@ -64,7 +64,10 @@ pub fn trace_receipts(
   prove is_grouped(owed)
   prove is_in_turn(owed)
   var unapplied = List<Unapplied>()
-  in_turn = receipts.sorted_by(receipt => (receipt.date, receipt.receipt[..]))
+  in_turn = receipts.sorted_by(receipt => {
+    (receipt.date, rank_in_day(receipt, rejected.get(receipt.receipt) else 0), receipt.receipt[..])
+  })
+
   prove in_turn.all_distinct(receipt => receipt.receipt)
   for at, receipt in in_turn {
     invariant every id: Text {
@@ -113,6 +116,13 @@ pub fn trace_receipts(
   }
 
   Trace { deliveries, unapplied }
+}
+
+// The records don't say which of a day's receipts came first. Those with the most rejected units go
+// first, so that their replacements can't fill the order and turn them into surplus. Ids are left
+// to order only receipts that score alike.
+fn rank_in_day(receipt: Receipt, rejected: Units) -> (Int, Int) {
+  if rejected == 0 { (0, 0) } else { (-rejected, receipt.quantity) }
 }
 
 // Returns the number of units that no promise took. `earlier` is the number of good units of the

@@ -148,8 +148,12 @@ fn run_dock(owed: [Owed], trucks: [Truck]) -> Dock {
   accounts.sort_by(account => (account.wanted, account.owed.line.number))
   var spares = List<Text>()
   for today in 1..=9 {
-    for at, truck in trucks {
-      if truck.day != today { continue }
+    todays = List.filled_by(trucks.size, at => at).filter(at => trucks[at].day == today)
+    flawed = todays
+      .filter(at => trucks[at].bad() > 0)
+      .sorted_by(at => (-trucks[at].bad(), Int(trucks[at].quantity)))
+    for at in flawed + todays.filter(at => trucks[at].bad() == 0) {
+      truck = trucks[at]
       spare = unload(edit accounts, truck)
       was_ordered = owed.any(one => one.order == truck.order and one.line.item == truck.line.item)
       reason = if was_ordered { "surplus" } else { "not_ordered" }
