@@ -77,14 +77,28 @@ test "postponing a promise that was already met changes nothing" {
   expect review(loaded, terms) == review(Records { ..loaded, changes: [] }, terms)
 }
 
-// NOTES.md asks whether the first installment should keep its punctual units.
-test "a promise that was short on its due date gives up its turn when it's postponed" {
+test "a promise that was short keeps its punctual units when it's postponed past the next" {
   rejected = Records {
     ..postponed_afterward(10),
     rejections: [records.Rejection { receipt: "R1", quantity: 1 }],
   }
 
-  expect punctual_by_installment(each(postponed_afterward(9), rejected)) == [(1, 0), (2, 10)]
+  expect punctual_by_installment(each(postponed_afterward(9), rejected)) == [(1, 9), (2, 10)]
+}
+
+test "a promise that came on time stays punctual while an earlier one is put off" {
+  loaded = Records {
+    lines: [ordered(30)],
+    promises: [
+      promised(10, 10),
+      promised(10, 20, installment: 2),
+      promised(10, 30, installment: 3),
+    ],
+    changes: [moved(:buyer, 12, 40), moved(:buyer, 25, 50, installment: 2)],
+    receipts: [received("R1", 10, 20), received("R2", 10, 30), received("R3", 10, 40)],
+  }
+
+  expect punctual_by_installment(loaded) == [(1, 0), (2, 10), (3, 10)]
 }
 
 test "a late postponement is judged even if what's due is more than an Int holds" {
