@@ -386,6 +386,33 @@ test "a sound receipt hides no defect of its own day or an earlier one" (
   expect defects_by(extra.day, owed, sound + trucks) == defects_by(extra.day, owed, trucks)
 }
 
+fn punctual_by_due_date(owed: [Owed], trucks: [Truck]) -> Map<Date, Int> {
+  var punctual = Map<Date, Int>()
+  for delivery in review(records_of(owed, trucks), terms_with(1)).traced.deliveries {
+    punctual.get_or_insert(delivery.commitment.due.on_time_by, 0) += delivery.on_time()
+  }
+
+  punctual
+}
+
+// Promises that are due on the same day are counted together, since either may have been meant.
+test "postponements after the due date cost no punctual unit" (
+  drawn: List<Owed>,
+  trucks: List<Truck>,
+) {
+  owed = promises_of_one_item(drawn)
+  came = trucks_of_one_item(trucks)
+  in_time = owed.map(one => Owed {
+    ..one,
+    moves: one.moves.filter(move => move.on_day <= open_account(one, 0).deadline),
+  })
+
+  punctual = punctual_by_due_date(owed, came)
+  for date, units in punctual_by_due_date(in_time, came) {
+    expect punctual.get(date) is some(kept) and kept >= units
+  }
+}
+
 // Adds orders to `loaded` that came whole, sound and on their day.
 fn with_perfect_deliveries(loaded: Records, supplier: Str, count: Int) -> Records {
   var longer = copy loaded

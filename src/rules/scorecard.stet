@@ -104,6 +104,22 @@ pub proof fn a_promise_that_was_met_is_punctual(loaded: Records, terms: Terms) {
   }
 }
 
+// Whatever the buyer asked for, and whenever, a promise is credited as punctual with the good units
+// that had come by its due date, apart from those that other promises were due by then.
+pub proof fn what_came_in_time_is_punctual(loaded: Records, terms: Terms) {
+  claim if review(loaded, terms) returns found {
+    every delivery in found.traced.deliveries {
+      punctual_units(delivery)
+        >= came_in_time(delivery.commitment, commitments_of(found.traced.deliveries), loaded)
+    }
+  }
+}
+
+pub spec fn came_in_time(owed: Commitment, all: [Commitment], loaded: Records) -> Int {
+  due_to_others = backlog.units_due_with(owed, all) - owed.promise.quantity
+  min(arrived_for(owed, owed.due.on_time_by, loaded) - due_to_others, owed.promise.quantity)
+}
+
 // A supplier that meets a date which the buyer asked for in time gets full marks for punctuality.
 pub proof fn meeting_a_postponed_date_is_punctual(
   loaded: Records,
