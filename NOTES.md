@@ -1,10 +1,6 @@
 # Notes
 
 ## Open questions about the spec
-- **Should a promise keep its punctual units if it's postponed after it came short?** Here it doesn't.
-  Say 9 of 10 come on their day, and we then put that promise off until after the next one. The 9 go
-  to the next promise, and the first is filled late. Keeping its turn would make the next promise
-  late instead. To spare both, a promise's turn would have to change with each receipt's date.
 - **What is a delivery?** Here it's one promise, a quantity for a date, that fell due in the period.
   So a supplier can't reach the minimum by splitting a shipment over many trucks, and can't stay
   unrated by shipping nothing.
@@ -25,8 +21,8 @@
 4. A supplier isn't marked late for a delay that we asked for in time.
 5. A supplier with fewer deliveries than the minimum is left unrated, and every other is rated.
 6. The number of perfect deliveries that we quote is enough to move up, and one fewer isn't.
-7. A supplier that had delivered all that was due of an order and item by a promise's due date isn't
-   marked late for that promise, whatever we asked for afterward.
+7. The good units that had come by a promise's due date are punctual for it, apart from those that
+   other promises were due by then, whatever we asked for afterward.
 
 ## Other rules
 - Every delivery weighs the same, whatever its size, since there are no prices.
@@ -39,8 +35,8 @@
 - A postponement that's asked for in time holds even if the supplier had already announced a slip.
 - A supplier's date is reported as a slip only if it's later than any date that was promised, or that
   the buyer had asked for by that day.
-- Promises that are wanted on the same day are filled by line and then installment. The order of the
-  rows never matters.
+- Promises whose turns are on the same day are filled by the date that they're wanted, then by line,
+  and then by installment. The order of the rows never matters.
 - Of a day's receipts, those with rejections are taken first: the most rejected units, and then the
   smallest receipt. The rest are taken by id, compared as text. No score depends on a receipt's id.
 - A receipt's good units are applied first, and its rejected ones go where they would have gone next.

@@ -56,7 +56,8 @@ fn main() {
    later one that the buyer asked for before it was late. A supplier's new date is only reported. If the
    buyer asks once it's late, it's *wanted* on the new date, but stays due on the old one.
 2. **Receipts.** Taken by date, each fills the open promises for its order and item, starting with the
-   one that's wanted first. Rejected units count as defects, and leave the promise open.
+   one whose turn is first. A promise's turn is its due date until that has passed, and then the date
+   that it's wanted. Rejected units count as defects, and leave the promise open.
 3. **Measures.** *Complete* is the share of the promised units that came and were accepted. *Punctual*
    is the share that did so by the due date. *Defect-free* is the accepted share of what arrived. By
    default they weigh 30%, 40% and 30%.
@@ -77,12 +78,13 @@ most of the terms that they use are in src/rules/.
 - **Units.** Each receipt's units add up exactly to those applied to promises plus those listed as
   unapplied. Units are listed only if every promise for their order and item is full. No rejected unit
   is credited as a good one, and if any of a receipt is applied, all its rejected units count as defects.
-- **Matching.** A promise gets the good units of its own order and item that are left by the promises
-  wanted before it, up to its quantity. Its punctual units are its share of those that had come by
-  its due date.
-- **The buyer's delays.** If the buyer asked for a date in time, and the good units that had come by
-  then cover that promise and those wanted no later, all its units are punctual. They also are,
-  whatever the buyer asked for, if all that was due of that order and item had come by its due date.
+- **Matching.** No promise gets more than its quantity, or another order's or item's units, or a good
+  unit on a day that leaves one with an earlier turn open. For as long as a promise is open, the
+  promises for its order and item are credited with exactly the good units that have come.
+- **The buyer's delays.** Whatever the buyer asked for, the good units that had come by a promise's due
+  date are punctual for it, apart from those that other promises were due by then. If the buyer asked
+  for a date in time, all the promise's units are punctual provided that what had come by then covers
+  it, those wanted no later, and the punctual units of earlier promises that were put off past it.
 - **The supplier's dates.** Adding, altering or removing them leaves every scorecard the same.
 - **Cards.** Every supplier with an order line has exactly one, and nobody else has any. It counts the
   supplier's deliveries that were wanted in the period, and its points are the sum of their weighted
@@ -101,8 +103,9 @@ The rest is only tested:
   rejected unit is charged to (the defect-free points depend on that), which receipts' units are the
   spare ones and the reason that's given, a card's three averages, the orders that hurt most and their
   costs, the order of the cards, and the slips.
-- **On generated records:** that the order of the rows doesn't matter, and that the printed trace
-  shows every unit.
+- **On generated records:** that the order of the rows doesn't matter, that receipts' ids change no
+  score, that a sound receipt hides no defect of its own day, that late postponements cost no punctual
+  unit, and that the printed trace shows every unit.
 - **By examples:** reading CSV, the options, the exit codes, which conflict is reported, and the
   printed report.
 

@@ -27,9 +27,9 @@ pub spec fn was_met(
     >= units_due_with(owed, all)
 }
 
-// A postponement that comes after the due date sends a promise to the back of the queue for
-// receipts. If the promise had been met, its punctual units would go to another and it would be
-// marked late, so this leaves it wanted on its due date.
+// A postponement that comes after the due date moves a promise to a later period, and behind those
+// that were due on the same day. Neither is right if the promise had been met, so this leaves it
+// wanted on its due date.
 pub fn drop_needless_postponements(
   take owed: List<Commitment>,
   receipts: [Receipt],

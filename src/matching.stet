@@ -1,5 +1,5 @@
 // Applies receipts to the promises that they fulfill.
-part rules/matching, proofs/matching
+part queue, rules/matching, proofs/matching
 
 import time { Date }
 import ./records {
@@ -36,11 +36,12 @@ pub table Reason | text: Str {
 // The part of a receipt that no promise took.
 pub data Unapplied { receipt: Receipt, units: Quantity, reason: Reason }
 
-// Where every received unit went. The deliveries are sorted by order, item and due date.
+// Where every received unit went. The deliveries are sorted by order, item and the date that
+// they're wanted, and the unapplied units by date and receipt.
 pub data Trace { deliveries: List<Delivery>, unapplied: List<Unapplied> }
 
 // Takes the receipts by date, and applies each to the open promises for its order and item,
-// starting with the one that's wanted first. The records have to be valid.
+// starting with the one whose turn is first. The records have to be valid.
 pub fn trace_receipts(
   commitments: [Commitment],
   receipts: [Receipt],
@@ -53,19 +54,20 @@ pub fn trace_receipts(
   claim every part in result.unapplied { is_spare(part.receipt, result.deliveries) }
   claim every receipt in receipts { keeps_defects(result.deliveries, receipt, rejections) }
   claim is_in_turn(commitments_of(result.deliveries))
-  claim fills_in_turn(result.deliveries, receipts, rejections)
-  claim credits_punctual_units(result.deliveries, receipts, rejections)
+  claim fills_in_turn(result.deliveries)
+  claim uses_what_came(result.deliveries, receipts, rejections)
 
   rejected = rejected_by_receipt(rejections)
   var deliveries = commitments
-    .sorted_by(commitment => commitment.turn())
+    .sorted_by(commitment => commitment.place())
     .map(commitment => Delivery { commitment })
   spec owed = commitments_of(deliveries)
-  prove is_grouped(owed)
   prove is_in_turn(owed)
-  var unapplied = List<Unapplied>()
+  queue = turns_of(deliveries)
+  var unapplied = List<Unapplied>(), head = 0
   in_turn = receipts.sorted_by(receipt => {
-    (receipt.date, rank_in_day(receipt, rejected.get(receipt.receipt) else 0), receipt.receipt[..])
+    rank = rank_in_day(receipt, rejected.get(receipt.receipt) else 0)
+    (receipt.order[..], receipt.item[..], receipt.date, rank, receipt.receipt[..])
   })
 
   prove in_turn.all_distinct(receipt => receipt.receipt)
@@ -90,31 +92,27 @@ pub fn trace_receipts(
       receipts.has(part.receipt) and is_spare(part.receipt, deliveries)
     }
 
-    invariant commitments_of(deliveries) == owed
-    invariant fills_in_turn(deliveries, in_turn[..at], rejections)
-    invariant credits_punctual_units(deliveries, in_turn[..at], rejections)
-
-    // The receipts are taken by date, so if this one is in time, then so were all before it.
-    prove every day: Date {
-      if receipt.date <= day {
-        good_arrived_by(day, in_turn[..at], rejections, receipt.order, receipt.item)
-          == good_arrived(in_turn[..at], rejections, receipt.order, receipt.item)
-      }
+    invariant commitments_of(deliveries) == owed and 0 <= head <= queue.size
+    invariant every later in in_turn[at..] { comes_last(later, deliveries) }
+    invariant every later in in_turn[at..] {
+      every turn in queue[..head] { turn.was_passed(deliveries, later) }
     }
 
-    spec earlier = good_arrived(in_turn[..at], rejections, receipt.order, receipt.item)
-    prove 0
-      <= earlier
-      <= in_turn[..at].sum(done => Int(done.quantity))
-      <= in_turn.sum(done => Int(done.quantity))
-      <= Int.max_value()
-    left =
-      apply(edit deliveries, receipt, rejected.get(receipt.receipt) else 0, proof_only(earlier))
+    invariant fills_in_turn(deliveries)
+    invariant uses_what_came(deliveries, in_turn[..at], rejections)
+
+    head = skip_passed(queue, head, deliveries, receipt)
+    spec before = deliveries
+    left = apply(edit deliveries, queue[head..], receipt, rejected.get(receipt.receipt) else 0)
+    spec taken = good_taken(receipt, units_rejected(rejections, receipt.receipt), left)
+    proof still_in_turn(receipt, before, deliveries)
+    proof still_uses_what_came(in_turn, at, rejections, taken, before, deliveries)
     if left > 0 {
       unapplied.push(Unapplied { receipt, units: left, reason: reason_left(deliveries, receipt) })
     }
   }
 
+  unapplied.sort_by(part => (part.receipt.date, part.receipt.receipt[..]))
   Trace { deliveries, unapplied }
 }
 
@@ -125,24 +123,13 @@ fn rank_in_day(receipt: Receipt, rejected: Units) -> (Int, Int) {
   if rejected == 0 { (0, 0) } else { (-rejected, receipt.quantity) }
 }
 
-// Returns the number of units that no promise took. `earlier` is the number of good units of the
-// same order and item that came before.
-fn apply(
-  edit deliveries: [Delivery],
-  receipt: Receipt,
-  rejected: Units,
-  earlier: ProofOnly<Int>,
-) -> Units {
+// Returns the number of units that no promise took.
+fn apply(edit deliveries: [Delivery], queue: [Turn], receipt: Receipt, rejected: Units) -> Units {
   require rejected <= receipt.quantity
-  proved require is_grouped(commitments_of(deliveries))
-  proved require earlier >= 0, shares_out(deliveries, receipt.order, receipt.item, earlier)
-  claim shares_out(deliveries, receipt.order, receipt.item, earlier + receipt.quantity - rejected)
-  claim every at, delivery in deliveries {
-    delivery.commitment.is_of(receipt.order, receipt.item) or delivery == (old deliveries)[at]
-  }
-
+  proved require is_queue_for(receipt, queue, deliveries)
   claim commitments_of(deliveries) == commitments_of(old deliveries)
   claim every at, delivery in deliveries { gained_from(receipt, (old deliveries)[at], delivery) }
+  claim gained_in_turn(receipt.date, old deliveries, deliveries)
   claim every id: Text {
     units_applied(deliveries, id) - units_applied(old deliveries, id)
       == if receipt.receipt == id { receipt.quantity - result } else { 0 }
@@ -154,20 +141,15 @@ fn apply(
   claim result == receipt.quantity or result <= receipt.quantity - rejected
   claim every id: Text {
     applied_as_good(deliveries, id) - applied_as_good(old deliveries, id)
-      == if receipt.receipt == id and result < receipt.quantity {
-        receipt.quantity - rejected - result
-      } else {
-        0
-      }
+      == if receipt.receipt == id { good_taken(receipt, rejected, result) } else { 0 }
   }
 
-  var good: Units = receipt.quantity - rejected, bad = rejected
+  claim credits_gained(receipt, good_taken(receipt, rejected, result), old deliveries, deliveries)
+
   spec owed = commitments_of(deliveries)
-  spec arrived = earlier + good
-  proof full_come_first(deliveries, receipt, earlier)
-  var at = first_open(deliveries, receipt)
-  proof full_promises_arrived(owed, receipt.order, receipt.item, at, earlier)
-  while good + bad > 0 and is_for(deliveries, at, receipt) {
+  var good: Units = receipt.quantity - rejected, bad = rejected
+  var place = next_waiting(queue, 0, deliveries, receipt)
+  while place < queue.size {
     // The promises have gained just the units that this receipt has given up.
     invariant every id: Text {
       units_applied(deliveries, id) - units_applied(old deliveries, id)
@@ -179,86 +161,65 @@ fn apply(
         == if receipt.receipt == id { receipt.quantity - rejected - good } else { 0 }
     }
 
+    invariant credits_gained(
+      receipt,
+      receipt.quantity - rejected - good,
+      old deliveries,
+      deliveries,
+    )
+
     // Once a promise has taken anything, no rejected unit gets past the last one.
     invariant good <= receipt.quantity - rejected and bad <= rejected
-    invariant bad == 0 or is_for(deliveries, at, receipt) or good + bad == receipt.quantity
+    invariant bad == 0 or place < queue.size or good + bad == receipt.quantity
 
-    // The promises before `at` have their new shares, and the rest are as they were.
-    invariant commitments_of(deliveries) == owed and 0 <= at <= deliveries.size
-    invariant every i in at..deliveries.size {
-      owed[i].goods() >= (receipt.order[..], receipt.item[..])
-    }
-
-    invariant every i, delivery in deliveries {
-      if i < at and owed[i].is_of(receipt.order, receipt.item) {
-        delivery.accepted == share_of(owed, i, arrived)
-      } else {
-        delivery == (old deliveries)[i]
-      }
-    }
-
-    invariant good
-      == max(arrived - max(earlier, units_owed(owed[..at], receipt.order, receipt.item)), 0)
-
+    invariant commitments_of(deliveries) == owed and 0 <= place <= queue.size
     invariant every i, delivery in deliveries {
       gained_from(receipt, (old deliveries)[i], delivery)
     }
 
-    invariant if good > 0 or good + bad == receipt.quantity { is_spare(receipt, deliveries[..at]) }
+    // Good units get past a turn only once it has no use for them.
+    invariant place == queue.size or queue[place].is_for(receipt, owed)
+    invariant if good > 0 or good + bad == receipt.quantity {
+      every turn in queue[..place] { not turn.is_waiting(receipt, deliveries) }
+    }
 
+    invariant gained_in_turn(receipt.date, old deliveries, deliveries)
+
+    at = queue[place].at
     room = deliveries[at].missing()
-    accepted = min(good, room)
+    place = if good + bad > room {
+      next_waiting(queue, place + 1, deliveries, receipt)
+    } else {
+      queue.size
+    }
 
     // Rejected units go where they would have gone if they were good. The last promise takes any
     // that are left, so that shipping spares doesn't hide defects.
-    charged = if is_for(deliveries, at + 1, receipt) { min(bad, room - accepted) } else { bad }
+    accepted = min(good, room)
+    charged = if place < queue.size { room - accepted } else { bad }
     deliveries[at].add(Fill { receipt, accepted, rejected: charged })
     good -= accepted
     bad -= charged
-    at += 1
   }
 
-  prove every i in at..owed.size {
-    units_owed(owed[..at], receipt.order, receipt.item)
-      <= units_owed(owed[..i], receipt.order, receipt.item)
-  }
-
-  prove bad == 0 or (good == receipt.quantity - rejected and bad == rejected)
   good + bad
-}
-
-// Promises are filled in turn, so those for one order and item that are full come first.
-fn first_open(deliveries: [Delivery], receipt: Receipt) -> Int {
-  claim 0 <= result <= deliveries.size
-  claim if deliveries.is_partitioned(delivery => is_passed(delivery, receipt)) {
-    every at, delivery in deliveries { is_passed(delivery, receipt) == (at < result) }
-  }
-
-  wanted = (receipt.order[..], receipt.item[..])
-  deliveries.partition_point(delivery => {
-    goods = delivery.commitment.goods()
-    goods < wanted or (goods == wanted and delivery.missing() == 0)
-  })
-}
-
-fn is_for(deliveries: [Delivery], at: Int, receipt: Receipt) -> Bool {
-  deliveries.get(at) is some(delivery)
-    and delivery.commitment.promise.order == receipt.order
-    and delivery.commitment.item == receipt.item
 }
 
 // Units are left only once every promise for them is full.
 fn reason_left(deliveries: [Delivery], receipt: Receipt) -> Reason {
-  if is_for(deliveries, first_open(deliveries, receipt) - 1, receipt) {
+  at = deliveries.partition_point(delivery => delivery.commitment.goods() < goods_in(receipt))
+  if deliveries.get(at) is some(first) and first.commitment.goods() == goods_in(receipt) {
     :surplus
   } else {
     :not_ordered
   }
 }
 
+fn goods_in(receipt: Receipt) -> (Str, Str) { (receipt.order, receipt.item) }
+
 fn Commitment.goods(self) -> (Str, Str) { (@promise.order, @item) }
 
-fn Commitment.turn(self) -> (Str, Str, Date, Int, Int) {
+fn Commitment.place(self) -> (Str, Str, Date, Int, Int) {
   (@promise.order, @item, @due.wanted_by, @promise.line, @promise.installment)
 }
 

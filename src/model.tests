@@ -135,8 +135,7 @@ fn unload(edit accounts: [Account], truck: Truck) -> Int {
   spare
 }
 
-// The accounts are in the order in which they're filled. `spares` has each receipt that left units
-// over, with their number and the reason.
+// `spares` has each receipt that left units over, with their number and the reason.
 data Dock { accounts: List<Account>, spares: List<Text> }
 
 fn run_dock(owed: [Owed], trucks: [Truck]) -> Dock {
@@ -145,9 +144,13 @@ fn run_dock(owed: [Owed], trucks: [Truck]) -> Dock {
     if accounts[at].was_met(accounts, trucks) { accounts[at].wanted = accounts[at].deadline }
   }
 
-  accounts.sort_by(account => (account.wanted, account.owed.line.number))
   var spares = List<Text>()
   for today in 1..=9 {
+    accounts.sort_by(account => {
+      turn = if today <= account.deadline { account.deadline } else { account.wanted }
+      (turn, account.wanted, account.owed.line.number, account.installment)
+    })
+
     todays = List.filled_by(trucks.size, at => at).filter(at => trucks[at].day == today)
     flawed = todays
       .filter(at => trucks[at].bad() > 0)
@@ -157,11 +160,13 @@ fn run_dock(owed: [Owed], trucks: [Truck]) -> Dock {
       spare = unload(edit accounts, truck)
       was_ordered = owed.any(one => one.order == truck.order and one.line.item == truck.line.item)
       reason = if was_ordered { "surplus" } else { "not_ordered" }
-      if spare > 0 { spares.push("{at.zero_pad(6)} {spare} {reason}") }
+      if spare > 0 {
+        spares.push("{day(today)} {at.zero_pad(6)} {spare} {reason}")
+      }
     }
   }
 
-  Dock { accounts, spares }
+  Dock { accounts, spares: spares.sorted() }
 }
 
 // Complete, punctual and defect-free, in hundredths of a percent.
@@ -320,7 +325,7 @@ test "a review agrees with the model" (owed: List<Owed>, trucks: List<Truck>, mi
   expect found.traced.deliveries.map(delivery => real_delivery(delivery)).sorted()
     == dock.accounts.map(account => model_delivery(account)).sorted()
   expect found.traced.unapplied.map(
-    part => "{part.receipt.receipt} {part.units} {part.reason.name}"
+    part => "{part.receipt.date} {part.receipt.receipt} {part.units} {part.reason.name}"
   ) == dock.spares
   expect found.scorecards.map(card => real_card(card)) == model_cards(dock.accounts, minimum)
 }

@@ -8,7 +8,7 @@ pub data Request { promise: PromiseId, asked_on: Date, new_date: Date }
 // The two dates differ only if the buyer postponed a delivery that was already late.
 pub data Due {
   on_time_by: Date,  // Units that arrive after this day are late.
-  wanted_by: Date,   // This decides the delivery's period, and its turn for receipts.
+  wanted_by: Date,  // This decides the delivery's period, and its turn for receipts once it's late.
 }
 
 pub fn buyer_requests(changes: [DateChange]) -> List<Request> {

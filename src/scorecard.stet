@@ -4,9 +4,9 @@ part rules/scorecard, proofs/scorecard
 import time { Date }
 import ./backlog { drop_needless_postponements, was_met }
 import ./matching {
-  Commitment, Delivery, Trace, accounts_for, commitments_of, credits_punctual_units,
-  good_arrived_by, fills_in_turn, is_in_turn, is_spare, keeps_defects, punctual_units,
-  quotes_receipts, trace_receipts,
+  Commitment, Delivery, Trace, accounts_for, commitments_of, uses_what_came, good_arrived_by,
+  fills_in_turn, is_in_turn, is_spare, keeps_defects, punctual_units, quotes_receipts,
+  trace_receipts,
 }
 import ./measures { Measures, Weights, average, measure, points_for }
 import ./rating {
@@ -68,14 +68,11 @@ pub fn review(loaded: Records, terms: Terms) -> Review {
     every part in result.traced.unapplied { is_spare(part.receipt, result.traced.deliveries) }
   }
 
-  // Good units go to the promise that's wanted first, and are punctual if they came by its date.
+  // Good units go to the open promise whose turn is first on the day that they come.
   claim if succeeds { is_in_turn(commitments_of(result.traced.deliveries)) }
+  claim if succeeds { fills_in_turn(result.traced.deliveries) }
   claim if succeeds {
-    fills_in_turn(result.traced.deliveries, loaded.receipts, loaded.rejections)
-  }
-
-  claim if succeeds {
-    credits_punctual_units(result.traced.deliveries, loaded.receipts, loaded.rejections)
+    uses_what_came(result.traced.deliveries, loaded.receipts, loaded.rejections)
   }
 
   // Each supplier has one card, which follows from its own deliveries.

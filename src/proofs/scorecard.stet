@@ -6,11 +6,133 @@ proof fn later_day_has_more(loaded: Records, owed: Commitment, day: Date) {
   claim arrived_for(owed, day, loaded) <= arrived_for(owed, owed.due.on_time_by, loaded)
 }
 
-proof fn those_ahead_are_wanted_no_later(all: [Commitment], at: Int) {
-  require is_in_turn(all), 0 <= at < all.size
-  claim matching.units_owed(all[..at], all[at].promise.order, all[at].item)
-      + all[at].promise.quantity
-    <= units_wanted_with(all[at], all)
+// While the promise at `at` is open and not yet late, another can get units only by being ahead.
+proof fn taken_while_open(all: [Delivery], at: Int, other: Int) {
+  require 0 <= at < all.size, 0 <= other < all.size
+  require fills_in_turn(all), is_in_turn(commitments_of(all))
+  require every one in commitments_of(all) { one.due.on_time_by <= one.due.wanted_by }
+  require punctual_units(all[at]) < all[at].commitment.promise.quantity
+  require all[other].commitment.is_of(all[at].commitment.promise.order, all[at].commitment.item)
+
+  spec due = all[at].commitment.due
+  spec others = all[other].commitment.due
+  spec taken = matching.accepted_by(due.on_time_by, all[other])
+  claim taken <= all[other].commitment.promise.quantity
+  claim if others.on_time_by > due.on_time_by { taken == 0 }
+  claim if others.wanted_by > due.wanted_by {
+    taken <= if others.on_time_by < due.on_time_by { punctual_units(all[other]) } else { 0 }
+  }
+
+  prove others.on_time_by <= others.wanted_by and due.on_time_by <= due.wanted_by
+  prove if others.wanted_by > due.wanted_by { at < other }
+  prove every fill in all[other].fills {
+    if fill.accepted > 0 and fill.receipt.date <= due.on_time_by {
+      not matching.is_ahead(commitments_of(all), at, other, fill.receipt.date)
+    }
+  } by {
+    accepted_grows(all[at], fill.receipt.date, due.on_time_by)
+  }
+
+  prove every fill in all[other].fills {
+    if fill.accepted > 0 and fill.receipt.date <= due.on_time_by {
+      others.on_time_by <= due.on_time_by
+        and if others.wanted_by > due.wanted_by {
+          fill.receipt.date <= others.on_time_by < due.on_time_by
+        }
+    }
+  }
+}
+
+proof fn accepted_grows(delivery: Delivery, earlier: Date, later: Date) {
+  require earlier <= later
+  claim matching.accepted_by(earlier, delivery) <= matching.accepted_by(later, delivery)
+}
+
+// If no promise took more than its limit, then together they lack at least what any one of them
+// does.
+proof fn lack_adds_up(taken: [Int], limits: [Int], at: Int) {
+  require taken.size == limits.size, every i in 0..taken.size { taken[i] <= limits[i] }
+  claim taken.sum() <= limits.sum()
+  claim if 0 <= at < taken.size { limits[at] - taken[at] <= limits.sum() - taken.sum() }
+
+  if taken.size > 0 {
+    lack_adds_up(taken[..taken.size - 1], limits[..limits.size - 1], at)
+  }
+}
+
+spec fn taken_by_due_date(owed: Commitment, other: Delivery) -> Int {
+  if other.commitment.is_of(owed.promise.order, owed.item) {
+    matching.accepted_by(owed.due.on_time_by, other)
+  } else {
+    0
+  }
+}
+
+spec fn due_with(owed: Commitment, other: Commitment) -> Int {
+  if other.is_of(owed.promise.order, owed.item) and other.due.on_time_by <= owed.due.on_time_by {
+    Int(other.promise.quantity)
+  } else {
+    0
+  }
+}
+
+proof fn only_those_due_take_first(all: [Delivery], at: Int, loaded: Records) {
+  require 0 <= at < all.size, is_in_turn(commitments_of(all))
+  require fills_in_turn(all), uses_what_came(all, loaded.receipts, loaded.rejections)
+  require every one in commitments_of(all) { one.due.on_time_by <= one.due.wanted_by }
+  claim punctual_units(all[at]) >= came_in_time(all[at].commitment, commitments_of(all), loaded)
+
+  spec owed = all[at].commitment
+  if punctual_units(all[at]) < owed.promise.quantity {
+    prove all.sum(one => taken_by_due_date(owed, one))
+      == arrived_for(owed, owed.due.on_time_by, loaded)
+    prove all.sum(one => due_with(owed, one.commitment))
+      == backlog.units_due_with(owed, commitments_of(all))
+    prove every other, one in all {
+      if one.commitment.is_of(owed.promise.order, owed.item) {
+        taken_by_due_date(owed, one) <= due_with(owed, one.commitment)
+      }
+    } by {
+      taken_while_open(all, at, other)
+    }
+
+    lack_adds_up(
+      all.map(one => taken_by_due_date(owed, one)),
+      all.map(one => due_with(owed, one.commitment)),
+      at,
+    )
+  }
+}
+
+proof fn only_those_wanted_take_first(all: [Delivery], at: Int, loaded: Records) {
+  require 0 <= at < all.size, is_in_turn(commitments_of(all))
+  require fills_in_turn(all), uses_what_came(all, loaded.receipts, loaded.rejections)
+  require every one in commitments_of(all) { one.due.on_time_by <= one.due.wanted_by }
+
+  claim if arrived_for(all[at].commitment, all[at].commitment.due.on_time_by, loaded)
+      >= units_wanted_with(all[at].commitment, all) {
+    punctual_units(all[at]) == all[at].commitment.promise.quantity
+  }
+
+  spec owed = all[at].commitment
+  prove punctual_units(all[at]) <= owed.promise.quantity
+  if punctual_units(all[at]) < owed.promise.quantity {
+    prove all.sum(one => taken_by_due_date(owed, one))
+      == arrived_for(owed, owed.due.on_time_by, loaded)
+    prove every other, one in all {
+      if one.commitment.is_of(owed.promise.order, owed.item) {
+        taken_by_due_date(owed, one) <= wanted_with(owed, one)
+      }
+    } by {
+      taken_while_open(all, at, other)
+    }
+
+    lack_adds_up(
+      all.map(one => taken_by_due_date(owed, one)),
+      all.map(one => wanted_with(owed, one)),
+      at,
+    )
+  }
 }
 
 proof fn request_is_allowed(loaded: Records, owed: Commitment, change: DateChange) {

@@ -58,21 +58,7 @@ pub spec fn Commitment.is_of(self, order: Str, item: Str) -> Bool {
   @promise.order == order and @item == item
 }
 
-// The good units of an order and item that these receipts brought.
-pub spec fn good_arrived(
-  receipts: [Receipt],
-  rejections: [Rejection],
-  order: Str,
-  item: Str,
-) -> Int {
-  receipts.sum(receipt => if receipt.order == order and receipt.item == item {
-    good_units(receipt, rejections)
-  } else {
-    0
-  })
-}
-
-// The same, of the receipts up to and including `day`.
+// The good units of an order and item that had come by the end of `day`.
 pub spec fn good_arrived_by(
   day: Date,
   receipts: [Receipt],
@@ -89,19 +75,7 @@ pub spec fn good_arrived_by(
   )
 }
 
-pub spec fn units_owed(owed: [Commitment], order: Str, item: Str) -> Int {
-  owed.sum(one => if one.is_of(order, item) { Int(one.promise.quantity) } else { 0 })
-}
-
-// Of `arrived` good units of its order and item, the promise at `at` gets what those before it
-// leave.
-pub spec fn share_of(owed: [Commitment], at: Int, arrived: Int) -> Int {
-  one = owed.get(at) else return 0
-  ahead = units_owed(owed[..at], one.promise.order, one.item)
-  min(max(arrived - ahead, 0), one.promise.quantity)
-}
-
-// Of two promises for the same order and item, the one that's wanted first comes first.
+// Of two promises for the same order and item, the one that's wanted first is listed first.
 pub spec fn is_in_turn(owed: [Commitment]) -> Bool {
   every at, later in owed {
     every earlier in owed[..at] {
@@ -113,38 +87,67 @@ pub spec fn is_in_turn(owed: [Commitment]) -> Bool {
   }
 }
 
-// Each promise has its share of all the good units that came.
-pub spec fn fills_in_turn(
-  deliveries: [Delivery],
-  receipts: [Receipt],
-  rejections: [Rejection],
-) -> Bool {
-  every at, delivery in deliveries {
-    owed = delivery.commitment
-    arrived = good_arrived(receipts, rejections, owed.promise.order, owed.item)
-    delivery.accepted == share_of(commitments_of(deliveries), at, arrived)
-  }
+// The date by which a promise queues on `day`.
+pub spec fn Commitment.turn_on(self, day: Date) -> Date {
+  if day <= @due.on_time_by { @due.on_time_by } else { @due.wanted_by }
+}
+
+// On `day`, the promise at `first` is served before the one at `second`.
+pub spec fn is_ahead(owed: [Commitment], first: Int, second: Int, day: Date) -> Bool {
+  one = owed.get(first) else return false
+  other = owed.get(second) else return false
+  one.is_of(other.promise.order, other.item)
+    and (one.turn_on(day), first) < (other.turn_on(day), second)
+}
+
+pub spec fn accepted_by(day: Date, delivery: Delivery) -> Int {
+  delivery.fills.sum(fill => if fill.receipt.date <= day { Int(fill.accepted) } else { 0 })
 }
 
 pub spec fn punctual_units(delivery: Delivery) -> Int {
-  delivery.fills.sum(fill => if fill.receipt.date <= delivery.commitment.due.on_time_by {
-    Int(fill.accepted)
+  accepted_by(delivery.commitment.due.on_time_by, delivery)
+}
+
+pub spec fn is_full_by(day: Date, delivery: Delivery) -> Bool {
+  accepted_by(day, delivery) >= delivery.commitment.promise.quantity
+}
+
+// No promise gets a good unit while one that's ahead of it is left waiting.
+pub spec fn fills_in_turn(deliveries: [Delivery]) -> Bool {
+  every second, served in deliveries {
+    every fill in served.fills {
+      every first, other in deliveries {
+        day = fill.receipt.date
+        if fill.accepted > 0 and is_ahead(commitments_of(deliveries), first, second, day) {
+          is_full_by(day, other)
+        }
+      }
+    }
+  }
+}
+
+pub spec fn credited_by(day: Date, deliveries: [Delivery], order: Str, item: Str) -> Int {
+  deliveries.sum(delivery => if delivery.commitment.is_of(order, item) {
+    accepted_by(day, delivery)
   } else {
     0
   })
 }
 
-// A promise's punctual units are its share of the good units that had come by its due date.
-pub spec fn credits_punctual_units(
+// For as long as a promise is open, the promises for its order and item are credited with exactly
+// the good units that have come.
+pub spec fn uses_what_came(
   deliveries: [Delivery],
   receipts: [Receipt],
   rejections: [Rejection],
 ) -> Bool {
-  every at, delivery in deliveries {
-    owed = delivery.commitment
-    arrived =
-      good_arrived_by(owed.due.on_time_by, receipts, rejections, owed.promise.order, owed.item)
-    punctual_units(delivery) == share_of(commitments_of(deliveries), at, arrived)
+  every delivery in deliveries {
+    every day: Date {
+      owed = delivery.commitment
+      is_full_by(day, delivery)
+        or credited_by(day, deliveries, owed.promise.order, owed.item)
+          == good_arrived_by(day, receipts, rejections, owed.promise.order, owed.item)
+    }
   }
 }
 

@@ -72,38 +72,6 @@ pub proof fn suppliers_dates_change_no_scorecard(before: Records, after: Records
   }
 }
 
-// Whatever the buyer asked for, and whenever, a supplier that had delivered all that was due of an
-// order and item isn't marked late.
-pub proof fn a_promise_that_was_met_is_punctual(loaded: Records, terms: Terms) {
-  claim if review(loaded, terms) returns found {
-    every delivery in found.traced.deliveries {
-      if was_met(
-        delivery.commitment,
-        commitments_of(found.traced.deliveries),
-        loaded.receipts,
-        loaded.rejections,
-      ) {
-        punctual_units(delivery) == delivery.commitment.promise.quantity
-      }
-    }
-  }
-
-  if review(loaded, terms) returns found {
-    all = commitments_of(found.traced.deliveries)
-    prove every one in all { one.due.on_time_by <= one.due.wanted_by } by {
-      due_before_wanted(one, all, loaded)
-    }
-
-    prove every at, delivery in found.traced.deliveries {
-      if was_met(delivery.commitment, all, loaded.receipts, loaded.rejections) {
-        punctual_units(delivery) == delivery.commitment.promise.quantity
-      }
-    } by {
-      those_ahead_are_wanted_no_later(all, at)
-    }
-  }
-}
-
 // Whatever the buyer asked for, and whenever, a promise is credited as punctual with the good units
 // that had come by its due date, apart from those that other promises were due by then.
 pub proof fn what_came_in_time_is_punctual(loaded: Records, terms: Terms) {
@@ -111,6 +79,20 @@ pub proof fn what_came_in_time_is_punctual(loaded: Records, terms: Terms) {
     every delivery in found.traced.deliveries {
       punctual_units(delivery)
         >= came_in_time(delivery.commitment, commitments_of(found.traced.deliveries), loaded)
+    }
+  }
+
+  if review(loaded, terms) returns found {
+    deliveries = found.traced.deliveries
+    all = commitments_of(deliveries)
+    prove every one in all { one.due.on_time_by <= one.due.wanted_by } by {
+      due_before_wanted(one, all, loaded)
+    }
+
+    prove every at, delivery in deliveries {
+      punctual_units(delivery) >= came_in_time(delivery.commitment, all, loaded)
+    } by {
+      only_those_due_take_first(deliveries, at, loaded)
     }
   }
 }
@@ -130,7 +112,7 @@ pub proof fn meeting_a_postponed_date_is_punctual(
 
   claim if review(loaded, terms) returns found {
     every delivery in found.traced.deliveries {
-      if meets(change, delivery.commitment, commitments_of(found.traced.deliveries), loaded) {
+      if meets(change, delivery.commitment, found.traced.deliveries, loaded) {
         punctual_units(delivery) == delivery.commitment.promise.quantity
       }
     }
@@ -138,26 +120,25 @@ pub proof fn meeting_a_postponed_date_is_punctual(
 
   if review(loaded, terms) returns found {
     all = commitments_of(found.traced.deliveries)
+    prove every one in all { one.due.on_time_by <= one.due.wanted_by } by {
+      due_before_wanted(one, all, loaded)
+    }
+
     prove every at, delivery in found.traced.deliveries {
-      if meets(change, delivery.commitment, all, loaded) {
+      if meets(change, delivery.commitment, found.traced.deliveries, loaded) {
         punctual_units(delivery) == delivery.commitment.promise.quantity
       }
     } by {
       request_is_allowed(loaded, delivery.commitment, change)
       later_day_has_more(loaded, delivery.commitment, change.new_date)
-      those_ahead_are_wanted_no_later(all, at)
+      only_those_wanted_take_first(found.traced.deliveries, at, loaded)
     }
   }
 }
 
 // The change was asked for in time, and the good units that had come by its date cover this promise
-// and those that are wanted no later.
-pub spec fn meets(
-  change: DateChange,
-  owed: Commitment,
-  all: [Commitment],
-  loaded: Records,
-) -> Bool {
+// and those that come before it.
+pub spec fn meets(change: DateChange, owed: Commitment, all: [Delivery], loaded: Records) -> Bool {
   change.promise_id() == owed.promise.id()
     and change.asked_on <= owed.due.on_time_by
     and arrived_for(owed, change.new_date, loaded) >= units_wanted_with(owed, all)
@@ -167,14 +148,15 @@ pub spec fn arrived_for(owed: Commitment, day: Date, loaded: Records) -> Int {
   good_arrived_by(day, loaded.receipts, loaded.rejections, owed.promise.order, owed.item)
 }
 
-// The units of this promise's order and item that are wanted no later than it is, with its own.
-pub spec fn units_wanted_with(owed: Commitment, all: [Commitment]) -> Int {
-  all.sum(
-    other => if other.is_of(owed.promise.order, owed.item)
-        and other.due.wanted_by <= owed.due.wanted_by {
-      Int(other.promise.quantity)
-    } else {
-      0
-    }
-  )
+// The units of this promise's order and item that are wanted no later than it is, with its own, and
+// those that came in time for an earlier promise whose remainder was put off.
+pub spec fn units_wanted_with(owed: Commitment, all: [Delivery]) -> Int {
+  all.sum(other => wanted_with(owed, other))
+}
+
+pub spec fn wanted_with(owed: Commitment, other: Delivery) -> Int {
+  theirs = other.commitment
+  if not theirs.is_of(owed.promise.order, owed.item) { return 0 }
+  if theirs.due.wanted_by <= owed.due.wanted_by { return theirs.promise.quantity }
+  if theirs.due.on_time_by < owed.due.on_time_by { punctual_units(other) } else { 0 }
 }

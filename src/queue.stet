@@ -1,0 +1,69 @@
+// The order in which promises get receipts. A promise queues by its due date until that has passed,
+// and then by the date that it's wanted. So if the buyer postpones it late, it keeps the units that
+// came in time, and what's still missing doesn't hold up the promises that are now wanted sooner.
+part of matching
+
+// A place in the queue for the delivery at `at`.
+data Turn { at: Int, date: Date }
+
+// A promise that was postponed late has a turn for each of its dates, and any other has one.
+fn turns_of(deliveries: [Delivery]) -> List<Turn> {
+  claim is_sorted_queue(result, commitments_of(deliveries))
+  claim has_every_turn(result, commitments_of(deliveries))
+
+  var turns = List<Turn>()
+  for at, delivery in deliveries {
+    invariant every turn in turns { 0 <= turn.at < at }
+    invariant has_every_turn(turns, commitments_of(deliveries)[..at])
+
+    due = delivery.commitment.due
+    turns.push(Turn { at, date: due.wanted_by })
+    if due.on_time_by != due.wanted_by { turns.push(Turn { at, date: due.on_time_by }) }
+  }
+
+  turns.sort_by(turn => (deliveries[turn.at].commitment.goods(), turn.date, turn.at))
+  turns
+}
+
+// Receipts are taken by order, item and date, so a turn that one has passed is of no use to the
+// rest.
+fn skip_passed(queue: [Turn], from: Int, deliveries: [Delivery], receipt: Receipt) -> Int {
+  proved require 0 <= from <= queue.size
+  proved require is_sorted_queue(queue, commitments_of(deliveries))
+  proved require has_every_turn(queue, commitments_of(deliveries))
+  proved require every turn in queue[..from] { turn.was_passed(deliveries, receipt) }
+  claim from <= result <= queue.size
+  claim every turn in queue[..result] { turn.was_passed(deliveries, receipt) }
+  claim is_queue_for(receipt, queue[result..], deliveries)
+
+  var head = from
+  while head < queue.size and queue[head].is_passed(deliveries, receipt) { head += 1 }
+  head
+}
+
+fn Turn.is_passed(self, deliveries: [Delivery], receipt: Receipt) -> Bool {
+  owed = deliveries[@at].commitment
+  if owed.goods() != goods_in(receipt) { return owed.goods() < goods_in(receipt) }
+  has_expired = receipt.date > owed.due.on_time_by and @date != owed.due.wanted_by
+  has_expired or deliveries[@at].missing() == 0
+}
+
+// The first turn from `from` on that can take units of this receipt, or else the queue's size.
+fn next_waiting(queue: [Turn], from: Int, deliveries: [Delivery], receipt: Receipt) -> Int {
+  proved require 0 <= from <= queue.size
+  proved require is_sorted_queue(queue, commitments_of(deliveries))
+  proved require starts_at(receipt, queue, commitments_of(deliveries))
+  claim from <= result <= queue.size
+  claim result == queue.size or queue[result].is_waiting(receipt, deliveries)
+  claim every place in from..result { not queue[place].is_waiting(receipt, deliveries) }
+
+  for place in from..queue.size {
+    delivery = deliveries[queue[place].at]
+    due = delivery.commitment.due
+    if delivery.commitment.goods() != goods_in(receipt) { break }
+    date = if receipt.date <= due.on_time_by { due.on_time_by } else { due.wanted_by }
+    if queue[place].date == date and delivery.missing() > 0 { return place }
+  }
+
+  queue.size
+}
