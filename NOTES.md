@@ -1,6 +1,20 @@
 # Notes
 
 ## Open questions about the spec
+- **Should units stay with a promise that's postponed after they came?** Here they do only if they
+  came by its due date, and we asked after that date. Otherwise they go to the promise that's now
+  wanted first. Say 10 come early, we put that promise off in time until after the next one, for 100,
+  and those 100 come late. The 10 count toward the 100, both promises are late, and the score is 62
+  where it would have been 80. Likewise, a promise that came late and is then postponed gives its
+  units to the next, and can leave the period. Keeping the units would instead penalize a supplier
+  that counted on them to cover the next promise.
+- **Is our date a postponement if the supplier slipped to it first?** Here it is, if we ask before the
+  due date. So don't record the acceptance of a slip as the buyer's change, or it excuses the slip.
+- **Can we take a postponement back?** Here we can't: a request for an earlier date changes nothing. A
+  mistyped year moves the delivery out of the period until that row is removed.
+- **How should surplus count toward defects?** Here a receipt's rejected units all count, but its
+  spare good ones don't. So 1,000 for a promise of 10, with 10 rejected, are 50% defect-free and not
+  99%. A receipt that finds the order already full counts for nothing, even if it's rejected.
 - **What is a delivery?** Here it's one promise, a quantity for a date, that fell due in the period.
   So a supplier can't reach the minimum by splitting a shipment over many trucks, and can't stay
   unrated by shipping nothing.
@@ -8,7 +22,8 @@
   punctual and 30% defect-free, preferred from 95, approved from 80, and a minimum of 5 deliveries.
   Each can be set.
 - **Does a postponement excuse a date that was already missed?** Here it doesn't, since the buyer
-  didn't cause that delay. It still moves the delivery to the period in which the buyer wants it.
+  didn't cause that delay. It still moves the delivery to the period in which the buyer wants it, so
+  one that's postponed after a review has counted it is counted again in the next.
 - **Do rejected units fulfill a promise?** Here they don't. The promise stays open for their
   replacements, so a rejection can cost on all three measures.
 
@@ -29,10 +44,8 @@
 - An early delivery is punctual. There are no days of grace, and a day late is as bad as a month.
 - A receipt that comes after the period still counts toward a delivery that was wanted in it.
 - A delivery for which nothing arrived scores 0 on all three measures.
-- A buyer's request for an earlier date changes nothing, even after a postponement.
 - A postponement that's asked for after the due date changes nothing, not even the period, if all that
   was due of that order and item had come by that date.
-- A postponement that's asked for in time holds even if the supplier had already announced a slip.
 - A supplier's date is reported as a slip only if it's later than any date that was promised, or that
   the buyer had asked for by that day.
 - Promises whose turns are on the same day are filled by the date that they're wanted, then by line,

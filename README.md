@@ -16,7 +16,8 @@ went. `--help` lists the options for the weights, the thresholds and the minimum
 bad records, 2 for a wrong option or a file that can't be read, and 3 if output was lost.
 
 The folder has five CSV tables, as [example/](example) does. Each needs its header, even if it has no
-rows, and other columns are ignored. Dates are written as 2026-10-01, and quantities are whole units.
+rows. Other columns are ignored, but no two may have the same name. Dates are written as 2026-10-01,
+and quantities are whole units.
 
 | File | Columns | A row is |
 |-|-|-|
@@ -59,8 +60,8 @@ fn main() {
    one whose turn is first. A promise's turn is its due date until that has passed, and then the date
    that it's wanted. Rejected units count as defects, and leave the promise open.
 3. **Measures.** *Complete* is the share of the promised units that came and were accepted. *Punctual*
-   is the share that did so by the due date. *Defect-free* is the accepted share of what arrived. By
-   default they weigh 30%, 40% and 30%.
+   is the share that did so by the due date. *Defect-free* is the accepted share of what arrived,
+   leaving out surplus. By default they weigh 30%, 40% and 30%.
 4. **Rating.** The score is the average over the deliveries that were wanted in the period. By default,
    95 is preferred, 80 is approved, and a supplier with fewer than 5 deliveries is unrated.
 
@@ -110,4 +111,4 @@ The rest is only tested:
   printed report.
 
 The tests run 100,000 promises through the built program. A million, with two million receipts, took
-about 11 seconds and 2.7 GB, or 14 seconds if every promise was postponed after its due date.
+about 13 seconds and 2.7 GB, or 17 seconds if every promise was postponed after its due date.
