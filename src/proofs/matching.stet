@@ -124,20 +124,6 @@ spec fn all_gained_from(receipt: Receipt, before: [Delivery], after: [Delivery])
   }
 }
 
-proof fn counts_every_fill(day: Date, delivery: Delivery) {
-  require every fill in delivery.fills { fill.receipt.date <= day }
-  claim accepted_by(day, delivery) == delivery.accepted
-}
-
-// A promise that a receipt leaves full is full by the receipt's date.
-proof fn full_by_then(receipt: Receipt, before: Delivery, after: Delivery, day: Date) {
-  require gained_from(receipt, before, after), receipt.date <= day
-  require every fill in before.fills { fill.receipt.date <= receipt.date }
-  claim accepted_by(day, after) == after.accepted
-
-  counts_every_fill(day, before)
-}
-
 proof fn fill_is_in_turn(
   receipt: Receipt,
   before: [Delivery],
@@ -153,15 +139,9 @@ proof fn fill_is_in_turn(
   claim is_full_by(fill.receipt.date, after[first])
 
   prove gained_from(receipt, before[first], after[first])
-  prove gained_from(receipt, before[second], after[second])
 
   if before[second].fills.has(fill) {
     prove is_ahead(commitments_of(before), first, second, fill.receipt.date)
-    prove is_full_by(fill.receipt.date, before[first])
-  } else {
-    prove fill.receipt == receipt and after[second].accepted > before[second].accepted
-    prove after[first].accepted == after[first].commitment.promise.quantity
-    full_by_then(receipt, before[first], after[first], receipt.date)
   }
 }
 
@@ -239,15 +219,8 @@ proof fn open_promise_loses_nothing(
 
   spec receipt = receipts[at]
   spec goods: (Text, Text) = (owed.promise.order, owed.item)
-  spec counts = receipt.date <= day and owed.is_of(receipt.order, receipt.item)
   prove gained_from(receipt, before[open], after[open])
   prove not is_full_by(day, before[open])
   prove credited_by(day, before, goods.0, goods.1)
     == good_arrived_by(day, receipts[..at], rejections, goods.0, goods.1)
-  prove credited_by(day, after, goods.0, goods.1) - credited_by(day, before, goods.0, goods.1)
-    == if counts { taken } else { 0 }
-  prove good_arrived_by(day, receipts[..at + 1], rejections, goods.0, goods.1)
-      - good_arrived_by(day, receipts[..at], rejections, goods.0, goods.1)
-    == if counts { good_units(receipt, rejections) } else { 0 }
-  if counts { full_by_then(receipt, before[open], after[open], day) }
 }

@@ -23,40 +23,10 @@ proof fn taken_while_open(all: [Delivery], at: Int, other: Int) {
     taken <= if others.on_time_by < due.on_time_by { punctual_units(all[other]) } else { 0 }
   }
 
-  prove others.on_time_by <= others.wanted_by and due.on_time_by <= due.wanted_by
-  prove if others.wanted_by > due.wanted_by { at < other }
   prove every fill in all[other].fills {
     if fill.accepted > 0 and fill.receipt.date <= due.on_time_by {
       not matching.is_ahead(commitments_of(all), at, other, fill.receipt.date)
     }
-  } by {
-    accepted_grows(all[at], fill.receipt.date, due.on_time_by)
-  }
-
-  prove every fill in all[other].fills {
-    if fill.accepted > 0 and fill.receipt.date <= due.on_time_by {
-      others.on_time_by <= due.on_time_by
-        and if others.wanted_by > due.wanted_by {
-          fill.receipt.date <= others.on_time_by < due.on_time_by
-        }
-    }
-  }
-}
-
-proof fn accepted_grows(delivery: Delivery, earlier: Date, later: Date) {
-  require earlier <= later
-  claim matching.accepted_by(earlier, delivery) <= matching.accepted_by(later, delivery)
-}
-
-// If no promise took more than its limit, then together they lack at least what any one of them
-// does.
-proof fn lack_adds_up(taken: [Int], limits: [Int], at: Int) {
-  require taken.size == limits.size, every i in 0..taken.size { taken[i] <= limits[i] }
-  claim taken.sum() <= limits.sum()
-  claim if 0 <= at < taken.size { limits[at] - taken[at] <= limits.sum() - taken.sum() }
-
-  if taken.size > 0 {
-    lack_adds_up(taken[..taken.size - 1], limits[..limits.size - 1], at)
   }
 }
 
@@ -95,12 +65,6 @@ proof fn only_those_due_take_first(all: [Delivery], at: Int, loaded: Records) {
     } by {
       taken_while_open(all, at, other)
     }
-
-    lack_adds_up(
-      all.map(one => taken_by_due_date(owed, one)),
-      all.map(one => due_with(owed, one.commitment)),
-      at,
-    )
   }
 }
 
@@ -115,7 +79,6 @@ proof fn only_those_wanted_take_first(all: [Delivery], at: Int, loaded: Records)
   }
 
   spec owed = all[at].commitment
-  prove punctual_units(all[at]) <= owed.promise.quantity
   if punctual_units(all[at]) < owed.promise.quantity {
     prove all.sum(one => taken_by_due_date(owed, one))
       == arrived_for(owed, owed.due.on_time_by, loaded)
@@ -126,12 +89,6 @@ proof fn only_those_wanted_take_first(all: [Delivery], at: Int, loaded: Records)
     } by {
       taken_while_open(all, at, other)
     }
-
-    lack_adds_up(
-      all.map(one => taken_by_due_date(owed, one)),
-      all.map(one => wanted_with(owed, one)),
-      at,
-    )
   }
 }
 
