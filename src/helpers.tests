@@ -1,7 +1,7 @@
 // Short ways to write records in tests. Unless a test says otherwise, they're about bolts on line 1
 // of order A, from Acme.
 import time { Date }
-import ./records { DateChange, OrderLine, Party, Promise, Quantity, Receipt }
+import ./records { Cancellation, DateChange, OrderLine, Party, Promise, Quantity, Receipt }
 
 // Day 1 is 2026-10-01.
 pub fn day(number: Int) -> Date {
@@ -47,4 +47,13 @@ pub fn received(
   item: Str = "bolt",
 ) -> Receipt {
   Receipt { receipt, date: day(on_day), order, item, quantity }
+}
+
+pub fn cancelled(
+  cause: Party,
+  quantity: Quantity,
+  on_day: Int,
+  installment: Int = 1,
+) -> Cancellation {
+  Cancellation { order: "A", line: 1, installment, cause, date: day(on_day), quantity }
 }

@@ -28,11 +28,22 @@ pub data Receipt { receipt: Name, date: Date, order: Name, item: Name, quantity:
 
 pub data Rejection { receipt: Name, quantity: Quantity }
 
+// Units of a promise that the buyer called off. `cause` says whose doing that was.
+pub data Cancellation {
+  order: Name,
+  line: Int,
+  installment: Int,
+  cause: Party,
+  date: Date,
+  quantity: Quantity,
+}
+
 pub OrderLine is csv.Csv
 pub Promise is csv.Csv
 pub DateChange is csv.Csv
 pub Receipt is csv.Csv
 pub Rejection is csv.Csv
+pub Cancellation is csv.Csv
 
 // The lists may be in any order.
 pub data Records {
@@ -41,6 +52,7 @@ pub data Records {
   changes: List<DateChange> = [],
   receipts: List<Receipt> = [],
   rejections: List<Rejection> = [],
+  cancellations: List<Cancellation> = [],
 }
 
 pub data LineId { order: Text, line: Int }
@@ -66,14 +78,27 @@ pub fn DateChange.promise_id(self) -> PromiseId {
   PromiseId { order: @order, line: @line, installment: @installment }
 }
 
+pub fn Cancellation.promise_id(self) -> PromiseId {
+  PromiseId { order: @order, line: @line, installment: @installment }
+}
+
 // The code and its claims both match records by these ids, so a slip in one would be in both.
-pub proof fn ids_match_by_every_field(line: OrderLine, promise: Promise, change: DateChange) {
+pub proof fn ids_match_by_every_field(
+  line: OrderLine,
+  promise: Promise,
+  change: DateChange,
+  row: Cancellation,
+) {
   claim (line.id() == promise.line_id())
     == (line.order == promise.order and line.line == promise.line)
   claim (promise.id() == change.promise_id())
     == (promise.order == change.order
       and promise.line == change.line
       and promise.installment == change.installment)
+  claim (promise.id() == row.promise_id())
+    == (promise.order == row.order
+      and promise.line == row.line
+      and promise.installment == row.installment)
 }
 
 // A way in which records contradict each other, so that any rating from them would be a guess.
@@ -89,6 +114,8 @@ pub type Conflict =
   | too_many_units
   | unknown_receipt(Text)
   | overrejected(receipt: Text)
+  | unknown_cancelled_promise(PromiseId)
+  | overcancelled(PromiseId)
 
 pub Conflict is Shown {
   fn text(self) -> Text {
@@ -104,6 +131,9 @@ pub Conflict is Shown {
       :too_many_units => "the receipts add up to more than {Int.max_value().with_commas()} units"
       :unknown_receipt(receipt) => "there's a rejection for receipt {receipt}, but no such receipt"
       :overrejected(receipt) => "more units of receipt {receipt} were rejected than received"
+      :unknown_cancelled_promise(promise) =>
+        "there's a cancellation for {promise}, but no such promise"
+      :overcancelled(promise) => "more units of {promise} were cancelled than promised"
     }
   }
 }
@@ -115,6 +145,7 @@ pub spec fn is_consistent(loaded: Records) -> Bool {
     and changes_fit(loaded.changes, loaded.promises)
     and receipts_fit(loaded.receipts)
     and rejections_fit(loaded.rejections, loaded.receipts)
+    and cancellations_fit(loaded.cancellations, loaded.promises)
 }
 
 pub spec fn lines_fit(lines: [OrderLine]) -> Bool {
@@ -153,12 +184,25 @@ pub spec fn rejections_fit(rejections: [Rejection], receipts: [Receipt]) -> Bool
     }
 }
 
+pub spec fn cancellations_fit(cancellations: [Cancellation], promises: [Promise]) -> Bool {
+  (every row in cancellations {
+    any promise in promises { promise.id() == row.promise_id() }
+  })
+    and every promise in promises {
+      units_cancelled(cancellations, promise.id()) <= promise.quantity
+    }
+}
+
 pub spec fn units_promised(promises: [Promise], line: LineId) -> Int {
   promises.sum(promise => if promise.line_id() == line { Int(promise.quantity) } else { 0 })
 }
 
 pub spec fn units_rejected(rejections: [Rejection], id: Text) -> Int {
   rejections.sum(rejection => if rejection.receipt == id { Int(rejection.quantity) } else { 0 })
+}
+
+pub spec fn units_cancelled(cancellations: [Cancellation], id: PromiseId) -> Int {
+  cancellations.sum(row => if row.promise_id() == id { Int(row.quantity) } else { 0 })
 }
 
 // The rejected units of each receipt that has any.
@@ -186,6 +230,7 @@ pub fn Records.validate(self) {
   validate_changes(@changes, @promises)
   validate_receipts(@receipts)
   validate_rejections(@rejections, @receipts)
+  validate_cancellations(@cancellations, @promises)
 }
 
 fn validate_lines(lines: [OrderLine]) {
@@ -283,5 +328,28 @@ fn validate_rejections(rejections: [Rejection], receipts: [Receipt]) {
       accepted.get(rejection.receipt) else fail Conflict.unknown_receipt(rejection.receipt)
     if rejection.quantity > left { fail Conflict.overrejected(rejection.receipt) }
     left -= rejection.quantity
+  }
+}
+
+fn validate_cancellations(cancellations: [Cancellation], promises: [Promise]) {
+  proved require promises.all_distinct(promise => promise.id())
+  claim succeeds == cancellations_fit(cancellations, promises)
+
+  var uncancelled = Map.of(promises, promise => (promise.id(), Int(promise.quantity)))
+  for at, row in cancellations {
+    invariant every done in cancellations[..at] { uncancelled.has(done.promise_id()) }
+    invariant every id, left in uncancelled {
+      left >= 0 and any promise in promises { promise.id() == id }
+    }
+
+    invariant every promise in promises {
+      uncancelled.get(promise.id()) is some(left)
+        and left == promise.quantity - units_cancelled(cancellations[..at], promise.id())
+    }
+
+    id = row.promise_id()
+    edit left = uncancelled.get(id) else fail Conflict.unknown_cancelled_promise(id)
+    if row.quantity > left { fail Conflict.overcancelled(id) }
+    left -= row.quantity
   }
 }

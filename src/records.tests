@@ -1,4 +1,4 @@
-import ./helpers { moved, ordered, promised, received }
+import ./helpers { cancelled, moved, ordered, promised, received }
 
 fn sound() -> Records {
   Records {
@@ -66,4 +66,18 @@ test "only units that were received can be rejected" {
     == "there's a rejection for receipt R1, but no such receipt"
   expect complaint(Records { ..sound(), receipts: [received("R1", 3, 5)] })
     == "more units of receipt R1 were rejected than received"
+}
+
+test "a cancellation has to name a promise" {
+  cancellations: List<Cancellation> = [cancelled(each(Party.all), 1, 2, installment: 3)]
+  expect complaint(Records { ..sound(), cancellations })
+    == "there's a cancellation for order A line 1 installment 3, but no such promise"
+}
+
+test "a promise's cancellations add up, even identical ones, and can't exceed it" {
+  half = cancelled(:buyer, 2, 2)
+  expect complaint(Records { ..sound(), cancellations: [half, half] }) == "none"
+  extra = cancelled(each(Party.all), each(1, Int.max_value()), 20)
+  expect complaint(Records { ..sound(), cancellations: [half, half, extra] })
+    == "more units of order A line 1 installment 1 were cancelled than promised"
 }
