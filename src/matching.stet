@@ -41,11 +41,13 @@ pub data Unapplied { receipt: Receipt, units: Quantity, reason: Reason }
 pub data Trace { deliveries: List<Delivery>, unapplied: List<Unapplied> }
 
 // Takes the receipts by date, and applies each to the open promises for its order and item,
-// starting with the one whose turn is first. The records have to be valid.
+// starting with the one whose turn is first. The records have to be valid. `cancelled` are promises
+// that may have nothing left, but whose items were still ordered.
 pub fn trace_receipts(
   commitments: [Commitment],
   receipts: [Receipt],
   rejections: [Rejection],
+  cancelled: [Commitment] = [],
 ) -> Trace {
   proved require receipts_fit(receipts), rejections_fit(rejections, receipts)
   claim is_permutation(commitments_of(result.deliveries), commitments)
@@ -64,6 +66,7 @@ pub fn trace_receipts(
   spec owed = commitments_of(deliveries)
   prove is_in_turn(owed)
   queue = turns_of(deliveries)
+  cancelled_goods = Set.of(cancelled.map(one => (Text(one.promise.order), Text(one.item))))
   var unapplied = List<Unapplied>(), head = 0
   in_turn = receipts.sorted_by(receipt => {
     rank = rank_in_day(receipt, rejected.get(receipt.receipt) else 0)
@@ -108,7 +111,8 @@ pub fn trace_receipts(
     proof still_in_turn(receipt, before, deliveries)
     proof still_uses_what_came(in_turn, at, rejections, taken, before, deliveries)
     if left > 0 {
-      unapplied.push(Unapplied { receipt, units: left, reason: reason_left(deliveries, receipt) })
+      reason = reason_left(deliveries, cancelled_goods, receipt)
+      unapplied.push(Unapplied { receipt, units: left, reason })
     }
   }
 
@@ -206,7 +210,8 @@ fn apply(edit deliveries: [Delivery], queue: [Turn], receipt: Receipt, rejected:
 }
 
 // Units are left only once every promise for them is full.
-fn reason_left(deliveries: [Delivery], receipt: Receipt) -> Reason {
+fn reason_left(deliveries: [Delivery], cancelled: Set<(Text, Text)>, receipt: Receipt) -> Reason {
+  if cancelled.has((receipt.order, receipt.item)) { return :surplus }
   at = deliveries.partition_point(delivery => delivery.commitment.goods() < goods_in(receipt))
   if deliveries.get(at) is some(first) and first.commitment.goods() == goods_in(receipt) {
     :surplus

@@ -5,7 +5,7 @@ import ./helpers { day, ordered, promised, received }
 import ./matching { Delivery }
 import ./measures { Weights }
 import ./rating { Standards }
-import ./records { DateChange, Party, PromiseId, Records, Rejection }
+import ./records { Cancellation, DateChange, Party, PromiseId, Records, Rejection }
 import ./report
 import ./scorecard { Period, Scorecard, Terms, review }
 
@@ -33,12 +33,28 @@ data Move { asked_by: Party, on_day: Day, to_day: Day }
 data Owed { order: Order, line: Line, quantity: Count, day: Day, moves: List<Move> }
 data Truck { order: Order, line: Line, quantity: Count, defects: Defects, day: Day }
 
+// A cancellation of the promise at a position, counted round and round.
+data Cut { promise: u8, cause: Party, quantity: Count, day: Day }
+
 const first_day = 2
 const last_day = 7
 
 fn Truck.bad(self) -> Int { min(@defects, @quantity) }
 
-fn records_of(owed: [Owed], trucks: [Truck]) -> Records {
+// The cuts of the promise at `at`, trimmed so that they don't exceed it.
+fn cuts_of(owed: [Owed], at: Int, cuts: [Cut]) -> List<Cut> {
+  var own = List<Cut>(), left = Int(owed[at].quantity)
+  for cut in cuts {
+    if Int(cut.promise) % owed.size != at or left == 0 { continue }
+    quantity = min(cut.quantity, left)
+    own.push(Cut { ..cut, quantity })
+    left -= quantity
+  }
+
+  own
+}
+
+fn records_of(owed: [Owed], trucks: [Truck], cuts: [Cut] = []) -> Records {
   var loaded = Records {}
   for (order, line), parts in owed.group_by(one => (one.order, one.line)) {
     quantity = parts.sum(one => one.quantity)
@@ -55,6 +71,17 @@ fn records_of(owed: [Owed], trucks: [Truck]) -> Records {
         asked_by: move.asked_by,
         asked_on: day(move.on_day),
         new_date: day(move.to_day),
+      })
+    }
+
+    for cut in cuts_of(owed, at, cuts) {
+      loaded.cancellations.push(Cancellation {
+        order: one.order.name,
+        line: one.line.number,
+        installment: at,
+        cause: cut.cause,
+        date: day(cut.day),
+        quantity: cut.quantity,
       })
     }
   }
@@ -389,6 +416,52 @@ test "a sound receipt hides no defect of its own day or an earlier one" (
 ) {
   sound: List<Truck> = [Truck { ..extra, defects: 0 }]
   expect defects_by(extra.day, owed, sound + trucks) == defects_by(extra.day, owed, trucks)
+}
+
+// The records as they'd be if the excused units had never been ordered.
+fn never_ordered(owed: [Owed], trucks: [Truck], cuts: [Cut]) -> Records {
+  var loaded = records_of(owed, trucks, cuts)
+  for row in replace(edit loaded.cancellations, []) {
+    if row.cause is :supplier or row.date > day(open_account(owed[row.installment], 0).deadline) {
+      loaded.cancellations.push(row)
+      continue
+    }
+
+    line = loaded.lines.find_where(one => one.order == row.order and one.line == row.line)
+      else panic("the row has a line")
+    if loaded.lines[line].quantity > row.quantity {
+      loaded.lines[line].quantity -= row.quantity
+    } else {
+      _ = loaded.lines.remove(line)
+    }
+
+    at = loaded.promises.find_where(one => one.installment == row.installment)
+      else panic("the row has a promise")
+    if loaded.promises[at].quantity > row.quantity {
+      loaded.promises[at].quantity -= row.quantity
+    } else {
+      _ = loaded.promises.remove(at)
+      loaded.changes.retain(change => change.installment != row.installment)
+    }
+  }
+
+  loaded
+}
+
+test "excused units leave every score as if they had never been ordered" (
+  drawn: List<Owed>,
+  trucks: List<Truck>,
+  cuts: List<Cut>,
+) {
+  for (owed, came) in [(drawn, trucks), (promises_of_one_item(drawn), trucks_of_one_item(trucks))] {
+    found = review(records_of(owed, came, cuts), terms_with(2))
+    smaller = never_ordered(owed, came, cuts)
+    expected = review(smaller, terms_with(2))
+    expect found.traced.deliveries == expected.traced.deliveries
+    expect found.scorecards.filter(
+      card => smaller.lines.any(line => line.supplier == card.supplier)
+    ) == expected.scorecards
+  }
 }
 
 fn punctual_by_due_date(owed: [Owed], trucks: [Truck]) -> Map<Date, Int> {

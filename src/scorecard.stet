@@ -3,6 +3,7 @@ part rules/scorecard, proofs/scorecard
 
 import time { Date }
 import ./backlog { drop_needless_postponements, was_met }
+import ./cancellations { apply_cancellations, with_cancellations }
 import ./matching {
   Commitment, Delivery, Trace, accounts_for, commitments_of, uses_what_came, good_arrived_by,
   fills_in_turn, is_in_turn, is_spare, keeps_defects, punctual_units, quotes_receipts,
@@ -83,7 +84,9 @@ pub fn review(loaded: Records, terms: Terms) -> Review {
   claim if succeeds { has_one_card_each(result.scorecards, loaded.lines) }
 
   loaded.validate()
-  asked = commitments(loaded.lines, loaded.promises, schedule.buyer_requests(loaded.changes))
+  promised = commitments(loaded.lines, loaded.promises, schedule.buyer_requests(loaded.changes))
+  cancelled = with_cancellations(promised, loaded.cancellations)
+  asked = apply_cancellations(promised, loaded.cancellations)
   spec requested = asked
   owed = drop_needless_postponements(asked, loaded.receipts, loaded.rejections)
   prove owed.map(one => one.promise) == loaded.promises
@@ -93,7 +96,7 @@ pub fn review(loaded: Records, terms: Terms) -> Review {
     same_units_due(requested, owed, at)
   }
 
-  traced = trace_receipts(owed, loaded.receipts, loaded.rejections)
+  traced = trace_receipts(owed, loaded.receipts, loaded.rejections, cancelled)
   proof permutation_map(commitments_of(traced.deliveries), owed, one => one.promise)
   prove traced.deliveries.map(delivery => delivery.commitment.promise)
     == commitments_of(traced.deliveries).map(one => one.promise)
@@ -102,7 +105,7 @@ pub fn review(loaded: Records, terms: Terms) -> Review {
       == backlog.units_due_with(one, owed)
   }
 
-  scorecards = score_suppliers(traced.deliveries, terms)
+  scorecards = score_suppliers(loaded.lines, traced.deliveries, terms)
   Review { scorecards, traced, slips: schedule.slips(loaded.promises, loaded.changes) }
 }
 
@@ -126,19 +129,15 @@ fn commitments(lines: [OrderLine], promises: [Promise], requests: [Request]) -> 
   })
 }
 
-fn score_suppliers(deliveries: [Delivery], terms: Terms) -> List<Scorecard> {
+// The suppliers come from the lines, since one whose promises were all cancelled has no delivery.
+fn score_suppliers(lines: [OrderLine], deliveries: [Delivery], terms: Terms) -> List<Scorecard> {
   claim every card in result { is_fair(card, deliveries, terms) }
-  claim result.all_distinct(card => card.supplier)
-  claim every delivery in deliveries {
-    any card in result { card.supplier == delivery.commitment.supplier }
-  }
+  claim has_one_card_each(result, lines)
 
-  claim every card in result {
-    any delivery in deliveries { delivery.commitment.supplier == card.supplier }
-  }
-
+  by_supplier = deliveries.group_by(delivery => delivery.commitment.supplier)
   var cards = List<Scorecard>()
-  for supplier, own in deliveries.group_by(delivery => delivery.commitment.supplier) {
+  for supplier in Set.of(lines.map(line => Text(line.supplier))) {
+    own = by_supplier.get(supplier) else []
     cards.push(score_supplier(supplier, due_in(terms.period, own), terms))
   }
 
