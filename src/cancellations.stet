@@ -1,5 +1,6 @@
 // Tells the cancelled units that are excused from those that are charged to the supplier.
 import time { Date }
+import ./charges { Charges }
 import ./matching { Commitment, Units }
 import ./records { Cancellation, Promise, Quantity }
 
@@ -10,7 +11,12 @@ fn excused_units(owed: Commitment, rows: [Cancellation]) -> Units {
   rows.sum(row => if is_excused(row, owed.due.on_time_by) { Int(row.quantity) } else { 0 })
 }
 
-// Takes the excused units off each promise, and drops those that have nothing left.
+fn charges_for(owed: Commitment, rows: [Cancellation]) -> Charges {
+  Charges.of(rows.filter(row => not is_excused(row, owed.due.on_time_by)))
+}
+
+// Takes the excused units off each promise, charges it with the others, and drops the promises that
+// have nothing left.
 pub fn apply_cancellations(
   take promised: List<Commitment>,
   cancellations: [Cancellation],
@@ -21,7 +27,8 @@ pub fn apply_cancellations(
     rows = by_promise.get(owed.promise.id()) else []
     quantity = owed.promise.quantity - excused_units(owed, rows)
     if quantity == 0 { continue }
-    kept.push(Commitment { ..owed, promise: Promise { ..owed.promise, quantity } })
+    charges = charges_for(owed, rows)
+    kept.push(Commitment { ..owed, promise: Promise { ..owed.promise, quantity }, charges })
   }
 
   kept

@@ -1,5 +1,5 @@
 import ./helpers { cancelled, day, moved, ordered, promised, received }
-import ./records { Records, Rejection }
+import ./records { Party, Records, Rejection }
 import ./scorecard { Period, Review, Terms }
 import ./rating
 
@@ -52,4 +52,45 @@ test "a supplier with nothing left keeps its card, and what it ships is surplus"
   found = reviewed(came_short([cancelled(:buyer, 5, 2), cancelled(:buyer, 5, 2)]))
   expect found.scorecards.map(card => "{card.supplier} {card.tally.deliveries}") == ["Acme 0"]
   expect found.traced.unapplied.map(part => "{part.units} {part.reason.name}") == ["8 surplus"]
+}
+
+test "a truck that the supplier skipped costs it that delivery alone" {
+  card = reviewed(weekly([cancelled(:supplier, 10, 21, installment: 3)])).scorecards[0]
+  expect card.tally.deliveries == 13 and card.tally.score() == 92.30
+}
+
+// Eight of the ten bolts for day 10 came early, and ten more are promised for day 30. A receipt of
+// four, with one rejected, comes on `on_day`. Gives the good and rejected units of each promise.
+fn units_after(cancellations: List<Cancellation>, on_day: Int) -> List<Text> {
+  loaded = Records {
+    lines: [ordered(20)],
+    promises: [promised(10, 10), promised(10, 30, installment: 2)],
+    receipts: [received("R1", 8, 9), received("R2", 4, on_day)],
+    rejections: [Rejection { receipt: "R2", quantity: 1 }],
+    cancellations,
+  }
+
+  reviewed(loaded).traced.deliveries.map(one => "{one.accepted}+{one.rejected()}")
+}
+
+test "a charged promise takes receipts through the row's date or the due date, whichever is later" {
+  expect units_after([cancelled(:supplier, 2, 5)], 10) == ["10+0", "1+1"]
+  expect units_after([cancelled(:supplier, 2, 5)], 11) == ["8+0", "3+1"]
+  expect units_after([cancelled(each(Party.all), 2, 15)], 15) == ["10+0", "1+1"]
+  expect units_after([cancelled(each(Party.all), 2, 15)], 16) == ["8+0", "3+1"]
+}
+
+test "each charged row counts from its own day, and the promise keeps what it has" {
+  cancellations: List<Cancellation> = [cancelled(:buyer, 9, 20), cancelled(:supplier, 1, 12)]
+  expect units_after(cancellations, 20) == ["9+0", "2+1"]
+  expect units_after(cancellations, 21) == ["8+0", "3+1"]
+}
+
+test "a receipt for an order that was closed short is surplus, even if it's rejected" {
+  var loaded = came_short([cancelled(:supplier, 2, 10)])
+  loaded.receipts.push(received("R2", 2, 11))
+  loaded.rejections.push(Rejection { receipt: "R2", quantity: each(1, 2) })
+  expect score(loaded) == 86
+  expect reviewed(loaded).traced.unapplied.map(part => "{part.units} {part.reason.name}")
+    == ["2 surplus"]
 }

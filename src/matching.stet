@@ -2,6 +2,7 @@
 part queue, rules/matching, proofs/matching
 
 import time { Date }
+import ./charges { Charges }
 import ./records {
   Promise, Quantity, Receipt, Rejection, receipts_fit, rejected_by_receipt, rejections_fit,
   units_rejected,
@@ -10,8 +11,14 @@ import ./schedule { Due }
 
 pub type Units = Int where it >= 0
 
-// A promise, with what its order line and the buyer's requests add to it.
-pub data Commitment { promise: Promise, supplier: Text, item: Text, due: Due }
+// A promise, with what its order line, the buyer's requests and its cancellations add to it.
+pub data Commitment {
+  promise: Promise,  // Its quantity is what's left after the excused units.
+  supplier: Text,
+  item: Text,
+  due: Due,
+  charges: Charges = Charges.of([]),
+}
 
 // The part of a receipt that went to one promise.
 pub data Fill { receipt: Receipt, accepted: Units, rejected: Units }
@@ -190,7 +197,7 @@ fn apply(edit deliveries: [Delivery], queue: [Turn], receipt: Receipt, rejected:
     invariant gained_in_turn(receipt.date, old deliveries, deliveries)
 
     at = queue[place].at
-    room = deliveries[at].missing()
+    room = deliveries[at].room_on(receipt.date)
     place = if good + bad > room {
       next_waiting(queue, place + 1, deliveries, receipt)
     } else {
@@ -237,7 +244,14 @@ fn Delivery.add(edit self, take fill: Fill) {
   @fills.push(fill)
 }
 
-// The good units that are still owed.
+// The good units that would make it full on `day`. A charged cancellation counts once both its own
+// date and the due date have passed, and takes away nothing that had come.
+fn Delivery.room_on(self, day: Date) -> Units {
+  if day <= @commitment.due.on_time_by { return @missing() }
+  max(@missing() - @commitment.charges.before(day), 0)
+}
+
+// The good units that were due and never came, including any that were cancelled and charged.
 pub fn Delivery.missing(self) -> Units { @commitment.promise.quantity - @accepted }
 
 pub fn Delivery.rejected(self) -> Units { @fills.sum(fill => fill.rejected) }

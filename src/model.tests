@@ -5,9 +5,10 @@ import ./helpers { day, ordered, promised, received }
 import ./matching { Delivery }
 import ./measures { Weights }
 import ./rating { Standards }
-import ./records { Cancellation, DateChange, Party, PromiseId, Records, Rejection }
+import ./records { Cancellation, DateChange, Party, Promise, PromiseId, Records, Rejection }
 import ./report
-import ./scorecard { Period, Scorecard, Terms, review }
+import ./schedule { Due }
+import ./scorecard { Period, Review, Scorecard, Terms, review }
 
 // There are few of everything, so that records often overlap and dates often tie.
 type Day = Int where 1 <= it <= 9
@@ -102,13 +103,15 @@ data Account {
   installment: Int,
   deadline: Int,
   wanted: Int,
+  quantity: Int,  // what's left after the excused cuts
+  charged: List<Cut>,
   good: Int = 0,
   punctual: Int = 0,
   bad: Int = 0,
   bad_on_this_truck: Int = 0,
 }
 
-fn open_account(owed: Owed, installment: Int) -> Account {
+fn open_account(owed: Owed, installment: Int, cuts: [Cut] = []) -> Account {
   var deadline = Int(owed.day), wanted = Int(owed.day)
   for today in 1..=9 {
     for move in owed.moves {
@@ -118,7 +121,21 @@ fn open_account(owed: Owed, installment: Int) -> Account {
     }
   }
 
-  Account { owed, installment, deadline, wanted }
+  var quantity = Int(owed.quantity), charged = List<Cut>()
+  for cut in cuts {
+    if cut.cause is :buyer and cut.day <= deadline {
+      quantity -= cut.quantity
+    } else {
+      charged.push(cut)
+    }
+  }
+
+  Account { owed, installment, deadline, wanted, quantity, charged }
+}
+
+// The good units that it takes to be full.
+fn Account.needs(self, today: Int) -> Int {
+  @quantity - @charged.filter(cut => today > max(Int(cut.day), @deadline)).sum(cut => cut.quantity)
 }
 
 // Whether all that was due of its order and item had come by its deadline.
@@ -128,11 +145,11 @@ fn Account.was_met(self, accounts: [Account], trucks: [Truck]) -> Bool {
     other => (other.owed.order, other.owed.line.item) == goods and other.deadline <= @deadline
   )
   came = trucks.filter(truck => (truck.order, truck.line.item) == goods and truck.day <= @deadline)
-  came.sum(truck => truck.quantity - truck.bad()) >= due.sum(other => other.owed.quantity)
+  came.sum(truck => truck.quantity - truck.bad()) >= due.sum(other => other.quantity)
 }
 
 fn Account.awaits(self, truck: Truck) -> Bool {
-  @owed.order == truck.order and @owed.line.item == truck.line.item and @good < @owed.quantity
+  @owed.order == truck.order and @owed.line.item == truck.line.item and @good < @needs(truck.day)
 }
 
 // Returns the number of units that nothing took.
@@ -153,7 +170,7 @@ fn unload(edit accounts: [Account], truck: Truck) -> Int {
   for _ in 0..truck.bad() {
     at = accounts.find_where(
       account => account.awaits(truck)
-        and account.good + account.bad_on_this_truck < account.owed.quantity
+        and account.good + account.bad_on_this_truck < account.needs(truck.day)
     ) else last_open
     accounts[at].bad += 1
     accounts[at].bad_on_this_truck += 1
@@ -165,8 +182,10 @@ fn unload(edit accounts: [Account], truck: Truck) -> Int {
 // `spares` has each receipt that left units over, with their number and the reason.
 data Dock { accounts: List<Account>, spares: List<Text> }
 
-fn run_dock(owed: [Owed], trucks: [Truck]) -> Dock {
-  var accounts = List.filled_by(owed.size, at => open_account(owed[at], at))
+fn run_dock(owed: [Owed], trucks: [Truck], cuts: [Cut]) -> Dock {
+  var accounts =
+    List.filled_by(owed.size, at => open_account(owed[at], at, cuts_of(owed, at, cuts)))
+  accounts.retain(account => account.quantity > 0)
   for at in 0..accounts.size {
     if accounts[at].was_met(accounts, trucks) { accounts[at].wanted = accounts[at].deadline }
   }
@@ -199,11 +218,7 @@ fn run_dock(owed: [Owed], trucks: [Truck]) -> Dock {
 // Complete, punctual and defect-free, in hundredths of a percent.
 fn Account.shares(self) -> [Int; 3] {
   if @good == 0 { return [0, 0, 0] }
-  [
-    @good * 10_000 / @owed.quantity,
-    @punctual * 10_000 / @owed.quantity,
-    @good * 10_000 / (@good + @bad),
-  ]
+  [@good * 10_000 / @quantity, @punctual * 10_000 / @quantity, @good * 10_000 / (@good + @bad)]
 }
 
 fn Account.points(self) -> Int {
@@ -282,8 +297,8 @@ fn model_card(accounts: [Account], supplier: Str, minimum: Int) -> Card {
   }
 }
 
-fn model_cards(accounts: [Account], minimum: Int) -> List<Card> {
-  names = Set.of(accounts.map(account => account.owed.order.supplier)).keys().sorted()
+fn model_cards(owed: [Owed], accounts: [Account], minimum: Int) -> List<Card> {
+  names = Set.of(owed.map(one => one.order.supplier)).keys().sorted()
   by_name = names.map(name => model_card(accounts, name, minimum))
   rated = by_name.filter(card => card.rating != "unrated")
   rated.sorted_by(card => -(card.score else panic("a rated supplier has deliveries")))
@@ -346,15 +361,29 @@ fn terms_with(minimum: Minimum) -> Terms {
   }
 }
 
-test "a review agrees with the model" (owed: List<Owed>, trucks: List<Truck>, minimum: Minimum) {
-  dock = run_dock(owed, trucks)
-  found = review(records_of(owed, trucks), terms_with(minimum))
+fn compare_with_model(owed: [Owed], trucks: [Truck], cuts: [Cut], minimum: Minimum) {
+  dock = run_dock(owed, trucks, cuts)
+  found = review(records_of(owed, trucks, cuts), terms_with(minimum))
   expect found.traced.deliveries.map(delivery => real_delivery(delivery)).sorted()
     == dock.accounts.map(account => model_delivery(account)).sorted()
   expect found.traced.unapplied.map(
     part => "{part.receipt.date} {part.receipt.receipt} {part.units} {part.reason.name}"
   ) == dock.spares
-  expect found.scorecards.map(card => real_card(card)) == model_cards(dock.accounts, minimum)
+  expect found.scorecards.map(card => real_card(card)) == model_cards(owed, dock.accounts, minimum)
+}
+
+test "a review agrees with the model" (owed: List<Owed>, trucks: List<Truck>, minimum: Minimum) {
+  compare_with_model(owed, trucks, [], minimum)
+}
+
+test "a review with cancellations agrees with the model" (
+  owed: List<Owed>,
+  trucks: List<Truck>,
+  cuts: List<Cut>,
+  minimum: Minimum,
+) {
+  compare_with_model(owed, trucks, cuts, minimum)
+  compare_with_model(promises_of_one_item(owed), trucks_of_one_item(trucks), cuts, minimum)
 }
 
 test "the slips agree with the model" (owed: List<Owed>) {
@@ -367,14 +396,19 @@ test "the slips agree with the model" (owed: List<Owed>) {
   expect review(records_of(owed, []), terms_with(1)).slips == slips
 }
 
-test "the order of the rows doesn't matter" (owed: List<Owed>, trucks: List<Truck>) {
-  loaded = records_of(owed, trucks)
+test "the order of the rows doesn't matter" (
+  owed: List<Owed>,
+  trucks: List<Truck>,
+  cuts: List<Cut>,
+) {
+  loaded = records_of(owed, trucks, cuts)
   reversed = Records {
     lines: loaded.lines.reversed(),
     promises: loaded.promises.reversed(),
     changes: loaded.changes.reversed(),
     receipts: loaded.receipts.reversed(),
     rejections: loaded.rejections.reversed(),
+    cancellations: loaded.cancellations.reversed(),
   }
 
   expect review(reversed, terms_with(2)) == review(loaded, terms_with(2))
@@ -390,11 +424,15 @@ fn trucks_of_one_item(trucks: [Truck]) -> List<Truck> {
 }
 
 // A receipt's id is its truck's position.
-test "the receipts' ids don't change any card" (drawn: List<Owed>, trucks: List<Truck>) {
+test "the receipts' ids don't change any card" (
+  drawn: List<Owed>,
+  trucks: List<Truck>,
+  cuts: List<Cut>,
+) {
   owed = promises_of_one_item(drawn)
   came = trucks_of_one_item(trucks)
-  first = review(records_of(owed, came), terms_with(1))
-  renamed = review(records_of(owed, came.reversed()), terms_with(1))
+  first = review(records_of(owed, came, cuts), terms_with(1))
+  renamed = review(records_of(owed, came.reversed(), cuts), terms_with(1))
   expect renamed.scorecards.map(card => real_card(card))
     == first.scorecards.map(card => real_card(card))
 }
@@ -461,6 +499,36 @@ test "excused units leave every score as if they had never been ordered" (
     expect found.scorecards.filter(
       card => smaller.lines.any(line => line.supplier == card.supplier)
     ) == expected.scorecards
+  }
+}
+
+// The rows of the printed trace for the receipts that had come by `last`.
+fn trace_through(last: Date, found: Review) -> List<Text> {
+  rows = report.trace_table(found.traced).lines().map(row => Text(row))
+  rows[1..].filter(row => row.split(',').list()[1] <= "{last}")
+}
+
+fn measured_against(found: Review) -> List<(Promise, Due)> {
+  found.traced.deliveries.map(one => (one.commitment.promise, one.commitment.due))
+}
+
+test "a charged cancellation shrinks nothing that's due, and moves no receipt that had come" (
+  drawn: List<Owed>,
+  trucks: List<Truck>,
+  cuts: List<Cut>,
+) {
+  owed = promises_of_one_item(drawn)
+  loaded = records_of(owed, trucks_of_one_item(trucks), cuts)
+  found = review(loaded, terms_with(1))
+  for at, row in loaded.cancellations {
+    due = day(open_account(owed[row.installment], 0).deadline)
+    if row.cause is :buyer and row.date <= due { continue }
+    var others = copy loaded
+    _ = others.cancellations.remove(at)
+    without = review(others, terms_with(1))
+    last = if row.date > due { row.date } else { due }
+    expect measured_against(found) == measured_against(without)
+    expect trace_through(last, found) == trace_through(last, without)
   }
 }
 
@@ -542,8 +610,9 @@ test "a supplier that ships each promise on its due date loses no points" (owed:
 test "the printed trace shows every unit that was received" (
   owed: List<Owed>,
   trucks: List<Truck>,
+  cuts: List<Cut>,
 ) {
-  loaded = records_of(owed, trucks)
+  loaded = records_of(owed, trucks, cuts)
   printed = report.trace_table(review(loaded, terms_with(1)).traced)
   var shown = Map<Text, Int>()
   for row in printed.lines()[1..] {

@@ -45,7 +45,7 @@ fn Turn.is_passed(self, deliveries: [Delivery], receipt: Receipt) -> Bool {
   owed = deliveries[@at].commitment
   if owed.goods() != goods_in(receipt) { return owed.goods() < goods_in(receipt) }
   has_expired = receipt.date > owed.due.on_time_by and @date != owed.due.wanted_by
-  has_expired or deliveries[@at].missing() == 0
+  has_expired or deliveries[@at].room_on(receipt.date) == 0
 }
 
 // The first turn from `from` on that can take units of this receipt, or else the queue's size.
@@ -62,7 +62,7 @@ fn next_waiting(queue: [Turn], from: Int, deliveries: [Delivery], receipt: Recei
     due = delivery.commitment.due
     if delivery.commitment.goods() != goods_in(receipt) { break }
     date = if receipt.date <= due.on_time_by { due.on_time_by } else { due.wanted_by }
-    if queue[place].date == date and delivery.missing() > 0 { return place }
+    if queue[place].date == date and delivery.room_on(receipt.date) > 0 { return place }
   }
 
   queue.size
