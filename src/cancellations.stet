@@ -1,8 +1,16 @@
 // Tells the cancelled units that are excused from those that are charged to the supplier.
 import time { Date }
 import ./charges { Charges }
-import ./matching { Commitment, Units }
-import ./records { Cancellation, Promise, Quantity }
+import ./matching { Commitment, Delivery, Units }
+import ./records { Cancellation, Promise, PromiseId }
+
+// What became of one promise's cancelled units.
+pub data Cancelled {
+  commitment: Commitment,  // as it was before any were cancelled
+  excused: Units,
+  charged: Units,
+  had_come: Units,  // in charged rows, but delivered all the same
+}
 
 fn is_excused(row: Cancellation, due: Date) -> Bool { row.cause is :buyer and row.date <= due }
 
@@ -40,4 +48,39 @@ pub fn with_cancellations(
 ) -> List<Commitment> {
   ids = Set.of(cancellations.map(row => row.promise_id()))
   promised.filter(owed => ids.has(owed.promise.id()))
+}
+
+// Has a row for each promise in `cancelled`, by supplier, order, line and installment.
+pub fn cancelled_units(
+  cancelled: [Commitment],
+  cancellations: [Cancellation],
+  deliveries: [Delivery],
+) -> List<Cancelled> {
+  by_promise = cancellations.group_by(row => row.promise_id())
+  var charged_by_promise = Map<PromiseId, Units>()
+  for delivery in deliveries {
+    if delivery.charged() > 0 {
+      charged_by_promise[delivery.commitment.promise.id()] = delivery.charged()
+    }
+  }
+
+  cancelled
+    .sorted_by(
+      owed => (
+        owed.supplier[..],
+        owed.promise.order[..],
+        owed.promise.line,
+        owed.promise.installment,
+      )
+    )
+    .map(owed => {
+      rows = by_promise.get(owed.promise.id()) else panic("the promise has cancellations")
+      charged = charged_by_promise.get(owed.promise.id()) else 0
+      Cancelled {
+        commitment: owed,
+        excused: excused_units(owed, rows),
+        charged,
+        had_come: charges_for(owed, rows).total() - charged,
+      }
+    })
 }

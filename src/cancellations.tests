@@ -94,3 +94,14 @@ test "a receipt for an order that was closed short is surplus, even if it's reje
   expect reviewed(loaded).traced.unapplied.map(part => "{part.units} {part.reason.name}")
     == ["2 surplus"]
 }
+
+test "cancellations are listed in the period of the due date, whenever the promise is wanted" {
+  loaded = Records {
+    ..came_short([cancelled(:buyer, each(2, 10), 1)]),
+    changes: [moved(:buyer, 5, 20), moved(:buyer, 25, 40)],
+  }
+
+  expect reviewed(loaded, 20, 20).cancelled.size == 1
+  expect reviewed(loaded, 1, 19).cancelled.is_empty()
+    and reviewed(loaded, 21, 92).cancelled.is_empty()
+}

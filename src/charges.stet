@@ -17,6 +17,8 @@ pub fn Charges.of(rows: [Cancellation]) -> Charges {
   Charges { steps }
 }
 
+pub fn Charges.total(self) -> Int { @steps.last()?.total else 0 }
+
 // The units of the rows that are dated before `day`.
 pub fn Charges.before(self, day: Date) -> Int {
   count = @steps.partition_point(step => step.date < day)

@@ -254,6 +254,9 @@ fn Delivery.room_on(self, day: Date) -> Units {
 // The good units that were due and never came, including any that were cancelled and charged.
 pub fn Delivery.missing(self) -> Units { @commitment.promise.quantity - @accepted }
 
+// The missing units that were cancelled and charged.
+pub fn Delivery.charged(self) -> Units { min(@commitment.charges.total(), @missing()) }
+
 pub fn Delivery.rejected(self) -> Units { @fills.sum(fill => fill.rejected) }
 
 // The good units that arrived by the due date.

@@ -338,6 +338,23 @@ fn real_delivery(delivery: Delivery) -> Text {
   "{owed.promise.installment} {dates} {delivery.accepted} {delivery.on_time()} {delivery.rejected()}"
 }
 
+// The installment, and the excused, charged and had-come units, of each row of "Cancelled units".
+fn model_cancelled(owed: [Owed], cuts: [Cut], accounts: [Account]) -> List<(Int, Int, Int, Int)> {
+  List
+    .filled_by(owed.size, at => open_account(owed[at], at, cuts_of(owed, at, cuts)))
+    .filter(opened => not cuts_of(owed, opened.installment, cuts).is_empty())
+    .filter(opened => first_day <= opened.deadline <= last_day)
+    .sorted_by(
+      opened => (opened.owed.order.supplier, opened.owed.order.name, opened.owed.line.number)
+    )
+    .map(opened => {
+      got = accounts.filter(one => one.installment == opened.installment).sum(one => one.good)
+      total = opened.charged.sum(cut => cut.quantity)
+      charged = min(total, opened.quantity - got)
+      (opened.installment, opened.owed.quantity - opened.quantity, charged, total - charged)
+    })
+}
+
 // The furthest of the supplier's dates that went past all that had been agreed when it gave them.
 fn Owed.slip(self) -> Day? {
   @moves
@@ -370,6 +387,14 @@ fn compare_with_model(owed: [Owed], trucks: [Truck], cuts: [Cut], minimum: Minim
     part => "{part.receipt.date} {part.receipt.receipt} {part.units} {part.reason.name}"
   ) == dock.spares
   expect found.scorecards.map(card => real_card(card)) == model_cards(owed, dock.accounts, minimum)
+  expect found.cancelled.map(
+    row => (
+      row.commitment.promise.installment,
+      Int(row.excused),
+      Int(row.charged),
+      Int(row.had_come),
+    )
+  ) == model_cancelled(owed, cuts, dock.accounts)
 }
 
 test "a review agrees with the model" (owed: List<Owed>, trucks: List<Truck>, minimum: Minimum) {

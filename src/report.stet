@@ -3,6 +3,7 @@ import csv
 import printf
 import time { Date }
 import unicode
+import ./cancellations { Cancelled }
 import ./matching { Delivery, Trace, Unapplied }
 import ./records { PromiseId, Receipt }
 import ./scorecard { Period, Review, Scorecard }
@@ -19,6 +20,7 @@ pub fn scorecards(review: Review, period: Period, worst: Size) -> Text {
     }
   }
 
+  if not review.cancelled.is_empty() { sections.push(cancelled_table(review.cancelled)) }
   if not review.traced.unapplied.is_empty() { sections.push(unapplied(review.traced.unapplied)) }
   sections.join("\n")
 }
@@ -76,7 +78,8 @@ fn what_was_owed(delivery: Delivery) -> Text {
 
 fn faults(delivery: Delivery) -> Text {
   counts = [
-    (Int(delivery.missing()), "missing"),
+    (delivery.missing() - delivery.charged(), "missing"),
+    (Int(delivery.charged()), "cancelled"),
     (delivery.accepted - delivery.on_time(), "late"),
     (Int(delivery.rejected()), "rejected"),
   ]
@@ -95,6 +98,27 @@ fn date_notes(delivery: Delivery, slips: Map<PromiseId, Date>) -> List<Text> {
   }
 
   notes
+}
+
+fn cancelled_table(promises: [Cancelled]) -> Text {
+  var rows: List<List<Text>> = [
+    ["Supplier", "Order", "Line", "Item", "Excused", "Charged", "Had come"],
+  ]
+  for units in promises {
+    owed = units.commitment
+    rows.push([
+      owed.supplier,
+      owed.promise.order,
+      "{owed.promise.line}/{owed.promise.installment}",
+      owed.item,
+      "{units.excused}",
+      "{units.charged}",
+      "{units.had_come}",
+    ])
+  }
+
+  "Cancelled units\n"
+    + unicode.format_table(rows, [:left, :left, :left, :left, :right, :right, :right])
 }
 
 fn unapplied(parts: [Unapplied]) -> Text {

@@ -1,4 +1,4 @@
-import ./helpers { day, moved, ordered, promised, received }
+import ./helpers { cancelled, day, moved, ordered, promised, received }
 import ./records { Records, Rejection }
 import ./scorecard { Terms }
 
@@ -38,5 +38,27 @@ test "the report lists all the unapplied units, and mentions more orders only if
     "Receipt  Date        Order  Item  Units  Why",
     "R2       2026-10-20  A      bolt      2  more than was ordered",
     "R3       2026-10-21  A      cog       5  no line has that order and item",
+  ]
+}
+
+test "charged units are shown as cancelled, and their section comes before the unapplied units" {
+  loaded = Records {
+    lines: [ordered(12)],
+    promises: [promised(12, 10)],
+    receipts: [received("R1", 5, 10), received("R2", 4, 20)],
+    cancellations: [cancelled(:buyer, 2, 1), cancelled(:supplier, 6, 12)],
+  }
+
+  found = scorecard.review(loaded, Terms { period: quarter() })
+  expect scorecards(found, quarter(), worst: 1).lines()[7..] == [
+    "    line 1/1, 10 x bolt due 2026-10-10: 5 cancelled",
+    "",
+    "Cancelled units",
+    "Supplier  Order  Line  Item  Excused  Charged  Had come",
+    "Acme      A      1/1   bolt        2        5         1",
+    "",
+    "Units that went to no order line",
+    "Receipt  Date        Order  Item  Units  Why",
+    "R2       2026-10-20  A      bolt      4  more than was ordered",
   ]
 }

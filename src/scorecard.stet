@@ -3,7 +3,7 @@ part rules/scorecard, proofs/scorecard
 
 import time { Date }
 import ./backlog { drop_needless_postponements, was_met }
-import ./cancellations { apply_cancellations, with_cancellations }
+import ./cancellations { Cancelled, apply_cancellations, cancelled_units, with_cancellations }
 import ./matching {
   Commitment, Delivery, Trace, accounts_for, commitments_of, uses_what_came, good_arrived_by,
   fills_in_turn, is_in_turn, is_spare, keeps_defects, punctual_units, quotes_receipts,
@@ -46,9 +46,10 @@ pub data Scorecard {
 }
 
 pub data Review {
-  scorecards: List<Scorecard>,  // one for each supplier, with the best rating and score first
-  traced: Trace,                // of all the records, and not just the period's
-  slips: Map<PromiseId, Date>,  // for information, since no score depends on them
+  scorecards: List<Scorecard>,      // one for each supplier, with the best rating and score first
+  traced: Trace,                    // of all the records, and not just the period's
+  slips: Map<PromiseId, Date>,      // for information, since no score depends on them
+  cancelled: List<Cancelled> = [],  // of the promises whose due dates are in the period
 }
 
 // Fails with a `records.Conflict` if the records contradict each other.
@@ -106,7 +107,10 @@ pub fn review(loaded: Records, terms: Terms) -> Review {
   }
 
   scorecards = score_suppliers(loaded.lines, traced.deliveries, terms)
-  Review { scorecards, traced, slips: schedule.slips(loaded.promises, loaded.changes) }
+  listed = cancelled.filter(one => terms.period.first <= one.due.on_time_by <= terms.period.last)
+  units = cancelled_units(listed, loaded.cancellations, traced.deliveries)
+  slips = schedule.slips(loaded.promises, loaded.changes)
+  Review { scorecards, traced, slips, cancelled: units }
 }
 
 fn commitments(lines: [OrderLine], promises: [Promise], requests: [Request]) -> List<Commitment> {
