@@ -13,7 +13,7 @@ const usual_weights = Weights {}
 const usual_standards = Standards {}
 
 // Rates suppliers from lines.csv, promises.csv, changes.csv, receipts.csv and rejections.csv in
-// FOLDER.
+// FOLDER, and from cancellations.csv if it's there.
 data Options {
   folder: cli.File,
   from: Date,  // the period's first day, as in 2026-10-01
@@ -48,7 +48,14 @@ fn Options.terms(self) -> Terms {
 
 fn run(options: Options) -> Text {
   folder = options.folder.path()
-  loaded = tables.read_records(source => io.read_text("{folder}/{source.file_name()}"))
+  var loaded = tables.read_records(source => io.read_text("{folder}/{source.file_name()}"))
+
+  // A broken link exists too, so it's reported, and doesn't pass for having no cancellations.
+  cancellations: Path = "{folder}/{tables.cancellations_file}"
+  if io.exists(cancellations) {
+    loaded.cancellations = tables.read_cancellations(io.read_text(cancellations))
+  }
+
   terms = options.terms()
   review = scorecard.review(loaded, terms)
   if options.trace { return report.trace_table(review.traced) }

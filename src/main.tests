@@ -4,6 +4,7 @@ import server/scenarios { CommandResult, move_clock, run_command, start_command,
 
 const example = embed "../example/"
 const example_report: Str = embed "../test/example.out"
+const uncancelled_report: Str = embed "../test/uncancelled.out"
 const quarter = "example --from 2026-10-01 --to 2026-12-31"
 
 // The scene starts on the quarter's last day.
@@ -29,6 +30,30 @@ fn refusal(exit_code: u8, message: Str) -> CommandResult {
 test "the example's report" with scenarios {
   with_example(() => {
     expect run_command(quarter) == CommandResult { stdout: example_report }
+  })
+}
+
+test "the cancellations may be left out, or have no rows" with scenarios {
+  with_example(() => {
+    for (name, contents) in example {
+      if name != "cancellations.csv" { write_file("five/{name}", contents) }
+    }
+
+    if each(false, true) {
+      write_file("five/cancellations.csv", "order,line,installment,cause,date,quantity\n")
+    }
+
+    expect run_command("five --from 2026-10-01 --to 2026-12-31")
+      == CommandResult { stdout: uncancelled_report }
+  })
+}
+
+test "cancellations that are there but can't be read are an error" with scenarios {
+  with_example(() => {
+    write_file("example/cancellations.csv", "")
+    expect run_command(quarter) == refusal(1, "cancellations.csv: there's no column order")
+    write_file("example/cancellations.csv", [u8(0xff)])
+    expect run_command(quarter) == refusal(2, "\"example/cancellations.csv\": it isn't UTF-8 text")
   })
 }
 
@@ -111,18 +136,20 @@ test "a name can't steer the terminal" with scenarios {
 }
 
 // Changes one byte of one of the example's tables, or cuts the table off there.
-test "damaged input is reviewed or refused" (damaged: tables.Table, position: u16, new_byte: u8?) {
-  _ = tasks.isolated(limits: tasks.Limits { cpu: :total(1s), memory: 1 << 28 }, () => {
-    loaded = tables.read_records(source => {
-      file = example.first_where(((name, _)) => name == source.file_name()) else panic("it's there")
-      var contents = copy file.1
-      if source == damaged {
-        at = Int(position) % contents.size
-        if new_byte is some(byte) { contents[at] = byte } else { contents.truncate(at) }
-      }
+test "damaged input is reviewed or refused" (which: u8, position: u16, new_byte: u8?) {
+  var files = Map.of(example, ((name, contents)) => (Text(name), copy contents))
+  edit damaged = files.get(example[Int(which) % example.size].0) else panic("it's there")
+  at = Int(position) % damaged.size
+  if new_byte is some(byte) { damaged[at] = byte } else { damaged.truncate(at) }
 
-      contents.utf8_lossy()
-    }) catch _ {
+  _ = tasks.isolated(limits: tasks.Limits { cpu: :total(1s), memory: 1 << 28 }, () => {
+    var loaded = tables.read_records(source => files[source.file_name()].utf8_lossy()) catch _ {
+      return 0
+    }
+
+    loaded.cancellations = tables.read_cancellations(
+      files[tables.cancellations_file].utf8_lossy()
+    ) catch _ {
       return 0
     }
 

@@ -1,4 +1,4 @@
-import ./helpers { moved, ordered, promised, received }
+import ./helpers { cancelled, moved, ordered, promised, received }
 
 table sample(source: Table) -> Str {
   :lines      => "order,line,supplier,item,quantity\nA,1,Acme,bolt,10\n"
@@ -51,4 +51,14 @@ test "a bad row is refused, with its place" {
     == "changes.csv: asked_by: must be one of the allowed values (buyer, supplier), on line 2"
   expect complaint(:promises, sample(:promises).replace("10-10", "02-30"))
     .starts_with("promises.csv: date: must be a date")
+}
+
+test "cancellations are read like the other tables" {
+  header = "order,line,installment,cause,date,quantity\n"
+  expect read_cancellations("{header} A ,1,1,supplier,2026-10-02,3\n")
+    == [cancelled(:supplier, 3, 2)]
+  expect read_cancellations(header).is_empty()
+  expect read_cancellations("") fails BadCancellations { problem: "there's no column order" }
+  row = each("A,1,1,buyer,2026-10-02,0", "A,1,1,carrier,2026-10-02,1", "A,1,1,buyer,,1")
+  expect read_cancellations("{header}{row}\n") fails BadCancellations { .. }
 }

@@ -17,12 +17,17 @@ Orders that hurt Cole Plastics most
   PO-302 cost 28.00 of the score
     line 1/1, 200 x seal due 2026-10-20: 200 late
       the buyer postponed it to 2026-10-30 after its due date had passed
-    line 1/2, 200 x seal due 2026-12-15: 200 missing
+    line 1/2, 150 x seal due 2026-12-15: 50 missing, 100 cancelled
       the supplier slipped to 2027-01-20
   PO-301 cost 3.20 of the score
     line 1/2, 500 x cap due 2026-11-09: 200 late
       the buyer postponed it from 2026-11-02
       the supplier slipped to 2026-11-23
+
+Cancelled units
+Supplier       Order   Line  Item  Excused  Charged  Had come
+Cole Plastics  PO-301  1/2   cap         0        0       200
+Cole Plastics  PO-302  1/2   seal       50      100         0
 
 Units that went to no order line
 Receipt  Date        Order   Item  Units  Why

@@ -25,5 +25,11 @@ diff "$here/example.out" out
 expect_exit 2 "$PROGRAM" missing --from 2026-10-01 --to 2026-12-31
 expect_text err 'no such file or folder'
 
+mkdir broken
+cp "$here"/../example/*.csv broken
+ln -sf gone.csv broken/cancellations.csv
+expect_exit 2 "$PROGRAM" broken --from 2026-10-01 --to 2026-12-31
+expect_text err cancellations.csv
+
 expect_exit 0 "$PROGRAM" --help
 expect_text out usage
