@@ -170,3 +170,255 @@ test "a reader that goes away ends the tool with 141" with scenarios {
     expect process.wait_for_exit(1m) == 141
   })
 }
+
+// Runs the quarter's review on tables with these rows.
+fn run_on(
+  options: Str,
+  lines: [Str],
+  promises: [Str],
+  receipts: [Str],
+  cancellations: [Str],
+  changes: [Str] = [],
+  rejections: [Str] = [],
+) -> CommandResult {
+  write_table("lines", "order,line,supplier,item,quantity", lines)
+  write_table("promises", "order,line,installment,quantity,date", promises)
+  write_table("changes", "order,line,installment,asked_by,asked_on,new_date", changes)
+  write_table("receipts", "receipt,date,order,item,quantity", receipts)
+  write_table("rejections", "receipt,quantity", rejections)
+  write_table("cancellations", "order,line,installment,cause,date,quantity", cancellations)
+  run_command("q4 --from 2026-10-01 --to 2026-12-31 {options}".trim())
+}
+
+fn write_table(name: Str, header: Str, rows: [Str]) {
+  write_file("q4/{name}.csv", "{header}\n" + rows.map(one => "{one}\n").join(""))
+}
+
+fn printed(text: Str) -> CommandResult { CommandResult { stdout: "{text}\n" } }
+
+// The second of five weekly trucks never came.
+fn run_weekly(cancellations: [Str]) -> CommandResult {
+  run_on(
+    "",
+    lines: ["PO-1,1,Acme,bolt,500"],
+    promises: [
+      "PO-1,1,1,100,2026-10-05", "PO-1,1,2,100,2026-10-12", "PO-1,1,3,100,2026-10-19",
+      "PO-1,1,4,100,2026-10-26", "PO-1,1,5,100,2026-11-02",
+    ],
+    receipts: [
+      "R1,2026-10-05,PO-1,bolt,100", "R3,2026-10-19,PO-1,bolt,100", "R4,2026-10-26,PO-1,bolt,100",
+      "R5,2026-11-02,PO-1,bolt,100",
+    ],
+    cancellations: cancellations,
+  )
+}
+
+test "promises that we cancel whole and in time are no deliveries" with scenarios {
+  with_example(() => {
+    outcome = run_on(
+      "",
+      lines: ["PO-1,1,Acme,bolt,500", "PO-2,1,Borg,cover,40"],
+      promises: [
+        "PO-1,1,1,100,2026-10-05", "PO-1,1,2,100,2026-10-12", "PO-1,1,3,100,2026-10-19",
+        "PO-1,1,4,100,2026-10-26", "PO-1,1,5,100,2026-11-02", "PO-2,1,1,40,2026-11-10",
+      ],
+      receipts: [
+        "R1,2026-10-05,PO-1,bolt,100", "R3,2026-10-19,PO-1,bolt,100", "R4,2026-10-26,PO-1,bolt,100",
+        "R5,2026-11-02,PO-1,bolt,100", "R9,2026-11-10,PO-2,cover,40",
+      ],
+      cancellations: [
+        "PO-2,1,1,buyer,2026-10-15,20", "PO-2,1,1,buyer,2026-10-15,20",
+        "PO-1,1,2,buyer,2026-10-06,100",
+      ],
+    )
+
+    expect outcome == printed("""
+      Deliveries due from 2026-10-01 to 2026-12-31
+
+      Supplier  Rating   Deliveries   Score  Complete  Punctual  Defect-free  To move up
+      Acme      unrated           4  100.00   100.00%   100.00%      100.00%  1 perfect delivery
+      Borg      unrated           0       -         -         -            -  5 perfect deliveries
+
+      Cancelled units
+      Supplier  Order  Line  Item   Excused  Charged  Had come
+      Acme      PO-1   1/2   bolt       100        0         0
+      Borg      PO-2   1/1   cover       40        0         0
+
+      Units that went to no order line
+      Receipt  Date        Order  Item   Units  Why
+      R9       2026-11-10  PO-2   cover     40  more than was ordered
+      """)
+  })
+}
+
+test "a skipped truck is charged, and later trucks meet their own promises" with scenarios {
+  with_example(() => {
+    outcome = run_weekly(["PO-1,1,2,supplier,2026-10-12,100"])
+    expect outcome == printed("""
+      Deliveries due from 2026-10-01 to 2026-12-31
+
+      Supplier  Rating    Deliveries  Score  Complete  Punctual  Defect-free  To move up
+      Acme      approved           5  80.00    80.00%    80.00%       80.00%  15 perfect deliveries
+
+      Orders that hurt Acme most
+        PO-1 cost 20.00 of the score
+          line 1/2, 100 x bolt due 2026-10-12: 100 cancelled
+
+      Cancelled units
+      Supplier  Order  Line  Item  Excused  Charged  Had come
+      Acme      PO-1   1/2   bolt        0      100         0
+      """)
+  })
+}
+
+test "a cancellation is excused up to the due date, as we postponed it" with scenarios {
+  with_example(() => {
+    outcome = run_on(
+      "--minimum 1",
+      lines: [
+        "PO-1,1,Acme,bolt,100", "PO-2,1,Borg,bolt,100", "PO-3,1,Cole,bolt,100",
+        "PO-4,1,Dent,bolt,100",
+      ],
+      promises: [
+        "PO-1,1,1,100,2026-10-10", "PO-2,1,1,100,2026-10-10", "PO-3,1,1,100,2026-10-10",
+        "PO-4,1,1,100,2026-10-10",
+      ],
+      receipts: [
+        "R1,2026-10-10,PO-1,bolt,80", "R2,2026-10-10,PO-2,bolt,80", "R3,2026-10-10,PO-3,bolt,80",
+        "R4,2026-10-10,PO-4,bolt,80",
+      ],
+      cancellations: [
+        "PO-1,1,1,buyer,2026-10-10,20", "PO-2,1,1,buyer,2026-10-11,20",
+        "PO-3,1,1,buyer,2026-10-20,20", "PO-4,1,1,buyer,2026-10-15,20",
+      ],
+      changes: ["PO-3,1,1,buyer,2026-10-05,2026-10-20", "PO-4,1,1,supplier,2026-10-05,2026-10-20"],
+    )
+
+    expect outcome == printed("""
+      Deliveries due from 2026-10-01 to 2026-12-31
+
+      Supplier  Rating     Deliveries   Score  Complete  Punctual  Defect-free  To move up
+      Acme      preferred           1  100.00   100.00%   100.00%      100.00%  -
+      Cole      preferred           1  100.00   100.00%   100.00%      100.00%  -
+      Borg      approved            1   86.00    80.00%    80.00%      100.00%  2 perfect deliveries
+      Dent      approved            1   86.00    80.00%    80.00%      100.00%  2 perfect deliveries
+
+      Orders that hurt Borg most
+        PO-2 cost 14.00 of the score
+          line 1/1, 100 x bolt due 2026-10-10: 20 cancelled
+
+      Orders that hurt Dent most
+        PO-4 cost 14.00 of the score
+          line 1/1, 100 x bolt due 2026-10-10: 20 cancelled
+            the supplier slipped to 2026-10-20
+
+      Cancelled units
+      Supplier  Order  Line  Item  Excused  Charged  Had come
+      Acme      PO-1   1/1   bolt       20        0         0
+      Borg      PO-2   1/1   bolt        0       20         0
+      Cole      PO-3   1/1   bolt       20        0         0
+      Dent      PO-4   1/1   bolt        0       20         0
+      """)
+  })
+}
+
+test "a delivery's faults are missing, cancelled, late and rejected, in that order" with scenarios {
+  with_example(() => {
+    outcome = run_on(
+      "--minimum 1",
+      lines: ["PO-1,1,Acme,bolt,120"],
+      promises: ["PO-1,1,1,120,2026-10-10"],
+      receipts: ["R1,2026-10-10,PO-1,bolt,60", "R2,2026-10-15,PO-1,bolt,20"],
+      cancellations: ["PO-1,1,1,buyer,2026-10-02,20", "PO-1,1,1,supplier,2026-10-20,15"],
+      rejections: ["R2,5"],
+    )
+
+    expect outcome == printed("""
+      Deliveries due from 2026-10-01 to 2026-12-31
+
+      Supplier  Rating        Deliveries  Score  Complete  Punctual  Defect-free  To move up
+      Acme      on probation           1  74.62    75.00%    60.00%       93.75%  1 perfect delivery
+
+      Orders that hurt Acme most
+        PO-1 cost 25.38 of the score
+          line 1/1, 100 x bolt due 2026-10-10: 10 missing, 15 cancelled, 15 late, 5 rejected
+
+      Cancelled units
+      Supplier  Order  Line  Item  Excused  Charged  Had come
+      Acme      PO-1   1/1   bolt       20       15         0
+      """)
+  })
+}
+
+test "cancelled units are listed for the period, even with --worst 0" with scenarios {
+  with_example(() => {
+    outcome = run_on(
+      "--minimum 1 --worst 0",
+      lines: ["PO-1,1,Acme,bolt,100", "PO-1,2,Acme,nut,50", "PO-1,10,Acme,pin,30"],
+      promises: [
+        "PO-1,1,1,100,2026-10-10", "PO-1,2,1,25,2026-11-10", "PO-1,2,2,25,2027-01-05",
+        "PO-1,10,1,30,2026-12-01",
+      ],
+      receipts: [
+        "R1,2026-10-20,PO-1,bolt,70", "R2,2026-10-21,PO-1,bolt,30", "R3,2026-11-10,PO-1,nut,25",
+        "R4,2026-12-01,PO-1,pin,30",
+      ],
+      cancellations: [
+        "PO-1,10,1,buyer,2026-12-05,30", "PO-1,1,1,buyer,2026-10-20,50",
+        "PO-1,2,1,supplier,2026-11-01,25", "PO-1,2,2,buyer,2026-12-01,25",
+      ],
+    )
+
+    expect outcome == printed("""
+      Deliveries due from 2026-10-01 to 2026-12-31
+
+      Supplier  Rating    Deliveries  Score  Complete  Punctual  Defect-free  To move up
+      Acme      approved           3  83.66    90.00%    66.66%      100.00%  7 perfect deliveries
+
+      Cancelled units
+      Supplier  Order  Line  Item  Excused  Charged  Had come
+      Acme      PO-1   1/1   bolt        0       30        20
+      Acme      PO-1   2/1   nut         0        0        25
+      Acme      PO-1   10/1  pin         0        0        30
+
+      Units that went to no order line
+      Receipt  Date        Order  Item  Units  Why
+      R2       2026-10-21  PO-1   bolt     30  more than was ordered
+      """)
+  })
+}
+
+test "the trace shows receipts passing a promise that was closed short" with scenarios {
+  with_example(() => {
+    outcome = run_on(
+      "--trace",
+      lines: ["PO-1,1,Acme,bolt,200"],
+      promises: ["PO-1,1,1,100,2026-10-10", "PO-1,1,2,100,2026-11-10"],
+      receipts: [
+        "R1,2026-10-10,PO-1,bolt,60", "R2,2026-10-25,PO-1,bolt,30", "R3,2026-11-10,PO-1,bolt,90",
+      ],
+      cancellations: ["PO-1,1,1,supplier,2026-10-12,30", "PO-1,1,2,buyer,2026-10-12,10"],
+      rejections: ["R2,4"],
+    )
+
+    expect outcome == printed("""
+      receipt,date,order,item,line,installment,due,accepted,rejected,unapplied
+      R1,2026-10-10,PO-1,bolt,1,1,2026-10-10,60,0,0
+      R2,2026-10-25,PO-1,bolt,1,1,2026-10-10,10,0,0
+      R2,2026-10-25,PO-1,bolt,1,2,2026-11-10,16,4,0
+      R3,2026-11-10,PO-1,bolt,1,2,2026-11-10,74,0,0
+      R3,2026-11-10,PO-1,bolt,,,,0,0,16
+      """)
+  })
+}
+
+test "cancellations that contradict the promises are refused" with scenarios {
+  with_example(() => {
+    expect run_weekly(["PO-1,1,2,buyer,2026-10-06,60", "PO-1,1,2,supplier,2026-10-14,41"])
+      == refusal(1, "more units of order PO-1 line 1 installment 2 were cancelled than promised")
+    expect run_weekly(["PO-7,1,1,buyer,2026-10-06,10"]) == refusal(
+      1,
+      "there's a cancellation for order PO-7 line 1 installment 1, but no such promise",
+    )
+  })
+}
