@@ -53,3 +53,32 @@ def check(order_of, supplier_of, suppliers, asked_on):
 for asked_on in [1, 11]:
     check(lambda n: f"PO-{n}", lambda n: f"S{n % SUPPLIERS}", SUPPLIERS, asked_on)
     check(lambda n: "PO-1", lambda n: "S", 1, asked_on)
+
+
+# Of every ten bolts, we cancel two in time, and two more for the supplier's reasons. The other six
+# come late, with a seventh that's no longer needed. If there's one promise, it has all the rows.
+def check_cancelled(promises, order_of):
+    each = range(COUNT)
+    quantity = 10 * COUNT // promises
+    write("lines", "order,line,supplier,item,quantity",
+          (f"{order_of(n)},{n},S,bolt,{quantity}" for n in range(promises)))
+    write("promises", "order,line,installment,quantity,date",
+          (f"{order_of(n)},{n},1,{quantity},2026-10-10" for n in range(promises)))
+    write("changes", "order,line,installment,asked_by,asked_on,new_date", [])
+    write("receipts", "receipt,date,order,item,quantity",
+          (f"R{n},2026-11-01,{order_of(n)},bolt,7" for n in each))
+    write("rejections", "receipt,quantity", [])
+    write("cancellations", "order,line,installment,cause,date,quantity",
+          (f"{order_of(n)},{n % promises},1,{cause},2026-10-{day:02},2"
+           for n in each for cause, day in [("buyer", 1 + n % 10), ("supplier", 1 + n % 31)]))
+
+    _, summary, cancelled, spare = (part.splitlines() for part in run("--worst", "0").split("\n\n"))
+    assert summary[1].split()[-7:-3] == ["52.50", "75.00%", "0.00%", "100.00%"], summary[1]
+    units = str(quantity // 5)
+    assert [row.split()[4:] for row in cancelled[2:]] == [[units, units, "0"]] * promises
+    assert sum(int(row.split()[4]) for row in spare[2:]) == COUNT
+
+
+check_cancelled(COUNT, lambda n: f"PO-{n}")
+check_cancelled(COUNT, lambda n: "PO-1")
+check_cancelled(1, lambda n: "PO-1")
