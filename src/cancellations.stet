@@ -29,6 +29,7 @@ pub fn apply_cancellations(
   take promised: List<Commitment>,
   cancellations: [Cancellation],
 ) -> List<Commitment> {
+  if cancellations.is_empty() { return promised }  // This saves copying them all.
   by_promise = cancellations.group_by(row => row.promise_id())
   var kept = List<Commitment>()
   for owed in take promised {

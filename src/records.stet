@@ -335,6 +335,7 @@ fn validate_cancellations(cancellations: [Cancellation], promises: [Promise]) {
   proved require promises.all_distinct(promise => promise.id())
   claim succeeds == cancellations_fit(cancellations, promises)
 
+  if cancellations.is_empty() { return }
   var uncancelled = Map.of(promises, promise => (promise.id(), Int(promise.quantity)))
   for at, row in cancellations {
     invariant every done in cancellations[..at] { uncancelled.has(done.promise_id()) }
