@@ -1,4 +1,6 @@
 // Tells the cancelled units that are excused from those that are charged to the supplier.
+part rules/cancellations
+
 import time { Date }
 import ./charges { Charges }
 import ./matching { Commitment, Delivery, Units }
@@ -20,6 +22,10 @@ fn excused_units(owed: Commitment, rows: [Cancellation]) -> Units {
 }
 
 fn charges_for(owed: Commitment, rows: [Cancellation]) -> Charges {
+  claim every day: Date {
+    result.units_before(day) == charged_before(day, owed.due.on_time_by, rows)
+  }
+
   Charges.of(rows.filter(row => not is_excused(row, owed.due.on_time_by)))
 }
 
@@ -29,12 +35,38 @@ pub fn apply_cancellations(
   take promised: List<Commitment>,
   cancellations: [Cancellation],
 ) -> List<Commitment> {
+  proved require promised.all_distinct(owed => owed.promise.id())
+  proved require every owed in promised { has_right_charges(owed, []) }
+  claim result.all_distinct(owed => owed.promise.id())
+  claim every owed in result { has_right_charges(owed, cancellations) }
+  claim every owed in result {
+    any first in old promised { is_rest_of(owed, first, cancellations) }
+  }
+
+  claim every first in old promised {
+    units_left(first.promise, first.due.on_time_by, cancellations) == 0
+      or any owed in result { owed.promise.id() == first.promise.id() }
+  }
+
   if cancellations.is_empty() { return promised }  // This saves copying them all.
   by_promise = cancellations.group_by(row => row.promise_id())
   var kept = List<Commitment>()
-  for owed in take promised {
+  for at, owed in promised {
+    invariant kept.all_distinct(one => one.promise.id())
+    invariant every one in kept { has_right_charges(one, cancellations) }
+    invariant every one in kept {
+      any first in promised[..at] { is_rest_of(one, first, cancellations) }
+    }
+
+    invariant every first in promised[..at] {
+      units_left(first.promise, first.due.on_time_by, cancellations) == 0
+        or any one in kept { one.promise.id() == first.promise.id() }
+    }
+
     rows = by_promise.get(owed.promise.id()) else []
+    prove rows == cancellations.filter(row => row.promise_id() == owed.promise.id())
     quantity = owed.promise.quantity - excused_units(owed, rows)
+    prove quantity == units_left(owed.promise, owed.due.on_time_by, cancellations)
     if quantity == 0 { continue }
     charges = charges_for(owed, rows)
     kept.push(Commitment { ..owed, promise: Promise { ..owed.promise, quantity }, charges })

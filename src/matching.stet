@@ -31,6 +31,7 @@ pub type Delivery {
 }
   claim @accepted == @fills.sum(fill => fill.accepted)
   claim @accepted <= @commitment.promise.quantity
+  claim takes_only_what_it_needs(@commitment, @fills)
   claim every fill in @fills {
     fill.receipt.order == @commitment.promise.order and fill.receipt.item == @commitment.item
   }
@@ -189,7 +190,7 @@ fn apply(edit deliveries: [Delivery], queue: [Turn], receipt: Receipt, rejected:
     }
 
     // Good units get past a turn only once it has no use for them.
-    invariant place == queue.size or queue[place].is_for(receipt, owed)
+    invariant place == queue.size or queue[place].is_waiting(receipt, deliveries)
     invariant if good > 0 or good + bad == receipt.quantity {
       every turn in queue[..place] { not turn.is_waiting(receipt, deliveries) }
     }
@@ -236,7 +237,8 @@ fn Commitment.place(self) -> (Str, Str, Date, Int, Int) {
 }
 
 fn Delivery.add(edit self, take fill: Fill) {
-  proved require fill.accepted <= @missing()
+  proved require @accepted < @commitment.needed_on(fill.receipt.date)
+  proved require @accepted + fill.accepted <= @commitment.needed_on(fill.receipt.date)
   proved require fill.receipt.order == @commitment.promise.order
   proved require fill.receipt.item == @commitment.item
 
@@ -247,6 +249,8 @@ fn Delivery.add(edit self, take fill: Fill) {
 // The good units that would make it full on `day`. A charged cancellation counts once both its own
 // date and the due date have passed, and takes away nothing that had come.
 fn Delivery.room_on(self, day: Date) -> Units {
+  claim result == max(@commitment.needed_on(day) - @accepted, 0)
+
   if day <= @commitment.due.on_time_by { return @missing() }
   max(@missing() - @commitment.charges.before(day), 0)
 }

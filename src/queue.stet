@@ -14,6 +14,7 @@ fn turns_of(deliveries: [Delivery]) -> List<Turn> {
   var turns = List<Turn>()
   for at, delivery in deliveries {
     invariant every turn in turns { 0 <= turn.at < at }
+    invariant turns.all_distinct(turn => (turn.at, turn.date))
     invariant has_every_turn(turns, commitments_of(deliveries)[..at])
 
     due = delivery.commitment.due
@@ -22,6 +23,7 @@ fn turns_of(deliveries: [Delivery]) -> List<Turn> {
   }
 
   turns.sort_by(turn => (deliveries[turn.at].commitment.goods(), turn.date, turn.at))
+  prove turns.all_distinct(turn => (turn.at, turn.date))
   turns
 }
 

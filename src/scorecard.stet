@@ -3,7 +3,10 @@ part rules/scorecard, proofs/scorecard
 
 import time { Date }
 import ./backlog { drop_needless_postponements, was_met }
-import ./cancellations { Cancelled, apply_cancellations, cancelled_units, with_cancellations }
+import ./cancellations {
+  Cancelled, apply_cancellations, cancelled_units, has_right_charges, is_left_of, units_left,
+  with_cancellations,
+}
 import ./matching {
   Commitment, Delivery, Trace, accounts_for, commitments_of, uses_what_came, good_arrived_by,
   fills_in_turn, is_in_turn, is_spare, keeps_defects, punctual_units, quotes_receipts,
@@ -15,7 +18,7 @@ import ./rating {
 }
 import ./records { DateChange, OrderLine, Promise, PromiseId, Records, is_consistent }
 import ./schedule {
-  Request, allows_no_more, allows_what_was_asked, is_right_due, is_wanted_last, requests_for,
+  Due, Request, allows_no_more, allows_what_was_asked, is_right_due, is_wanted_last, requests_for,
 }
 
 // Both days are included.
@@ -89,8 +92,17 @@ pub fn review(loaded: Records, terms: Terms) -> Review {
   cancelled = with_cancellations(promised, loaded.cancellations)
   asked = apply_cancellations(promised, loaded.cancellations)
   spec requested = asked
+  prove covers_promises(requested, loaded)
+  prove every one in requested {
+    follows_cancellations(one, loaded)
+      and matches_line(one, loaded.lines)
+      and is_right_due(one.due, one.promise.date, requests_for(loaded.changes, one.promise.id()))
+  }
+
   owed = drop_needless_postponements(asked, loaded.receipts, loaded.rejections)
-  prove owed.map(one => one.promise) == loaded.promises
+  prove owed.all_distinct(one => one.promise.id())
+  prove covers_promises(owed, loaded)
+  prove every one in owed { follows_cancellations(one, loaded) }
   prove every at, one in owed {
     matches_line(one, loaded.lines) and has_right_dates(one, owed, loaded)
   } by {
@@ -98,9 +110,8 @@ pub fn review(loaded: Records, terms: Terms) -> Review {
   }
 
   traced = trace_receipts(owed, loaded.receipts, loaded.rejections, cancelled)
-  proof permutation_map(commitments_of(traced.deliveries), owed, one => one.promise)
-  prove traced.deliveries.map(delivery => delivery.commitment.promise)
-    == commitments_of(traced.deliveries).map(one => one.promise)
+  prove commitments_of(traced.deliveries).all_distinct(one => one.promise.id())
+  prove covers_promises(commitments_of(traced.deliveries), loaded)
   prove every one in commitments_of(traced.deliveries) {
     backlog.units_due_with(one, commitments_of(traced.deliveries))
       == backlog.units_due_with(one, owed)
@@ -115,7 +126,7 @@ pub fn review(loaded: Records, terms: Terms) -> Review {
 
 fn commitments(lines: [OrderLine], promises: [Promise], requests: [Request]) -> List<Commitment> {
   claim result.map(owed => owed.promise) == promises
-  claim every owed in result { matches_line(owed, lines) }
+  claim every owed in result { matches_line(owed, lines) and has_right_charges(owed, []) }
   claim every owed in result {
     is_right_due(
       owed.due,
@@ -141,7 +152,10 @@ fn score_suppliers(lines: [OrderLine], deliveries: [Delivery], terms: Terms) -> 
   by_supplier = deliveries.group_by(delivery => delivery.commitment.supplier)
   var cards = List<Scorecard>()
   for supplier in Set.of(lines.map(line => Text(line.supplier))) {
+    invariant every card in cards { is_fair(card, deliveries, terms) }
+
     own = by_supplier.get(supplier) else []
+    prove own == deliveries.filter(delivery => delivery.commitment.supplier == supplier)
     cards.push(score_supplier(supplier, due_in(terms.period, own), terms))
   }
 

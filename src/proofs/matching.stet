@@ -14,19 +14,20 @@ spec fn Turn.was_passed(self, deliveries: [Delivery], receipt: Receipt) -> Bool 
   delivery = deliveries.get(@at) else return false
   owed = delivery.commitment
   if owed.is_of(receipt.order, receipt.item) {
-    delivery.accepted == owed.promise.quantity
+    delivery.accepted >= owed.needed_on(receipt.date)
       or (receipt.date > owed.due.on_time_by and @date != owed.due.wanted_by)
   } else {
     owed.goods() < goods_in(receipt)
   }
 }
 
+// No turn is in it twice.
 spec fn is_sorted_queue(queue: [Turn], owed: [Commitment]) -> Bool {
   (every turn in queue { 0 <= turn.at < owed.size }) and every second, later in queue {
     every first in 0..second {
       earlier = queue[first]
       (owed[earlier.at].goods(), earlier.date, earlier.at)
-        <= (owed[later.at].goods(), later.date, later.at)
+        < (owed[later.at].goods(), later.date, later.at)
     }
   }
 }
@@ -53,7 +54,7 @@ spec fn Turn.is_for(self, receipt: Receipt, owed: [Commitment]) -> Bool {
 spec fn Turn.is_waiting(self, receipt: Receipt, deliveries: [Delivery]) -> Bool {
   delivery = deliveries.get(@at) else return false
   @is_for(receipt, commitments_of(deliveries))
-    and delivery.accepted < delivery.commitment.promise.quantity
+    and delivery.accepted < delivery.commitment.needed_on(receipt.date)
 }
 
 // Every open promise for this receipt's order and item has its turn of that day in the queue.
@@ -62,7 +63,8 @@ spec fn is_queue_for(receipt: Receipt, queue: [Turn], deliveries: [Delivery]) ->
     and starts_at(receipt, queue, commitments_of(deliveries))
     and every at, delivery in deliveries {
       owed = delivery.commitment
-      if owed.is_of(receipt.order, receipt.item) and delivery.accepted < owed.promise.quantity {
+      if owed.is_of(receipt.order, receipt.item)
+          and delivery.accepted < owed.needed_on(receipt.date) {
         any turn in queue { turn.at == at and turn.date == owed.turn_on(receipt.date) }
       }
     }
@@ -93,7 +95,7 @@ spec fn gained_in_turn(day: Date, before: [Delivery], after: [Delivery]) -> Bool
     every first, other in after {
       if served.accepted > before[second].accepted
           and is_ahead(commitments_of(after), first, second, day) {
-        other.accepted == other.commitment.promise.quantity
+        other.accepted >= other.commitment.needed_on(day)
       }
     }
   }

@@ -108,8 +108,23 @@ pub spec fn punctual_units(delivery: Delivery) -> Int {
   accepted_by(delivery.commitment.due.on_time_by, delivery)
 }
 
+// The good units that make a promise full on `day`. Charged cancellations count from the day after
+// their own date or the due date, whichever is later.
+pub spec fn Commitment.needed_on(self, day: Date) -> Int {
+  @promise.quantity - if day <= @due.on_time_by { 0 } else { @charges.units_before(day) }
+}
+
 pub spec fn is_full_by(day: Date, delivery: Delivery) -> Bool {
-  accepted_by(day, delivery) >= delivery.commitment.promise.quantity
+  accepted_by(day, delivery) >= delivery.commitment.needed_on(day)
+}
+
+// A promise that's full takes no unit, good or rejected, and none takes more good ones than it
+// needs.
+pub spec fn takes_only_what_it_needs(owed: Commitment, fills: [Fill]) -> Bool {
+  every at, fill in fills {
+    room = owed.needed_on(fill.receipt.date) - fills[..at].sum(earlier => earlier.accepted)
+    room > 0 and fill.accepted <= room
+  }
 }
 
 // No promise gets a good unit while one that's ahead of it is left waiting.
@@ -155,7 +170,7 @@ pub spec fn uses_what_came(
 pub spec fn is_spare(receipt: Receipt, deliveries: [Delivery]) -> Bool {
   every delivery in deliveries {
     if delivery.commitment.is_of(receipt.order, receipt.item) {
-      delivery.accepted == delivery.commitment.promise.quantity
+      delivery.accepted >= delivery.commitment.needed_on(receipt.date)
     }
   }
 }

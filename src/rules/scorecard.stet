@@ -1,14 +1,35 @@
 // What has to be true of a review, and the harms that it never does.
 part of scorecard
 
-// Each promise that was loaded is one delivery, with its order line's supplier and item, and the
-// dates that follow from the buyer's requests for it.
+// Each promise that was loaded is one delivery, less its excused units, unless they're all that it
+// had. It has its order line's supplier and item, the dates that follow from the buyer's requests
+// for it, and its other cancellations as charges.
 pub spec fn follows_promises(deliveries: [Delivery], loaded: Records) -> Bool {
-  is_permutation(deliveries.map(delivery => delivery.commitment.promise), loaded.promises)
+  commitments_of(deliveries).all_distinct(owed => owed.promise.id())
+    and covers_promises(commitments_of(deliveries), loaded)
     and every delivery in deliveries {
-      matches_line(delivery.commitment, loaded.lines)
+      follows_cancellations(delivery.commitment, loaded)
+        and matches_line(delivery.commitment, loaded.lines)
         and has_right_dates(delivery.commitment, commitments_of(deliveries), loaded)
     }
+}
+
+pub spec fn covers_promises(all: [Commitment], loaded: Records) -> Bool {
+  every promise in loaded.promises {
+    is_all_excused(promise, loaded) or any owed in all { owed.promise.id() == promise.id() }
+  }
+}
+
+pub spec fn is_all_excused(promise: Promise, loaded: Records) -> Bool {
+  any due: Due {
+    is_right_due(due, promise.date, requests_for(loaded.changes, promise.id()))
+      and units_left(promise, due.on_time_by, loaded.cancellations) == 0
+  }
+}
+
+pub spec fn follows_cancellations(owed: Commitment, loaded: Records) -> Bool {
+  has_right_charges(owed, loaded.cancellations)
+    and any promise in loaded.promises { is_left_of(owed, promise, loaded.cancellations) }
 }
 
 pub spec fn has_right_dates(owed: Commitment, all: [Commitment], loaded: Records) -> Bool {
