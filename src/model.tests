@@ -632,6 +632,38 @@ test "a supplier that ships each promise on its due date loses no points" (owed:
   }
 }
 
+// Promises that are due on the same day are left out, since a truck may have been meant for either.
+test "what's cancelled by its due date, for any cause, makes no later truck late" (
+  drawn: List<Owed>,
+  drawn_cuts: List<Cut>,
+) {
+  owed = promises_of_one_item(drawn)
+    .group_by(one => open_account(one, 0).deadline)
+    .map((_, same_day) => same_day[0])
+  if owed.is_empty() { return }
+  cuts = drawn_cuts.map(cut => Cut {
+    ..cut,
+    day: min(cut.day, open_account(owed[Int(cut.promise) % owed.size], 0).deadline),
+  })
+
+  shipped = List.filled_by(
+    owed.size,
+    at => owed[at].quantity - cuts_of(owed, at, cuts).sum(cut => cut.quantity),
+  )
+  var trucks = List<Truck>()
+  for at, quantity in shipped {
+    due = open_account(owed[at], 0).deadline
+    if quantity > 0 {
+      trucks.push(Truck { order: :a, line: :first, quantity, defects: 0, day: due })
+    }
+  }
+
+  for delivery in review(records_of(owed, trucks, cuts), terms_with(1)).traced.deliveries {
+    expect delivery.on_time() == shipped[delivery.commitment.promise.installment]
+    expect delivery.missing() == delivery.charged()
+  }
+}
+
 test "the printed trace shows every unit that was received" (
   owed: List<Owed>,
   trucks: List<Truck>,
