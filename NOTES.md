@@ -4,6 +4,9 @@
 - **Which period lists the cancellations of a promise that we postponed after its due date?** Here
   it's the period of the due date, as the ticket says. The delivery is scored in the period in which
   it's wanted, so its row under "Cancelled units" can be in an earlier report than its score.
+- **Should a charged promise yield to another that's due on the same day?** Here it doesn't, since it
+  takes receipts as usual through that day. If two trucks of an item are due together and one is
+  skipped, cancel the one that's filled last. Otherwise the other stays open, and later trucks are late.
 
 ## Rules that must always hold
 1. Every unit that we received is applied to at most one order line, and none goes missing: what no

@@ -15,9 +15,9 @@ The first run prints [this report](test/example.out), and the second a CSV table
 went. `--help` lists the options for the weights, the thresholds and the minimum. It exits with 1 for
 bad records, 2 for a wrong option or a file that can't be read, and 3 if output was lost.
 
-The folder has five CSV tables, as [example/](example) does. Each needs its header, even if it has no
-rows. Other columns are ignored, but no two may have the same name. Dates are written as 2026-10-01,
-and quantities are whole units.
+The folder has five CSV tables, and may have a sixth of cancellations, as [example/](example) does.
+Each needs its header, even if it has no rows. Other columns are ignored, but no two may have the same
+name. Dates are written as 2026-10-01, and quantities are whole units.
 
 | File | Columns | A row is |
 |-|-|-|
@@ -26,14 +26,22 @@ and quantities are whole units.
 | changes.csv | order, line, installment, asked_by, asked_on, new_date | a new date, asked for by the `buyer` or the `supplier` |
 | receipts.csv | receipt, date, order, item, quantity | one item at the dock, with an id of its own |
 | rejections.csv | receipt, quantity | units of a receipt that were rejected |
+| cancellations.csv | order, line, installment, cause, date, quantity | units of a promise that you cancelled on that date, because of the `buyer` or the `supplier`. A promise's rows add up |
 
 Load each order's whole history, including what falls outside the period. If your purchasing system
 overwrites a promised date, export the original one, since an overwritten date can't be detected.
 
+**If the supplier skipped a truck,** cancel it on its due date, with the cause `supplier`, so that
+later trucks meet their own promises. Otherwise each of them fills the promise before its own, late.
+
+**Don't record your acceptance of a supplier's slip as the buyer's change,** or it excuses the slip.
+Record it as asked by the `supplier`.
+
 ## The library
 
 `review`, in src/scorecard.stet, is the entry point, and does no input or output. Build the `Records`
-of src/records.stet yourself, or read them from CSV. This is a whole program, as a file in src/:
+of src/records.stet yourself, or read them from CSV. `read_records` reads only the five tables that
+have to be there. This is a whole program, as a file in src/:
 
 ```stet
 import io
@@ -42,7 +50,8 @@ import ./scorecard { Period, Terms, review }
 import ./tables
 
 fn main() {
-  loaded = tables.read_records(source => io.read_text("example/{source.file_name()}"))
+  var loaded = tables.read_records(source => io.read_text("example/{source.file_name()}"))
+  loaded.cancellations = tables.read_cancellations(io.read_text("example/cancellations.csv"))
   first = Date { year: 2026, month: 10, day: 1 }
   last = Date { year: 2026, month: 12, day: 31 }
   for card in review(loaded, Terms { period: Period { first, last } }).scorecards {
@@ -56,23 +65,32 @@ fn main() {
 1. **Due dates.** A delivery is one promise. It's due on the date that was first promised, or on a
    later one that the buyer asked for before it was late. A supplier's new date is only reported. If the
    buyer asks once it's late, it's *wanted* on the new date, but stays due on the old one.
-2. **Receipts.** Taken by date, each fills the open promises for its order and item, starting with the
+2. **Cancellations.** Units that the buyer cancels for its own reasons, by the due date, are *excused*:
+   they come off the promise from the start, and a promise with nothing left is no delivery. Any
+   others are *charged*: they stay due, but once both the cancellation's date and the due date have
+   passed, the promise needs that many fewer to be full.
+3. **Receipts.** Taken by date, each fills the open promises for its order and item, starting with the
    one whose turn is first. A promise's turn is its due date until that has passed, and then the date
    that it's wanted. Rejected units count as defects, and leave the promise open.
-3. **Measures.** *Complete* is the share of the promised units that came and were accepted. *Punctual*
+4. **Measures.** *Complete* is the share of the promised units that came and were accepted. *Punctual*
    is the share that did so by the due date. *Defect-free* is the accepted share of what arrived,
    leaving out surplus. By default they weigh 30%, 40% and 30%.
-4. **Rating.** The score is the average over the deliveries that were wanted in the period. By default,
+5. **Rating.** The score is the average over the deliveries that were wanted in the period. By default,
    95 is preferred, 80 is approved, and a supplier with fewer than 5 deliveries is unrated.
 
-[NOTES.md](NOTES.md) has the finer rules, and the open questions.
+[NOTES.md](NOTES.md) has the finer rules.
 
 ## What's proved, and what's tested
 
 These are proved of `review`, for every call that returns. Its claims are in src/scorecard.stet, and
 most of the terms that they use are in src/rules/.
 - **Records.** They're refused exactly when they contradict each other in a way that NOTES.md lists.
-- **Promises.** Each one that was loaded is exactly one delivery, with its line's supplier and item.
+- **Promises.** Each one that was loaded is exactly one delivery, with its line's supplier and item,
+  unless all its units are excused. Its quantity, here and below, is what was promised less the excused
+  units, so a charged cancellation never shrinks what it's measured against.
+- **Charged cancellations.** Each lowers what its promise needs to be full, from the day after its own
+  date or the due date, whichever is later. A promise that's full takes no unit, good or rejected, and
+  none takes more good units than it needs on the day that they come.
 - **Due dates.** A delivery gets all the time that the buyer asked for before it was late, and not a
   day more. It's wanted on the latest date that was promised or that the buyer asked for, or on its due
   date if all that was due of that order and item had come by then.
@@ -103,12 +121,16 @@ The rest is only tested:
 - **Against a unit-by-unit model,** on generated records: which of an order and item's promises a
   rejected unit is charged to (the defect-free points depend on that), which receipts' units are the
   spare ones and the reason that's given, a card's three averages, the orders that hurt most and their
-  costs, the order of the cards, and the slips.
+  costs, the order of the cards, the slips, and the rows and numbers under "Cancelled units".
 - **On generated records:** that the order of the rows doesn't matter, that receipts' ids change no
   score, that a sound receipt hides no defect of its own day, that late postponements cost no punctual
-  unit, and that the printed trace shows every unit.
+  unit, and that the printed trace shows every unit. Also that excused units leave every score as if
+  they had never been ordered, that a charged cancellation moves no receipt that had come by its date
+  or the due date, and that a truck that's cancelled by its due date makes no later one late, if their
+  due dates differ.
 - **By examples:** reading CSV, the options, the exit codes, which conflict is reported, and the
   printed report.
 
 The tests run 100,000 promises through the built program. A million, with two million receipts, took
-about 13 seconds and 2.7 GB, or 17 seconds if every promise was postponed after its due date.
+6 to 12 seconds and 2.8 to 3.8 GB, the most if every promise was postponed after its due date. A
+million with two million cancellations and a million receipts took about 10 seconds.
