@@ -1,12 +1,7 @@
 # Notes
 
 ## Open questions about the spec
-- **Which period lists the cancellations of a promise that we postponed after its due date?** Here
-  it's the period of the due date, as the ticket says. The delivery is scored in the period in which
-  it's wanted, so its row under "Cancelled units" can be in an earlier report than its score.
-- **Should a charged promise yield to another that's due on the same day?** Here it doesn't, since it
-  takes receipts as usual through that day. If two trucks of an item are due together and one is
-  skipped, cancel the one that's filled last. Otherwise the other stays open, and later trucks are late.
+None.
 
 ## Rules that must always hold
 1. Every unit that we received is applied to at most one order line, and none goes missing: what no
@@ -23,6 +18,9 @@
    been ordered.
 9. Any other cancellation never shrinks what the supplier is measured against, and never changes where
    a receipt went that had come by its date or by the due date.
+10. No supplier is preferred or approved while one of its measures is below the floor.
+11. The floor changes no score or measure, and never raises a rating.
+12. Without a floor, the score and the minimum alone decide a rating and the way up.
 
 ## Other rules
 - A delivery is one promise, a quantity for a date. So a supplier can't reach the minimum by splitting
@@ -62,14 +60,23 @@
 - Any other cancellation is charged, and its units stay due. From the day after its date or the due
   date, whichever is later, the promise needs that many fewer good units to be full. It keeps what it
   has, and once it's full, receipts pass it, rejected units too.
+- A charged promise takes receipts as usual through its due date, so it doesn't yield to another that's
+  due on the same day. If the one that's filled first is cancelled, the other stays open, and later
+  trucks are late.
 - A promise's charged units are the total of its charged rows, or the units that it never got, if
   fewer. The rest of that total "had come". Charged units are shown as cancelled, and not as missing.
 - "Cancelled units" has a row for each promise that has cancellations and whose due date is in the
   period, by supplier, order, line and installment. It's shown even with `--worst 0`, unless it's empty.
+  So if we postponed a promise after its due date, its row can be in an earlier report than its score.
 - Each delivery's measures, and the averages, are rounded down to a hundredth of a percent. What an
   order cost is rounded to the nearest hundredth.
 - To move up, an unrated supplier has to reach both the minimum and approved. The perfect deliveries
   are counted on top of this period's. A threshold of 100 is out of reach once a point is lost.
+- The perfect deliveries that we quote also lift every measure to the floor, for an unrated supplier
+  too. One that only the floor holds down moves up as soon as they do, to whichever rating its score
+  then earns. A floor of 100 is out of reach once a measure is below it.
+- A supplier with fewer deliveries than the minimum stays unrated, even if it's below the floor.
+- `--floor` is read by its value, as the thresholds are, so 87.500 is 87.5, and 87.501 is refused.
 - Suppliers are listed by score and then name, with the unrated last, by name. An unrated supplier's
   measures are still shown. Orders that hurt equally are listed by id.
 - Names and ids are compared exactly, once the spaces around a CSV cell are dropped.
