@@ -33,6 +33,9 @@ overwrites a promised date, export the original one, since an overwritten date c
 
 **If the supplier skipped a truck,** cancel it on its due date, with the cause `supplier`, so that
 later trucks meet their own promises. Otherwise each of them fills the promise before its own, late.
+If two promises for an order and item are due on the same day, cancel the one that's filled last, or
+the other stays open. They're filled by the date that they're wanted, then by line, and then by
+installment.
 
 **Don't record your acceptance of a supplier's slip as the buyer's change,** or it excuses the slip.
 Record it as asked by the `supplier`.

@@ -59,6 +59,27 @@ test "a truck that the supplier skipped costs it that delivery alone" {
   expect card.tally.deliveries == 13 and card.tally.score() == 92.30
 }
 
+// Two trucks were promised for day 10, and one came. A third came on its own day, day 20.
+fn punctual_after_cancelling(installment: Int) -> List<Int> {
+  loaded = Records {
+    lines: [ordered(30)],
+    promises: [
+      promised(10, 10),
+      promised(10, 10, installment: 2),
+      promised(10, 20, installment: 3),
+    ],
+    receipts: [received("R1", 10, 10), received("R3", 10, 20)],
+    cancellations: [cancelled(:supplier, 10, 10, installment)],
+  }
+
+  reviewed(loaded).traced.deliveries.map(one => Int(one.on_time()))
+}
+
+test "of two trucks that are due on the same day, the one to cancel is the one that's filled last" {
+  expect punctual_after_cancelling(2) == [10, 0, 10]
+  expect punctual_after_cancelling(1) == [10, 0, 0]
+}
+
 // Eight of the ten bolts for day 10 came early, and ten more are promised for day 30. A receipt of
 // four, with one rejected, comes on `on_day`. Gives the good and rejected units of each promise.
 fn units_after(cancellations: List<Cancellation>, on_day: Int) -> List<Text> {
