@@ -75,3 +75,12 @@ pub fn average(measured: [Measures]) -> Measures? {
     defect_free: measured.sum(one => one.defect_free).div(measured.size, :floor),
   }
 }
+
+// The lowest of the three measures' totals, in hundredths of a percent. An average won't do, since
+// it's rounded, and the number of deliveries that it takes to reach the floor has to be exact.
+pub fn weakest_total(measured: [Measures]) -> Int {
+  complete = measured.sum(one => one.complete.units)
+  punctual = measured.sum(one => one.punctual.units)
+  defect_free = measured.sum(one => one.defect_free.units)
+  min(min(complete, punctual), defect_free)
+}

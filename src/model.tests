@@ -4,7 +4,7 @@ import time { Date }
 import ./helpers { day, ordered, promised, received }
 import ./matching { Delivery }
 import ./measures { Weights }
-import ./rating { Standards }
+import ./rating { Hundredths, Standards }
 import ./records { Cancellation, DateChange, Party, Promise, PromiseId, Records, Rejection }
 import ./report
 import ./schedule { Due }
@@ -15,6 +15,10 @@ type Day = Int where 1 <= it <= 9
 type Count = Int where 1 <= it <= 6
 type Defects = Int where 0 <= it <= 6
 type Minimum = Int where 1 <= it <= 4
+
+// In hundredths of a percent. It stays short of 100%, since the model counts perfect deliveries one
+// by one. rating.tests tries a floor of 100.
+type Floor = Int where 0 <= it <= 9_500
 
 // The suppliers' names aren't in the order of their orders, so that the cards have to be sorted.
 table Order | supplier: Str {
@@ -221,27 +225,33 @@ fn Account.shares(self) -> [Int; 3] {
   [@good * 10_000 / @quantity, @punctual * 10_000 / @quantity, @good * 10_000 / (@good + @bad)]
 }
 
-fn Account.points(self) -> Int {
-  shares = @shares()
-  20 * shares[0] + 45 * shares[1] + 35 * shares[2]
+fn weigh(shares: [Int; 3]) -> Int { 20 * shares[0] + 45 * shares[1] + 35 * shares[2] }
+
+fn Account.points(self) -> Int { weigh(@shares()) }
+
+// The three figures of a supplier's row, from each of its deliveries' shares.
+fn figures(shares: [[Int; 3]]) -> List<Int> {
+  List.filled_by(3, measure => shares.sum(one => one[measure]) / shares.size)
 }
 
-fn grade(points: [Int], minimum: Int) -> Str {
-  if points.size < minimum { return "unrated" }
-  mean = points.sum() / points.size
-  if mean >= 750_000 { "preferred" } else if mean >= 400_000 { "approved" } else { "probation" }
+fn grade(shares: [[Int; 3]], minimum: Int, floor: Int) -> Str {
+  if shares.size < minimum { return "unrated" }
+  mean = shares.sum(one => weigh(one)) / shares.size
+  if mean < 400_000 { return "probation" }
+  if figures(shares).any(figure => figure < floor) { return "probation (floor)" }
+  if mean >= 750_000 { "preferred" } else { "approved" }
 }
 
-fn perfect_needed(points: [Int], minimum: Int) -> Int {
-  goals: List<Str> = if grade(points, minimum) is "approved" | "preferred" {
+fn perfect_needed(shares: [[Int; 3]], minimum: Int, floor: Int) -> Int {
+  goals: List<Str> = if grade(shares, minimum, floor) is "approved" | "preferred" {
     ["preferred"]
   } else {
     ["approved", "preferred"]
   }
 
-  var longer = copy points
-  while not goals.has(grade(longer, minimum)) { longer.push(1_000_000) }
-  longer.size - points.size
+  var longer = copy shares
+  while not goals.has(grade(longer, minimum, floor)) { longer.push([10_000; 3]) }
+  longer.size - shares.size
 }
 
 // A scorecard in plain values. The score, the averages and a cost are in hundredths.
@@ -275,31 +285,28 @@ fn model_losses(due: [Account]) -> List<Hurt> {
   losses.sorted_by(loss => -loss.points)
 }
 
-fn model_card(accounts: [Account], supplier: Str, minimum: Int) -> Card {
+fn model_card(accounts: [Account], supplier: Str, minimum: Int, floor: Int) -> Card {
   due = accounts.filter(
     account => account.owed.order.supplier == supplier and first_day <= account.wanted <= last_day
   )
 
   points = due.map(account => account.points())
+  shares = due.map(account => account.shares())
   Card {
     supplier,
-    rating: grade(points, minimum),
+    rating: grade(shares, minimum, floor),
     deliveries: due.size,
     points: points.sum(),
     score: if due.is_empty() { none } else { points.sum() / due.size / 100 },
-    averages: if due.is_empty() {
-      []
-    } else {
-      List.filled_by(3, measure => due.sum(account => account.shares()[measure]) / due.size)
-    },
-    needed: perfect_needed(points, minimum),
+    averages: if due.is_empty() { [] } else { figures(shares) },
+    needed: perfect_needed(shares, minimum, floor),
     losses: model_losses(due),
   }
 }
 
-fn model_cards(owed: [Owed], accounts: [Account], minimum: Int) -> List<Card> {
+fn model_cards(owed: [Owed], accounts: [Account], minimum: Int, floor: Int) -> List<Card> {
   names = Set.of(owed.map(one => one.order.supplier)).keys().sorted()
-  by_name = names.map(name => model_card(accounts, name, minimum))
+  by_name = names.map(name => model_card(accounts, name, minimum, floor))
   rated = by_name.filter(card => card.rating != "unrated")
   rated.sorted_by(card => -(card.score else panic("a rated supplier has deliveries")))
     + by_name.filter(card => card.rating == "unrated")
@@ -308,7 +315,7 @@ fn model_cards(owed: [Owed], accounts: [Account], minimum: Int) -> List<Card> {
 fn real_card(card: Scorecard) -> Card {
   Card {
     supplier: card.supplier,
-    rating: card.rating.name,
+    rating: if card.is_floored { "{card.rating.name} (floor)" } else { card.rating.name },
     deliveries: card.tally.deliveries,
     points: card.tally.points,
     score: card.tally.score().map(score => Int(score.units)),
@@ -370,23 +377,35 @@ fn Owed.slip(self) -> Day? {
     .max()
 }
 
-fn terms_with(minimum: Minimum) -> Terms {
+fn terms_with(minimum: Minimum, floor: Floor = 0) -> Terms {
   Terms {
     period: Period { first: day(first_day), last: day(last_day) },
     weights: Weights { complete: 20, punctual: 45, defect_free: 35 },
-    standards: Standards { preferred: 75, approved: 40, minimum_deliveries: minimum },
+    standards: Standards {
+      preferred: 75,
+      approved: 40,
+      minimum_deliveries: minimum,
+      floor: Hundredths.units(floor),
+    },
   }
 }
 
-fn compare_with_model(owed: [Owed], trucks: [Truck], cuts: [Cut], minimum: Minimum) {
+fn compare_with_model(
+  owed: [Owed],
+  trucks: [Truck],
+  cuts: [Cut],
+  minimum: Minimum,
+  floor: Floor = 0,
+) {
   dock = run_dock(owed, trucks, cuts)
-  found = review(records_of(owed, trucks, cuts), terms_with(minimum))
+  found = review(records_of(owed, trucks, cuts), terms_with(minimum, floor))
   expect found.traced.deliveries.map(delivery => real_delivery(delivery)).sorted()
     == dock.accounts.map(account => model_delivery(account)).sorted()
   expect found.traced.unapplied.map(
     part => "{part.receipt.date} {part.receipt.receipt} {part.units} {part.reason.name}"
   ) == dock.spares
-  expect found.scorecards.map(card => real_card(card)) == model_cards(owed, dock.accounts, minimum)
+  expect found.scorecards.map(card => real_card(card))
+    == model_cards(owed, dock.accounts, minimum, floor)
   expect found.cancelled.map(
     row => (
       row.commitment.promise.installment,
@@ -409,6 +428,51 @@ test "a review with cancellations agrees with the model" (
 ) {
   compare_with_model(owed, trucks, cuts, minimum)
   compare_with_model(promises_of_one_item(owed), trucks_of_one_item(trucks), cuts, minimum)
+}
+
+// Few suppliers score well on random trucks, so each promise also gets one of its own, on its date.
+fn with_own_trucks(owed: [Owed], trucks: [Truck]) -> List<Truck> {
+  owed.map(one => Truck {
+    order: one.order,
+    line: one.line,
+    quantity: one.quantity,
+    defects: 0,
+    day: one.day,
+  }) + trucks
+}
+
+test "a review with a floor agrees with the model" (
+  owed: List<Owed>,
+  trucks: List<Truck>,
+  cuts: List<Cut>,
+  minimum: Minimum,
+  floor: Floor,
+) {
+  compare_with_model(owed, trucks, cuts, minimum, floor)
+  compare_with_model(owed, with_own_trucks(owed, trucks), cuts, minimum, floor)
+}
+
+test "the floor changes nothing in a review but the ratings and the ways up" (
+  owed: List<Owed>,
+  trucks: List<Truck>,
+  cuts: List<Cut>,
+  floor: Floor,
+) {
+  loaded = records_of(owed, with_own_trucks(owed, trucks), cuts)
+  plain = review(loaded, terms_with(1))
+  var found = review(loaded, terms_with(1, floor))
+  for at, before in plain.scorecards {
+    edit card = found.scorecards[at]
+    if not card.is_floored { expect card.rating == before.rating }
+    card = Scorecard {
+      ..card,
+      rating: before.rating,
+      next_step: before.next_step,
+      is_floored: false,
+    }
+  }
+
+  expect found == plain
 }
 
 test "the slips agree with the model" (owed: List<Owed>) {
@@ -597,25 +661,27 @@ fn with_perfect_deliveries(loaded: Records, supplier: Str, count: Int) -> Record
   longer
 }
 
-test "making the quoted perfect deliveries moves a supplier up, and one fewer doesn't" (
-  owed: List<Owed>,
-  trucks: List<Truck>,
-  minimum: Minimum,
-) {
-  loaded = records_of(owed, trucks)
-  for card in review(loaded, terms_with(minimum)).scorecards {
+fn check_ways_up(loaded: Records, terms: Terms) {
+  for card in review(loaded, terms).scorecards {
     :perfect_deliveries(needed) = card.next_step else continue
     for count in [needed - 1, needed] {
-      cards = review(
-        with_perfect_deliveries(loaded, card.supplier, count),
-        terms_with(minimum),
-      ).scorecards
+      cards = review(with_perfect_deliveries(loaded, card.supplier, count), terms).scorecards
       later = cards.first_where(other => other.supplier == card.supplier)
         else panic("it still has orders")
       has_moved_up = later.rating != card.rating and later.rating is :approved | :preferred
       expect has_moved_up == (count == needed)
     }
   }
+}
+
+test "making the quoted perfect deliveries moves a supplier up, and one fewer doesn't" (
+  owed: List<Owed>,
+  trucks: List<Truck>,
+  minimum: Minimum,
+  floor: Floor,
+) {
+  check_ways_up(records_of(owed, trucks), terms_with(minimum))
+  check_ways_up(records_of(owed, with_own_trucks(owed, trucks)), terms_with(minimum, floor))
 }
 
 test "a supplier that ships each promise on its due date loses no points" (owed: List<Owed>) {

@@ -4,11 +4,13 @@ pub type Hundredths = Decimal(2)
 pub type Percent = Hundredths where 0 <= it <= 100, "has to be from 0 to 100"
 pub type Minimum = Int where it >= 1, "has to be at least 1"
 
-// What each rating takes: the lowest score for it, and the fewest deliveries that can be rated.
+// What each rating takes: the lowest score for it, the fewest deliveries that can be rated, and the
+// floor, which each measure has to reach for preferred or approved.
 pub data Standards {
   preferred: Percent = 95,
   approved: Percent = 80,
   minimum_deliveries: Minimum = 5,
+  floor: Percent = 0,
 } where approved < preferred, "the score for approved has to be below the score for preferred"
 
 // `rank` says what counts as moving up. Being rated and put on probation doesn't.
@@ -30,7 +32,7 @@ pub data Tally { deliveries: Size, points: Int } where 0 <= points <= deliveries
 pub type NextStep =
   | at_top
   | perfect_deliveries(Int)  // This many more would move the supplier up.
-  | out_of_reach             // The next rating takes a score of 100, and points were lost.
+  | out_of_reach             // It takes a score or a measure of 100, and that has lost points.
 
 // The average of the deliveries' scores. It's rounded down, so it never shows a threshold as met
 // when it isn't.
@@ -70,7 +72,19 @@ pub spec fn is_right_step(standards: Standards, tally: Tally, step: NextStep) ->
   }
 }
 
-pub fn Standards.rate(self, tally: Tally) -> Rating {
+// Here and below, `weakest` is the deliveries' `measures.weakest_total`. It may be left out if
+// there's no floor. Under a floor, that counts as a measure of 0.
+pub fn Standards.rate(self, tally: Tally, weakest: Int = 0) -> Rating {
+  if @is_floored(tally, weakest) { :probation } else { @rate_by_score(tally) }
+}
+
+// Whether the floor is all that keeps the supplier from being preferred or approved.
+pub fn Standards.is_floored(self, tally: Tally, weakest: Int) -> Bool {
+  @rate_by_score(tally) is :approved | :preferred
+    and tally.of_measure(weakest).shortfall(@floor) > 0
+}
+
+fn Standards.rate_by_score(self, tally: Tally) -> Rating {
   claim result == rating_for(self, tally.deliveries, tally.points)
   claim (result is :unrated) == (tally.deliveries < @minimum_deliveries)
 
@@ -90,17 +104,27 @@ pub proof fn score_agrees_with_rating(standards: Standards, tally: Tally) {
   }
 }
 
-pub fn Standards.next_step(self, tally: Tally) -> NextStep {
+pub fn Standards.next_step(self, tally: Tally, weakest: Int = 0) -> NextStep {
   claim is_right_step(self, tally, result)
 
-  target = match @rate(tally) {
+  target = match @rate(tally, weakest) {
     :unrated | :probation => @approved
     :approved => @preferred
     :preferred => return :at_top
   }
 
   for_score = tally.perfect_deliveries_to_reach(target) else return :out_of_reach
-  :perfect_deliveries(max(for_score, @minimum_deliveries - tally.deliveries))
+
+  // A perfect delivery adds the same to each measure, so the weakest is the last to reach the
+  // floor.
+  for_floor =
+    tally.of_measure(weakest).perfect_deliveries_to_reach(@floor) else return :out_of_reach
+  :perfect_deliveries(max(max(for_score, for_floor), @minimum_deliveries - tally.deliveries))
+}
+
+// The same deliveries, if all the weight were on a measure that adds up to `total` hundredths.
+fn Tally.of_measure(self, total: Int) -> Tally {
+  Tally { deliveries: @deliveries, points: total * points_per_hundredth }
 }
 
 // How many points are missing for an average of `target`. It's negative if there are some to spare.

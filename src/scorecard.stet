@@ -12,7 +12,7 @@ import ./matching {
   fills_in_turn, is_in_turn, is_spare, keeps_defects, punctual_units, quotes_receipts,
   trace_receipts,
 }
-import ./measures { Measures, Weights, average, measure, points_for }
+import ./measures { Measures, Weights, average, measure, points_for, weakest_total }
 import ./rating {
   Hundredths, NextStep, Percent, Rating, Standards, Tally, full_points, is_right_step, rating_for,
 }
@@ -45,11 +45,12 @@ pub data Scorecard {
   tally: Tally,
   measures: Measures?,  // none if no delivery was due
   next_step: NextStep,
-  losses: List<Loss>,  // the order that hurt most comes first
+  losses: List<Loss>,        // the order that hurt most comes first
+  is_floored: Bool = false,  // on probation only because a measure is below the floor
 }
 
 pub data Review {
-  scorecards: List<Scorecard>,      // one for each supplier, with the best rating and score first
+  scorecards: List<Scorecard>,      // one for each supplier, with the best score first
   traced: Trace,                    // of all the records, and not just the period's
   slips: Map<PromiseId, Date>,      // for information, since no score depends on them
   cancelled: List<Cancelled> = [],  // of the promises whose due dates are in the period
@@ -190,13 +191,15 @@ fn score_supplier(supplier: Str, deliveries: [Delivery], terms: Terms) -> Scorec
     points: measured.sum(one => terms.weights.points(one)),
   }
 
+  weakest = weakest_total(measured)
   Scorecard {
     supplier,
-    rating: terms.standards.rate(tally),
+    rating: terms.standards.rate(tally, weakest),
     tally,
     measures: average(measured),
-    next_step: terms.standards.next_step(tally),
+    next_step: terms.standards.next_step(tally, weakest),
     losses: losses(deliveries, terms.weights),
+    is_floored: terms.standards.is_floored(tally, weakest),
   }
 }
 

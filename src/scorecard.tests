@@ -163,6 +163,21 @@ test "the best suppliers come first, and the unrated last" {
     == ["Borg preferred", "Cole approved", "Dent probation", "Acme unrated"]
 }
 
+// The three deliveries are 100%, 100% and 0% punctual, which is shown as 66.66%.
+test "the floor goes by the figure that's shown, and the way up by the exact one" {
+  var loaded = came_late()
+  for order in ["B", "C"] { loaded.add_order(order, "Acme", 10) }
+  var terms = over_days(1, 92)
+  terms.standards.floor = 66.66
+  expect only_card(loaded, terms) == only_card(loaded)
+  terms.standards.floor = 66.67
+  expect only_card(loaded, terms).rating == :probation and only_card(loaded, terms).is_floored
+
+  // Three times 66.66% and one of 100% would fall short of 75%.
+  terms.standards.floor = 75
+  expect only_card(loaded, terms).next_step == :perfect_deliveries(1)
+}
+
 test "conflicting records get no review, and no records get an empty one" {
   expect review(Records { lines: [ordered(1)] }, over_days(1, 92)) fails :underpromised(_)
   expect review(Records {}, over_days(1, 92)).scorecards.is_empty()
