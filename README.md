@@ -12,8 +12,8 @@ and the number of perfect deliveries that are needed to move up.
     tmp/main example --from 2026-10-01 --to 2026-12-31 --trace
 
 The first run prints [this report](test/example.out), and the second a CSV table of where each receipt
-went. `--help` lists the options for the weights, the thresholds and the minimum. It exits with 1 for
-bad records, 2 for a wrong option or a file that can't be read, and 3 if output was lost.
+went. `--help` lists the options for the weights, the thresholds, the floor and the minimum. It exits
+with 1 for bad records, 2 for a wrong option or a file that can't be read, and 3 if output was lost.
 
 The folder has five CSV tables, and may have a sixth of cancellations, as [example/](example) does.
 Each needs its header, even if it has no rows. Other columns are ignored, but no two may have the same
@@ -63,6 +63,9 @@ fn main() {
 }
 ```
 
+To set a floor, give the `Terms` a `standards: Standards { floor: 85 }`, from src/rating.stet. A card
+that's on probation only because of it has the rating `:probation`, and `is_floored` is true.
+
 ## How a rating is worked out
 
 1. **Due dates.** A delivery is one promise. It's due on the date that was first promised, or on a
@@ -80,6 +83,12 @@ fn main() {
    leaving out surplus. By default they weigh 30%, 40% and 30%.
 5. **Rating.** The score is the average over the deliveries that were wanted in the period. By default,
    95 is preferred, 80 is approved, and a supplier with fewer than 5 deliveries is unrated.
+6. **Floor.** `--floor N` keeps two good measures from hiding a bad one. N is a percentage from 0 to
+   100, with at most two decimals, and is 0 by default. A supplier whose Complete, Punctual or
+   Defect-free figure is below it, as its row shows them, can't be preferred or approved. A figure that
+   equals the floor passes, and a measure with a weight of 0 counts too. If the score alone would have
+   made it preferred or approved, its rating reads `on probation (floor)`. It's still listed by score,
+   and the perfect deliveries that it needs to move up also bring every measure to the floor.
 
 [NOTES.md](NOTES.md) has the finer rules.
 

@@ -23,6 +23,7 @@ data Options {
   defect_free: Weight = usual_weights.defect_free,  // the weight of freedom from defects
   preferred: Percent = usual_standards.preferred,  // the lowest score for preferred
   approved: Percent = usual_standards.approved,  // the lowest score for approved
+  floor: Percent = usual_standards.floor,  // on probation if any measure is below this
   minimum: Minimum = usual_standards.minimum_deliveries,  // the fewest deliveries that are rated
   worst: Size = 3,  // how many orders to show for each supplier
   trace: Bool,  // print a CSV table of where each receipt went, in place of the scorecards
@@ -42,6 +43,7 @@ fn Options.terms(self) -> Terms {
       preferred: @preferred,
       approved: @approved,
       minimum_deliveries: @minimum,
+      floor: @floor,
     },
   }
 }

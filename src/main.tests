@@ -422,3 +422,187 @@ test "cancellations that contradict the promises are refused" with scenarios {
     )
   })
 }
+
+const five_dates: List<Text> = [
+  "2026-10-05", "2026-10-19", "2026-11-02", "2026-11-16", "2026-11-30",
+]
+
+// Five orders for 100 units each, PO-N01 to PO-N05, which are due on `five_dates`.
+data Vendor {
+  name: Text,
+  item: Text,
+  number: Int,
+  arrived: List<Int> = [100, 100, 100, 100, 100],
+  dates: List<Text> = five_dates,
+  rejected: Int = 0,  // of each receipt
+}
+
+const late_once = Vendor {
+  name: "Acme",
+  item: "bolt",
+  number: 1,
+  dates: ["2026-10-05", "2026-10-19", "2026-11-05", "2026-11-16", "2026-11-30"],
+}
+
+const overships = Vendor {
+  name: "Borg",
+  item: "housing",
+  number: 2,
+  arrived: [125, 125, 125, 125, 125],
+  rejected: 25,
+}
+
+const flawless = Vendor { name: "Elm", item: "cap", number: 5 }
+
+fn run_vendors(options: Str, vendors: [Vendor]) -> CommandResult {
+  var lines = List<Text>(), promises = List<Text>()
+  var receipts = List<Text>(), rejections = List<Text>()
+  for vendor in vendors {
+    for at, arrived in vendor.arrived {
+      id = "{vendor.number}0{at + 1}"
+      lines.push("PO-{id},1,{vendor.name},{vendor.item},100")
+      promises.push("PO-{id},1,1,100,{five_dates[at]}")
+      if arrived > 0 {
+        receipts.push("R-{id},{vendor.dates[at]},PO-{id},{vendor.item},{arrived}")
+      }
+
+      if vendor.rejected > 0 { rejections.push("R-{id},{vendor.rejected}") }
+    }
+  }
+
+  run_on(
+    options,
+    lines.map(one => one[..]),
+    promises.map(one => one[..]),
+    receipts.map(one => one[..]),
+    cancellations: [],
+    rejections: rejections.map(one => one[..]),
+  )
+}
+
+test "a measure below the floor puts a supplier on probation, and its row says why" with scenarios {
+  with_example(() => {
+    expect run_vendors("--floor 87.50", [late_once]) == printed("""
+      Deliveries due from 2026-10-01 to 2026-12-31
+
+      Supplier  Rating                Deliveries  Score  Complete  Punctual  Defect-free  To move up
+      Acme      on probation (floor)           5  92.00   100.00%    80.00%      100.00%  3 perfect deliveries
+
+      Orders that hurt Acme most
+        PO-103 cost 8.00 of the score
+          line 1/1, 100 x bolt due 2026-11-02: 100 late
+      """)
+  })
+}
+
+test "a measure that equals the floor passes, and one that's just below it doesn't" with scenarios {
+  with_example(() => {
+    expect run_vendors("--floor 80 --worst 1", [overships]) == printed("""
+      Deliveries due from 2026-10-01 to 2026-12-31
+
+      Supplier  Rating    Deliveries  Score  Complete  Punctual  Defect-free  To move up
+      Borg      approved           5  94.00   100.00%   100.00%       80.00%  1 perfect delivery
+
+      Orders that hurt Borg most
+        PO-201 cost 1.20 of the score
+          line 1/1, 100 x housing due 2026-10-05: 25 rejected
+        and 4 more orders
+      """)
+    expect run_vendors("--floor 80.01 --worst 1", [overships]) == printed("""
+      Deliveries due from 2026-10-01 to 2026-12-31
+
+      Supplier  Rating                Deliveries  Score  Complete  Punctual  Defect-free  To move up
+      Borg      on probation (floor)           5  94.00   100.00%   100.00%       80.00%  1 perfect delivery
+
+      Orders that hurt Borg most
+        PO-201 cost 1.20 of the score
+          line 1/1, 100 x housing due 2026-10-05: 25 rejected
+        and 4 more orders
+      """)
+  })
+}
+
+test "suppliers are still listed by score under a floor" with scenarios {
+  with_example(() => {
+    short = Vendor { name: "Cole", item: "seal", number: 3, arrived: [100, 50, 100, 100, 100] }
+    expect run_vendors("--floor 82 --worst 0", [overships, short, flawless]) == printed("""
+      Deliveries due from 2026-10-01 to 2026-12-31
+
+      Supplier  Rating                Deliveries   Score  Complete  Punctual  Defect-free  To move up
+      Elm       preferred                      5  100.00   100.00%   100.00%      100.00%  -
+      Borg      on probation (floor)           5   94.00   100.00%   100.00%       80.00%  1 perfect delivery
+      Cole      approved                       5   93.00    90.00%    90.00%      100.00%  2 perfect deliveries
+      """)
+  })
+}
+
+test "the floor counts a measure with no weight, and isn't blamed for a low score" with scenarios {
+  with_example(() => {
+    late_and_short = Vendor {
+      ..late_once,
+      arrived: [100, 100, 100, 40, 100],
+      dates: ["2026-10-05", "2026-10-21", "2026-11-02", "2026-11-16", "2026-11-30"],
+    }
+
+    skips = Vendor { name: "Dent", item: "die", number: 4, arrived: [100, 0, 100, 0, 100] }
+    options = "--floor 70 --complete 50 --punctual 0 --defect-free 50"
+    expect run_vendors(options, [late_and_short, skips]) == printed("""
+      Deliveries due from 2026-10-01 to 2026-12-31
+
+      Supplier  Rating                Deliveries  Score  Complete  Punctual  Defect-free  To move up
+      Acme      on probation (floor)           5  94.00    88.00%    68.00%      100.00%  1 perfect delivery
+      Dent      on probation                   5  60.00    60.00%    60.00%       60.00%  5 perfect deliveries
+
+      Orders that hurt Acme most
+        PO-104 cost 6.00 of the score
+          line 1/1, 100 x bolt due 2026-11-16: 60 missing
+
+      Orders that hurt Dent most
+        PO-402 cost 20.00 of the score
+          line 1/1, 100 x die due 2026-10-19: 100 missing
+        PO-404 cost 20.00 of the score
+          line 1/1, 100 x die due 2026-11-16: 100 missing
+      """)
+  })
+}
+
+test "only a flawless supplier meets a floor of 100" with scenarios {
+  with_example(() => {
+    expect run_vendors("--floor 100", [flawless]) == printed("""
+      Deliveries due from 2026-10-01 to 2026-12-31
+
+      Supplier  Rating     Deliveries   Score  Complete  Punctual  Defect-free  To move up
+      Elm       preferred           5  100.00   100.00%   100.00%      100.00%  -
+      """)
+    expect row("Borg", "{quarter} --floor 100")
+      == "Borg Castings on probation (floor) 5 90.65 100.00% 78.00% 98.18% out of reach"
+  })
+}
+
+test "the floor doesn't change the trace, and one of 0 changes nothing" with scenarios {
+  with_example(() => {
+    expect run_vendors("--floor 87.50 --trace", [late_once]) == printed("""
+      receipt,date,order,item,line,installment,due,accepted,rejected,unapplied
+      R-101,2026-10-05,PO-101,bolt,1,1,2026-10-05,100,0,0
+      R-102,2026-10-19,PO-102,bolt,1,1,2026-10-19,100,0,0
+      R-103,2026-11-05,PO-103,bolt,1,1,2026-11-02,100,0,0
+      R-104,2026-11-16,PO-104,bolt,1,1,2026-11-16,100,0,0
+      R-105,2026-11-30,PO-105,bolt,1,1,2026-11-30,100,0,0
+      """)
+    expect run_command("{quarter} --floor 0") == CommandResult { stdout: example_report }
+  })
+}
+
+test "a floor that isn't a percentage with at most two decimals exits with 2" with scenarios {
+  with_example(() => {
+    for floor in ["100.01", "-0.01"] {
+      expect run_vendors("--floor {floor}", [flawless])
+        == refusal(2, "--floor: has to be from 0 to 100 (see --help)")
+    }
+
+    for floor in ["87.501", "80%", "high"] {
+      expect run_vendors("--floor {floor}", [flawless])
+        == refusal(2, "--floor has to be a number with at most 2 decimal places (see --help)")
+    }
+  })
+}

@@ -34,7 +34,8 @@ fn summary(cards: [Scorecard]) -> Text {
   ]
 
   for card in cards {
-    var row: List<Text> = [card.supplier, card.rating.title, "{card.tally.deliveries}"]
+    rating = card.rating.title + if card.is_floored { " (floor)" } else { "" }
+    var row: List<Text> = [card.supplier, rating, "{card.tally.deliveries}"]
     if card.tally.score() is some(score) and card.measures is some(measures) {
       row += ["{score}", "{measures.complete}%", "{measures.punctual}%", "{measures.defect_free}%"]
     } else {

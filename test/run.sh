@@ -33,3 +33,4 @@ expect_text err cancellations.csv
 
 expect_exit 0 "$PROGRAM" --help
 expect_text out usage
+expect_text out '--floor N'
