@@ -118,12 +118,17 @@ most of the terms that they use are in src/rules/.
   it, those wanted no later, and the punctual units of earlier promises that were put off past it.
 - **The supplier's dates.** Adding, altering or removing them leaves every scorecard the same.
 - **Cards.** Every supplier with an order line has exactly one, and nobody else has any. It counts the
-  supplier's deliveries that were wanted in the period, and its points are the sum of their weighted
-  measures.
+  supplier's deliveries that were wanted in the period, its points are the sum of their weighted
+  measures, and its three figures are the averages of those measures, rounded down.
 - **Ratings.** A supplier is unrated exactly when it has fewer deliveries than the minimum. Otherwise
-  its rating is the one that its points earn, and its score is on the same side of each threshold.
-- **Moving up.** The quoted number of perfect deliveries is enough, and no smaller number is. If none
-  is quoted, the supplier is preferred, or no number would be enough.
+  its rating is the one that its points earn, and its score is on the same side of each threshold,
+  unless there's a floor and one of its three figures is below it.
+- **The floor.** No supplier is preferred or approved with a figure below it. A rated one is on
+  probation instead, and its card gives the floor as the reason exactly when its points would have
+  earned more. Raising the floor changes no score, no figure and nothing in the trace, and never raises
+  a rating.
+- **Moving up.** The quoted number of perfect deliveries is enough, for the floor too, and no smaller
+  number is. If none is quoted, the supplier is preferred, or no number would be enough.
 
 The proofs start at the `Records` and end at the `Review`. They can't tell if an export overwrote a
 promised date. They don't rule out a panic: overflow, and lookups in records that were validated, are
@@ -132,8 +137,8 @@ checked at run time.
 The rest is only tested:
 - **Against a unit-by-unit model,** on generated records: which of an order and item's promises a
   rejected unit is charged to (the defect-free points depend on that), which receipts' units are the
-  spare ones and the reason that's given, a card's three averages, the orders that hurt most and their
-  costs, the order of the cards, the slips, and the rows and numbers under "Cancelled units".
+  spare ones and the reason that's given, the orders that hurt most and their costs, the order of the
+  cards, with a floor or without, the slips, and the rows and numbers under "Cancelled units".
 - **On generated records:** that the order of the rows doesn't matter, that receipts' ids change no
   score, that a sound receipt hides no defect of its own day, that late postponements cost no punctual
   unit, and that the printed trace shows every unit. Also that excused units leave every score as if
@@ -141,7 +146,7 @@ The rest is only tested:
   or the due date, and that a truck that's cancelled by its due date makes no later one late, if their
   due dates differ.
 - **By examples:** reading CSV, the options, the exit codes, which conflict is reported, and the
-  printed report.
+  printed report, with its `on probation (floor)`.
 
 The tests run 100,000 promises through the built program. A million, with two million receipts, took
 6 to 12 seconds and 2.8 to 3.8 GB, the most if every promise was postponed after its due date. A

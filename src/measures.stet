@@ -28,6 +28,34 @@ pub spec fn points_for(delivery: Delivery, weights: Weights) -> Int {
     + weights.defect_free * exact_share(delivery.accepted, arrived)
 }
 
+// The totals that the rules give each measure, in hundredths of a percent.
+pub spec fn complete_total(deliveries: [Delivery]) -> Int {
+  deliveries.sum(one => exact_share(one.accepted, one.commitment.promise.quantity))
+}
+
+pub spec fn punctual_total(deliveries: [Delivery]) -> Int {
+  deliveries.sum(one => exact_share(punctual_units(one), one.commitment.promise.quantity))
+}
+
+pub spec fn defect_free_total(deliveries: [Delivery]) -> Int {
+  deliveries.sum(
+    one => exact_share(one.accepted, one.accepted + one.fills.sum(fill => fill.rejected))
+  )
+}
+
+pub spec fn lowest_total(deliveries: [Delivery]) -> Int {
+  min(min(complete_total(deliveries), punctual_total(deliveries)), defect_free_total(deliveries))
+}
+
+// The figures are the averages of the deliveries' measures, rounded down.
+pub spec fn are_averages(figures: Measures?, deliveries: [Delivery]) -> Bool {
+  shown = figures else return deliveries.size == 0
+  deliveries.size > 0
+    and shown.complete.units == complete_total(deliveries) / deliveries.size
+    and shown.punctual.units == punctual_total(deliveries) / deliveries.size
+    and shown.defect_free.units == defect_free_total(deliveries) / deliveries.size
+}
+
 // If nothing arrived, all three are 0, so that shipping nothing never beats shipping something.
 pub fn measure(delivery: Delivery) -> Measures {
   claim result.complete.units

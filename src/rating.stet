@@ -48,7 +48,7 @@ pub fn Tally.score(self) -> Percent? {
   Hundredths.units(@points / (@deliveries * points_per_hundredth))
 }
 
-// The rating that the rules give, in exact arithmetic.
+// The rating that the score alone earns, in exact arithmetic.
 pub spec fn rating_for(standards: Standards, deliveries: Int, points: Int) -> Rating {
   if deliveries < standards.minimum_deliveries { return :unrated }
   if points * 10_000 >= standards.preferred.units * deliveries * full_points { return :preferred }
@@ -56,44 +56,78 @@ pub spec fn rating_for(standards: Standards, deliveries: Int, points: Int) -> Ra
   :probation
 }
 
-// Whether `more` perfect deliveries would earn a higher rating than the supplier has now.
-pub spec fn moves_up(standards: Standards, tally: Tally, more: Int) -> Bool {
-  now = rating_for(standards, tally.deliveries, tally.points)
-  rating_for(standards, tally.deliveries + more, tally.points + more * full_points).rank > now.rank
-}
-
-pub spec fn is_right_step(standards: Standards, tally: Tally, step: NextStep) -> Bool {
-  is_preferred = rating_for(standards, tally.deliveries, tally.points) is :preferred
-  match step {
-    :perfect_deliveries(needed) => needed >= 1
-      and every more in 0..=Int.max_value() { moves_up(standards, tally, more) == (more >= needed) }
-    :at_top | :out_of_reach => (step is :at_top) == is_preferred
-      and every more in 0..=Int.max_value() { not moves_up(standards, tally, more) }
+// The rating that the rules give. Here and below, `weakest` is the lowest of the three measures'
+// totals over the deliveries, in hundredths of a percent.
+pub spec fn rating_with_floor(
+  standards: Standards,
+  deliveries: Int,
+  points: Int,
+  weakest: Int,
+) -> Rating {
+  by_score = rating_for(standards, deliveries, points)
+  if by_score is :unrated or weakest >= standards.floor.units * deliveries {
+    by_score
+  } else {
+    :probation
   }
 }
 
-// Here and below, `weakest` is the deliveries' `measures.weakest_total`. It may be left out if
-// there's no floor. Under a floor, that counts as a measure of 0.
+// Whether `more` perfect deliveries would earn a higher rating than the supplier has now.
+pub spec fn moves_up(standards: Standards, tally: Tally, weakest: Int, more: Int) -> Bool {
+  now = rating_with_floor(standards, tally.deliveries, tally.points, weakest)
+  later = rating_with_floor(
+    standards,
+    tally.deliveries + more,
+    tally.points + more * full_points,
+    weakest + more * 10_000,
+  )
+  later.rank > now.rank
+}
+
+pub spec fn is_right_step(
+  standards: Standards,
+  tally: Tally,
+  weakest: Int,
+  step: NextStep,
+) -> Bool {
+  is_preferred = rating_with_floor(standards, tally.deliveries, tally.points, weakest) is :preferred
+  match step {
+    :perfect_deliveries(needed) => needed >= 1 and every more in 0..=Int.max_value() {
+      moves_up(standards, tally, weakest, more) == (more >= needed)
+    }
+    :at_top | :out_of_reach => (step is :at_top) == is_preferred
+      and every more in 0..=Int.max_value() { not moves_up(standards, tally, weakest, more) }
+  }
+}
+
+// `weakest` may be left out if there's no floor. Under a floor, that counts as a measure of 0.
 pub fn Standards.rate(self, tally: Tally, weakest: Int = 0) -> Rating {
+  claim result == rating_with_floor(self, tally.deliveries, tally.points, weakest)
+  claim (result is :unrated) == (tally.deliveries < @minimum_deliveries)
+
   if @is_floored(tally, weakest) { :probation } else { @rate_by_score(tally) }
 }
 
 // Whether the floor is all that keeps the supplier from being preferred or approved.
 pub fn Standards.is_floored(self, tally: Tally, weakest: Int) -> Bool {
+  claim result
+    == (rating_with_floor(self, tally.deliveries, tally.points, weakest)
+      != rating_for(self, tally.deliveries, tally.points))
+
   @rate_by_score(tally) is :approved | :preferred
     and tally.of_measure(weakest).shortfall(@floor) > 0
 }
 
 fn Standards.rate_by_score(self, tally: Tally) -> Rating {
   claim result == rating_for(self, tally.deliveries, tally.points)
-  claim (result is :unrated) == (tally.deliveries < @minimum_deliveries)
 
   if tally.deliveries < @minimum_deliveries { return :unrated }
   if tally.shortfall(@preferred) <= 0 { return :preferred }
   if tally.shortfall(@approved) <= 0 { :approved } else { :probation }
 }
 
-// Nobody is shown a score that meets a threshold beside a rating that doesn't, or the reverse.
+// Apart from the floor, nobody is shown a score that meets a threshold beside a rating that
+// doesn't, or the reverse.
 pub proof fn score_agrees_with_rating(standards: Standards, tally: Tally) {
   require tally.deliveries >= standards.minimum_deliveries
 
@@ -104,8 +138,16 @@ pub proof fn score_agrees_with_rating(standards: Standards, tally: Tally) {
   }
 }
 
+// Without a floor, the measures make no difference to a rating, and so none to the way up.
+pub proof fn without_a_floor_the_score_decides(standards: Standards, tally: Tally, weakest: Int) {
+  require standards.floor == 0, weakest >= 0
+
+  claim rating_with_floor(standards, tally.deliveries, tally.points, weakest)
+    == rating_for(standards, tally.deliveries, tally.points)
+}
+
 pub fn Standards.next_step(self, tally: Tally, weakest: Int = 0) -> NextStep {
-  claim is_right_step(self, tally, result)
+  claim is_right_step(self, tally, weakest, result)
 
   target = match @rate(tally, weakest) {
     :unrated | :probation => @approved

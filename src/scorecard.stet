@@ -12,9 +12,12 @@ import ./matching {
   fills_in_turn, is_in_turn, is_spare, keeps_defects, punctual_units, quotes_receipts,
   trace_receipts,
 }
-import ./measures { Measures, Weights, average, measure, points_for, weakest_total }
+import ./measures {
+  Measures, Weights, are_averages, average, lowest_total, measure, points_for, weakest_total,
+}
 import ./rating {
   Hundredths, NextStep, Percent, Rating, Standards, Tally, full_points, is_right_step, rating_for,
+  rating_with_floor,
 }
 import ./records { DateChange, OrderLine, Promise, PromiseId, Records, is_consistent }
 import ./schedule {
@@ -86,6 +89,10 @@ pub fn review(loaded: Records, terms: Terms) -> Review {
     every card in result.scorecards { is_fair(card, result.traced.deliveries, terms) }
   }
 
+  claim if succeeds {
+    every card in result.scorecards { respects_floor(card, terms.standards) }
+  }
+
   claim if succeeds { has_one_card_each(result.scorecards, loaded.lines) }
 
   loaded.validate()
@@ -148,6 +155,7 @@ fn commitments(lines: [OrderLine], promises: [Promise], requests: [Request]) -> 
 // The suppliers come from the lines, since one whose promises were all cancelled has no delivery.
 fn score_suppliers(lines: [OrderLine], deliveries: [Delivery], terms: Terms) -> List<Scorecard> {
   claim every card in result { is_fair(card, deliveries, terms) }
+  claim every card in result { respects_floor(card, terms.standards) }
   claim has_one_card_each(result, lines)
 
   by_supplier = deliveries.group_by(delivery => delivery.commitment.supplier)
@@ -182,8 +190,15 @@ fn Scorecard.place(self) -> (Bool, Int, Str) {
 fn score_supplier(supplier: Str, deliveries: [Delivery], terms: Terms) -> Scorecard {
   claim result.supplier == supplier and result.tally.deliveries == deliveries.size
   claim result.tally.points == deliveries.sum(delivery => points_for(delivery, terms.weights))
-  claim result.rating == rating_for(terms.standards, deliveries.size, result.tally.points)
-  claim is_right_step(terms.standards, result.tally, result.next_step)
+  claim are_averages(result.measures, deliveries)
+  claim result.rating == rating_with_floor(
+    terms.standards,
+    deliveries.size,
+    result.tally.points,
+    lowest_total(deliveries),
+  )
+  claim is_right_step(terms.standards, result.tally, lowest_total(deliveries), result.next_step)
+  claim respects_floor(result, terms.standards)
 
   measured = deliveries.map(delivery => measure(delivery))
   tally = Tally {
@@ -191,7 +206,11 @@ fn score_supplier(supplier: Str, deliveries: [Delivery], terms: Terms) -> Scorec
     points: measured.sum(one => terms.weights.points(one)),
   }
 
+  prove measured.sum(one => one.complete.units) == measures.complete_total(deliveries)
+  prove measured.sum(one => one.punctual.units) == measures.punctual_total(deliveries)
+  prove measured.sum(one => one.defect_free.units) == measures.defect_free_total(deliveries)
   weakest = weakest_total(measured)
+  prove weakest == lowest_total(deliveries)
   Scorecard {
     supplier,
     rating: terms.standards.rate(tally, weakest),

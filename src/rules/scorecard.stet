@@ -62,16 +62,31 @@ pub spec fn has_one_card_each(cards: [Scorecard], lines: [OrderLine]) -> Bool {
     }
 }
 
-// A card counts the supplier's deliveries in the period and adds up their points. Its rating and
-// its way up are the ones that those earn.
+// A card counts the supplier's deliveries in the period, adds up their points and averages their
+// measures. Its rating and its way up are the ones that those earn.
 pub spec fn is_fair(card: Scorecard, deliveries: [Delivery], terms: Terms) -> Bool {
   due = due_from(deliveries, card.supplier, terms.period)
   count = due.size
   card.tally.deliveries == count
     and card.tally.points == due.sum(delivery => points_for(delivery, terms.weights))
+    and are_averages(card.measures, due)
     and (card.rating is :unrated) == (count < terms.standards.minimum_deliveries)
-    and card.rating == rating_for(terms.standards, count, card.tally.points)
-    and is_right_step(terms.standards, card.tally, card.next_step)
+    and card.rating
+      == rating_with_floor(terms.standards, count, card.tally.points, lowest_total(due))
+    and is_right_step(terms.standards, card.tally, lowest_total(due), card.next_step)
+}
+
+// By the figures that the card shows, nobody is preferred or approved below the floor. The floor is
+// given as the reason exactly when the score would have done, and otherwise the score decides.
+pub spec fn respects_floor(card: Scorecard, standards: Standards) -> Bool {
+  by_score = rating_for(standards, card.tally.deliveries, card.tally.points)
+  is_below = card.measures is some(shown)
+    and (shown.complete < standards.floor
+      or shown.punctual < standards.floor
+      or shown.defect_free < standards.floor)
+  not (is_below and card.rating is :approved | :preferred)
+    and card.is_floored == (is_below and by_score is :approved | :preferred)
+    and card.rating == if card.is_floored { :probation } else { by_score }
 }
 
 pub spec fn due_from(deliveries: [Delivery], supplier: Str, period: Period) -> [Delivery] {
@@ -90,6 +105,27 @@ pub proof fn suppliers_dates_change_no_scorecard(before: Records, after: Records
 
   claim if review(before, terms) returns first {
     if review(after, terms) returns second { first.scorecards == second.scorecards }
+  }
+}
+
+// Raising the floor changes no supplier's score or measures, and never raises its rating.
+pub proof fn floor_only_lowers_ratings(loaded: Records, low: Terms, high: Terms) {
+  require high
+    == Terms { ..low, standards: Standards { ..low.standards, floor: high.standards.floor } }
+  require low.standards.floor <= high.standards.floor
+
+  claim if review(loaded, low) returns first {
+    if review(loaded, high) returns second {
+      first.traced == second.traced and every before in first.scorecards {
+        every after in second.scorecards {
+          if after.supplier == before.supplier {
+            after.tally == before.tally
+              and after.measures == before.measures
+              and after.rating.rank <= before.rating.rank
+          }
+        }
+      }
+    }
   }
 }
 
