@@ -38,13 +38,21 @@ def check(order_of, supplier_of, suppliers, asked_on):
           (f"R{n}-{day},2026-10-{day},{order_of(n)},bolt,5" for n in each for day in [15, 20]))
     write("rejections", "receipt,quantity", [])
 
-    rows = [line.split()[1:] for line in run().splitlines()[3:3 + suppliers]]
     count = COUNT // suppliers
+
+    def expect_rows(rating, figures, needed, *options):
+        rows = [line.split()[1:] for line in run(*options).splitlines()[3:3 + suppliers]]
+        expected = f"{rating} {count} {figures} {needed:,} perfect deliveries"
+        assert rows == [expected.split()] * suppliers, rows[0]
+
     if asked_on <= 10:
-        expected = f"approved {count} 80.00 100.00% 50.00% 100.00% {3 * count:,} perfect deliveries"
+        figures = "80.00 100.00% 50.00% 100.00%"
+        expect_rows("approved", figures, 3 * count)
+        expect_rows("on probation (floor)", figures, count, "--floor", "75")
     else:
-        expected = f"on probation {count} 60.00 100.00% 0.00% 100.00% {count:,} perfect deliveries"
-    assert rows == [expected.split()] * suppliers, rows[0]
+        figures = "60.00 100.00% 0.00% 100.00%"
+        expect_rows("on probation", figures, count)
+        expect_rows("on probation", figures, 3 * count, "--floor", "75")
 
     traced = csv.DictReader(io.StringIO(run("--trace")))
     assert sum(int(row["accepted"]) for row in traced) == 10 * COUNT
