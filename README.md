@@ -35,7 +35,9 @@ overwrites a promised date, export the original one, since an overwritten date c
 later trucks meet their own promises. Otherwise each of them fills the promise before its own, late.
 If two promises for an order and item are due on the same day, cancel the one that's filled last, or
 the other stays open. They're filled by the date that they're wanted, then by line, and then by
-installment.
+installment. A cancelled promise still takes receipts through its due date, so if another promise's
+truck comes by then, that promise can stay open and make later trucks late. "Had come" in the report
+shows the units that a cancelled promise took.
 
 **Don't record your acceptance of a supplier's slip as the buyer's change,** or it excuses the slip.
 Record it as asked by the `supplier`.
@@ -107,44 +109,51 @@ most of the terms that they use are in src/rules/.
   day more. It's wanted on the latest date that was promised or that the buyer asked for, or on its due
   date if all that was due of that order and item had come by then.
 - **Units.** Each receipt's units add up exactly to those applied to promises plus those listed as
-  unapplied. Units are listed only if every promise for their order and item is full. No rejected unit
-  is credited as a good one, and if any of a receipt is applied, all its rejected units count as defects.
-- **Matching.** No promise gets more than its quantity, or another order's or item's units, or a good
-  unit on a day that leaves one with an earlier turn open. For as long as a promise is open, the
-  promises for its order and item are credited with exactly the good units that have come.
+  unapplied. Units are listed only if every promise for their order and item ends up full. No rejected
+  unit is credited as a good one, and if any of a receipt is applied, all its rejected units count as
+  defects.
+- **Matching.** No promise gets more good units than its quantity, or another order's or item's units.
+  None gets a good unit on a day when one with an earlier turn is left open. For as long as a promise
+  is open, the promises for its order and item are credited with exactly the good units that have come.
 - **The buyer's delays.** Whatever the buyer asked for, the good units that had come by a promise's due
-  date are punctual for it, apart from those that other promises were due by then. If the buyer asked
-  for a date in time, all the promise's units are punctual provided that what had come by then covers
-  it, those wanted no later, and the punctual units of earlier promises that were put off past it.
+  date are punctual for it, apart from those that other promises were due by then. A promise that the
+  buyer postponed in time is fully punctual if enough had come by the new date for it and for those
+  ahead of it. Those are the promises that are wanted no later, and the punctual units of earlier ones
+  that were put off past it. In both rules, charged units still count as due, so postponing a promise
+  past a cancelled one can lower the score.
 - **The supplier's dates.** Adding, altering or removing them leaves every scorecard the same.
 - **Cards.** Every supplier with an order line has exactly one, and nobody else has any. It counts the
   supplier's deliveries that were wanted in the period, its points are the sum of their weighted
   measures, and its three figures are the averages of those measures, rounded down.
 - **Ratings.** A supplier is unrated exactly when it has fewer deliveries than the minimum. Otherwise
-  its rating is the one that its points earn, and its score is on the same side of each threshold,
-  unless there's a floor and one of its three figures is below it.
+  it gets the rating that its score earns, unless one of its three figures is below the floor.
 - **The floor.** No supplier is preferred or approved with a figure below it. A rated one is on
-  probation instead, and its card gives the floor as the reason exactly when its points would have
+  probation instead, and its card gives the floor as the reason exactly when its score would have
   earned more. Raising the floor changes no score, no figure and nothing in the trace, and never raises
   a rating.
-- **Moving up.** The quoted number of perfect deliveries is enough, for the floor too, and no smaller
-  number is. If none is quoted, the supplier is preferred, or no number would be enough.
+- **Moving up.** The quoted number of perfect deliveries is enough for a higher rating, floor included,
+  and no smaller number is. An unrated supplier has to reach approved. If no number is quoted, the
+  supplier is preferred, or none would be enough.
+
+**Defects are only partly proved.** Which promise a rejected unit is charged to is only tested, and so
+is that a wholly rejected receipt counts against an open promise, and isn't listed as surplus. The
+Defect-free figure depends on both, and so do the score and whether the floor is met.
 
 The proofs start at the `Records` and end at the `Review`. They can't tell if an export overwrote a
 promised date. They don't rule out a panic: overflow, and lookups in records that were validated, are
 checked at run time.
 
 The rest is only tested:
-- **Against a unit-by-unit model,** on generated records: which of an order and item's promises a
-  rejected unit is charged to (the defect-free points depend on that), which receipts' units are the
-  spare ones and the reason that's given, the orders that hurt most and their costs, the order of the
-  cards, with a floor or without, the slips, and the rows and numbers under "Cancelled units".
+- **Against a unit-by-unit model,** on generated records: where rejected units go, which receipts'
+  units are the spare ones and the reason that's given, the orders that hurt most and their costs, the
+  order of the cards, the slips, and the rows and numbers under "Cancelled units".
 - **On generated records:** that the order of the rows doesn't matter, that receipts' ids change no
-  score, that a sound receipt hides no defect of its own day, that late postponements cost no punctual
-  unit, and that the printed trace shows every unit. Also that excused units leave every score as if
-  they had never been ordered, that a charged cancellation moves no receipt that had come by its date
-  or the due date, and that a truck that's cancelled by its due date makes no later one late, if their
-  due dates differ.
+  score, that a sound receipt hides no defect of its own day, and that the printed trace shows every
+  unit. Also that late postponements cost no punctual unit, if nothing is cancelled.
+- **On generated cancellations:** that excused units leave every score as if they had never been
+  ordered, and that a charged cancellation moves no receipt that had come by its date or the due date.
+  Also that a truck that's cancelled by its due date makes no later one late, if the due dates all
+  differ and every other truck comes on its own due date.
 - **By examples:** reading CSV, the options, the exit codes, which conflict is reported, and the
   printed report, with its `on probation (floor)`.
 
