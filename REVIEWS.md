@@ -56,3 +56,63 @@ Each truck comes on its due date unless I say otherwise. The period is 2026-10-0
    rejections.csv or cancellations.csv count twice. A file named `Cancellations.csv` is ignored where
    case matters. A receipts.csv that's cut inside its last number is read, so 10 becomes 1. Is a warning
    wanted for any of these?
+
+## 2027-01-07, of 97d54a4 (a second look, at the same code)
+
+**No bug found.** I looked where the review above didn't, and its five questions are still open. The
+answers below follow NOTES.md too, but could mislead.
+
+### What I tried
+- The rest of the report, against a separate model, on 10,000 random suppliers: the orders that hurt
+  most, with their costs, faults and notes on dates, `--worst`, "Cancelled units", the units that went
+  to no line, and the trace. They all agreed.
+- 20,000 suppliers that met every due date, through chains of postponements, late ones, excused
+  cancellations, early trucks and spares. Each scored 100.00.
+- One change at a time, on 4,000 suppliers. A slip never changed a score. On orders with no changes,
+  rejections or cancellations, a later or smaller truck, or one rejected unit, never raised one. With
+  them it sometimes did, as in 7 below.
+- Odd folder names, links, a folder inside another, the trace fed back as receipts, repeated and
+  extreme options, and names with quotes, formulas, line breaks, and wide or right-to-left text.
+- The library with no records, the years 0 and 9999, and the largest numbers. Nothing panicked.
+- 300,000 postponements of one promise, 100,000 wholly rejected receipts on one order, and 100,000
+  orders under `--worst`. Each took under 2 s.
+
+### For the owner to decide, worst first
+The period and "the weekly order" are as above. A "good order" is one of 100 that came on time.
+
+1. **The deliveries that we quote may never move a supplier up.** In the weekly order, truck 1 brings
+   only 40. The row reads 74.61, on probation, "4 perfect deliveries". Add four installments of 100 to
+   that order, due from 12-25 to 12-28, each of which comes in full on its day. It reads **74.94, on
+   probation, "5 perfect deliveries"**. With 500 of them, in a longer period, it's 75.96. Each truck
+   first makes up the 60, so none counts as perfect. Four good orders do reach approved, and so do the
+   four trucks if the first brings 60 more. Rule 6 in NOTES.md holds only in that sense, and the
+   manager would tell the supplier something else. Should the report say that open units come first?
+2. **A supplier can raise its rating with tiny deliveries,** since each weighs the same.
+   - A line of 1,000 is promised as 19 installments of 1 and one of 981. The 19 come on time, and the
+     981 never come. That's **95.00, preferred, 95.00% complete**, and passes `--floor 95`.
+   - Five good orders, and two of 1,000 that never come, score 71.42, on probation. If one unit of each
+     comes 50 days late, it's **80.00, approved**, and 100.00% defect-free.
+
+   Should the installments of one line weigh by their size?
+3. **An invisible character splits a supplier in two.** Acme has five good orders, and four that never
+   came: 55.55, on probation. If its name ends in a no-break space (U+00A0) on those four lines, there
+   are two rows that both read `Acme`: **100.00, preferred**, and 0.00, unrated. A zero-width space,
+   or the two ways to encode `ü`, also give two rows. Should names that look alike get a warning?
+4. **A failure that's closed in this quarter can be scored in the next.** There are four good orders,
+   and 100 due on 12-20 that we cancel on 12-22, with the cause `supplier`. That's 80.00, approved. If
+   we had first postponed them on 12-21, to 2027-01-05, it's **unrated, with 100.00**, above a row of
+   100 charged units. The zero goes to January, when nothing was wanted any more. Should a promise
+   that's closed stay in the period of its due date?
+5. **A receipt's date is never questioned.** There are four good orders, and 100 due on 2026-12-20 that
+   come on 2027-01-05: 92.00, approved. With January's usual slip, 2026-01-05, it's **100.00,
+   preferred**. A receipt dated 2062-01-05 counts as having come. Is a warning wanted for one that's
+   in the future, or many months early? There's none either when `--to` is today, though what's due
+   later today counts as missing.
+6. **A table can't be a link to a file outside its folder.** With `lines.csv` as a link to
+   `../all/lines.csv`, as when quarters share an export, the command exits with 2 and "access is
+   denied", after advice on editing package.stet. The file is readable. Links within the folder work,
+   and so does a link to the folder. Should it be allowed, or README.md say so?
+7. **Rejecting more can raise a score.** There are four good orders, and one of 100 that gets two
+   receipts on its due date: 41, all rejected, and 140, with 40 rejected. That's 97.31, and 91.04%
+   defect-free. If the second is 142, with 42 rejected, it's **98.22, and 94.08%**. It's now taken first
+   and fills the order, so the 41 are "more than was ordered". This is close to 2 in the review above.
