@@ -606,3 +606,90 @@ test "a floor that isn't a percentage with at most two decimals exits with 2" wi
     }
   })
 }
+
+// Order A is for 13 weekly trucks of 100 bolts. These are their due dates.
+const weeks: List<Text> = [
+  "2026-10-01", "2026-10-08", "2026-10-15", "2026-10-22", "2026-10-29", "2026-11-05", "2026-11-12",
+  "2026-11-19", "2026-11-26", "2026-12-03", "2026-12-10", "2026-12-17", "2026-12-24",
+]
+
+fn weekly_promises() -> List<Text> {
+  List.filled_by(weeks.size, at => "A,1,{at + 1},100,{weeks[at]}")
+}
+
+fn borrowed(rows: [Text]) -> List<Str> { rows.map(one => one[..]) }
+
+test "rejected units count in this period, even if the order goes on in the next" with scenarios {
+  with_example(() => {
+    orders = [1, 2, 3, 4, 5]
+    outcome = run_on(
+      "--floor 90 --worst 1",
+      lines: borrowed(orders.map(n => "P{n},1,Acme,bolt,200")),
+      promises: borrowed(
+        orders.map(n => "P{n},1,1,100,2026-12-01") + orders.map(n => "P{n},1,2,100,2027-01-05")
+      ),
+      receipts: borrowed(orders.map(n => "R{n},2026-12-01,P{n},bolt,120")),
+      cancellations: [],
+      rejections: borrowed(orders.map(n => "R{n},20")),
+    )
+
+    expect outcome == printed("""
+      Deliveries due from 2026-10-01 to 2026-12-31
+
+      Supplier  Rating                Deliveries  Score  Complete  Punctual  Defect-free  To move up
+      Acme      on probation (floor)           5  95.64   100.00%   100.00%       85.47%  3 perfect deliveries
+
+      Orders that hurt Acme most
+        P1 cost 0.87 of the score
+          line 1/1, 100 x bolt due 2026-12-01: 17 rejected
+        and 4 more orders
+      """)
+  })
+}
+
+test "a receipt that's half rejected is half defect-free for every promise" with scenarios {
+  with_example(() => {
+    outcome = run_on(
+      "--floor 90 --worst 0",
+      lines: ["A,1,Acme,bolt,1300"],
+      promises: borrowed(weekly_promises()),
+      receipts: ["R1,2026-10-01,A,bolt,2600"],
+      cancellations: [],
+      rejections: ["R1,1300"],
+    )
+
+    expect outcome == printed("""
+      Deliveries due from 2026-10-01 to 2026-12-31
+
+      Supplier  Rating                Deliveries  Score  Complete  Punctual  Defect-free  To move up
+      Acme      on probation (floor)          13  85.00   100.00%   100.00%       50.00%  52 perfect deliveries
+      """)
+  })
+}
+
+test "shares of rejected units are rounded up in turn, and an empty one has no row" with scenarios {
+  with_example(() => {
+    outcome = run_on(
+      "--trace",
+      lines: ["A,1,Acme,bolt,30", "B,1,Acme,bolt,200", "C,1,Acme,bolt,40"],
+      promises: [
+        "A,1,1,10,2026-10-01", "A,1,2,10,2026-10-08", "A,1,3,10,2026-10-15", "B,1,1,100,2026-10-01",
+        "B,1,2,100,2026-10-08", "C,1,1,10,2026-10-01", "C,1,2,30,2026-10-08",
+      ],
+      receipts: ["R1,2026-10-01,A,bolt,30", "R2,2026-10-01,B,bolt,101", "R3,2026-10-01,C,bolt,100"],
+      cancellations: [],
+      rejections: ["R1,4", "R2,1", "R3,20"],
+    )
+
+    expect outcome == printed("""
+      receipt,date,order,item,line,installment,due,accepted,rejected,unapplied
+      R1,2026-10-01,A,bolt,1,1,2026-10-01,10,2,0
+      R1,2026-10-01,A,bolt,1,2,2026-10-08,10,1,0
+      R1,2026-10-01,A,bolt,1,3,2026-10-15,6,1,0
+      R2,2026-10-01,B,bolt,1,1,2026-10-01,100,1,0
+      R3,2026-10-01,C,bolt,1,1,2026-10-01,10,5,0
+      R3,2026-10-01,C,bolt,1,2,2026-10-08,30,15,0
+      R3,2026-10-01,C,bolt,,,,0,0,40
+      """)
+  })
+}
