@@ -545,6 +545,42 @@ test "a sound receipt hides no defect of its own day or an earlier one" (
   expect defects_by(extra.day, owed, sound + trucks) == defects_by(extra.day, owed, trucks)
 }
 
+// What each promise takes of `truck`, which comes after `earlier`, as its good and rejected units.
+fn parts_of(truck: Truck, owed: [Owed], earlier: [Truck], cuts: [Cut]) -> List<(Int, Int)> {
+  review(records_of(owed, earlier + [truck], cuts), terms_with(1)).traced.deliveries
+    .sorted_by(delivery => delivery.commitment.promise.installment)
+    .map(delivery => {
+      fills = delivery.fills.filter(fill => fill.receipt.date == day(truck.day))
+      expect fills.size <= 1 and fills.all(fill => fill.accepted + fill.rejected > 0)
+      (fills.sum(fill => fill.accepted), fills.sum(fill => fill.rejected))
+    })
+}
+
+test "each promise bears its share of a receipt's rejected units, and good units stay put" (
+  drawn: List<Owed>,
+  trucks: List<Truck>,
+  cuts: List<Cut>,
+  last: Truck,
+) {
+  owed = promises_of_one_item(drawn)
+  truck = Truck { ..last, order: :a, line: :first }
+  earlier = trucks_of_one_item(trucks).filter(one => one.day < truck.day)
+  bad = truck.bad()
+  good = truck.quantity - bad
+  parts = parts_of(truck, owed, earlier, cuts)
+  if_sound = parts_of(Truck { ..truck, defects: 0 }, owed, earlier, cuts).map(part => part.0)
+  total = if_sound.sum()
+  expect parts.sum(part => part.1) == if total == 0 { 0 } else { bad }
+  for at, (_, rejected) in parts {
+    expect total == 0 or (rejected * total - bad * if_sound[at]).abs() < total
+  }
+
+  if good > 0 {
+    without_bad = parts_of(Truck { ..truck, quantity: good, defects: 0 }, owed, earlier, cuts)
+    expect parts.map(part => part.0) == without_bad.map(part => part.0)
+  }
+}
+
 // The records as they'd be if the excused units had never been ordered.
 fn never_ordered(owed: [Owed], trucks: [Truck], cuts: [Cut]) -> Records {
   var loaded = records_of(owed, trucks, cuts)
