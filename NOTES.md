@@ -21,6 +21,7 @@ None.
 10. No supplier is preferred or approved while one of its measures is below the floor.
 11. The floor changes no score or measure, and never raises a rating.
 12. Without a floor, the score and the minimum alone decide a rating and the way up.
+13. Each promise bears its share of a receipt's rejected units, to within one.
 
 ## Other rules
 - A delivery is one promise, a quantity for a date. So a supplier can't reach the minimum by splitting
@@ -45,8 +46,8 @@ None.
   and then by installment. The order of the rows never matters.
 - Of a day's receipts, those with rejections are taken first: the most rejected units, and then the
   smallest receipt. The rest are taken by id, compared as text. No score depends on a receipt's id.
-- A receipt's good units are applied first, and its rejected ones go where they would have gone next.
-  The last promise for that order and item takes any that are left, unless it was already full.
+- Going through the promises in turn, the running total of their shares of a receipt's rejected units is
+  rounded up. A promise that gets no unit of a receipt has no row for it in the trace.
 - Rejected units don't fulfill a promise, so a rejection can cost on all three measures.
 - A receipt's rejected units all count toward defects, but its spare good ones don't. So 1,000 for a
   promise of 10, with 10 rejected, are 50% defect-free. A receipt that finds the order already full

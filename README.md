@@ -79,7 +79,8 @@ that's on probation only because of it has the rating `:probation`, and `is_floo
    passed, the promise needs that many fewer to be full.
 3. **Receipts.** Taken by date, each fills the open promises for its order and item, starting with the
    one whose turn is first. A promise's turn is its due date until that has passed, and then the date
-   that it's wanted. Rejected units count as defects, and leave the promise open.
+   that it's wanted. Rejected units fill nothing. They count as defects of the promises that would have
+   taken the receipt had it all been good, in proportion to what each would have taken.
 4. **Measures.** *Complete* is the share of the promised units that came and were accepted. *Punctual*
    is the share that did so by the due date. *Defect-free* is the accepted share of what arrived,
    leaving out surplus. By default they weigh 30%, 40% and 30%.

@@ -95,15 +95,15 @@ fn units_after(cancellations: List<Cancellation>, on_day: Int) -> List<Text> {
 }
 
 test "a charged promise takes receipts through the row's date or the due date, whichever is later" {
-  expect units_after([cancelled(:supplier, 2, 5)], 10) == ["10+0", "1+1"]
+  expect units_after([cancelled(:supplier, 2, 5)], 10) == ["10+1", "1+0"]
   expect units_after([cancelled(:supplier, 2, 5)], 11) == ["8+0", "3+1"]
-  expect units_after([cancelled(each(Party.all), 2, 15)], 15) == ["10+0", "1+1"]
+  expect units_after([cancelled(each(Party.all), 2, 15)], 15) == ["10+1", "1+0"]
   expect units_after([cancelled(each(Party.all), 2, 15)], 16) == ["8+0", "3+1"]
 }
 
 test "each charged row counts from its own day, and the promise keeps what it has" {
   cancellations: List<Cancellation> = [cancelled(:buyer, 9, 20), cancelled(:supplier, 1, 12)]
-  expect units_after(cancellations, 20) == ["9+0", "2+1"]
+  expect units_after(cancellations, 20) == ["9+1", "2+0"]
   expect units_after(cancellations, 21) == ["8+0", "3+1"]
 }
 

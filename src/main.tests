@@ -404,8 +404,8 @@ test "the trace shows receipts passing a promise that was closed short" with sce
     expect outcome == printed("""
       receipt,date,order,item,line,installment,due,accepted,rejected,unapplied
       R1,2026-10-10,PO-1,bolt,1,1,2026-10-10,60,0,0
-      R2,2026-10-25,PO-1,bolt,1,1,2026-10-10,10,0,0
-      R2,2026-10-25,PO-1,bolt,1,2,2026-11-10,16,4,0
+      R2,2026-10-25,PO-1,bolt,1,1,2026-10-10,10,2,0
+      R2,2026-10-25,PO-1,bolt,1,2,2026-11-10,16,2,0
       R3,2026-11-10,PO-1,bolt,1,2,2026-11-10,74,0,0
       R3,2026-11-10,PO-1,bolt,,,,0,0,16
       """)

@@ -3,6 +3,7 @@ part queue, rules/matching, proofs/matching
 
 import time { Date }
 import ./charges { Charges }
+import ./portions { Opening, portions, shares }
 import ./records {
   Promise, Quantity, Receipt, Rejection, receipts_fit, rejected_by_receipt, rejections_fit,
   units_rejected,
@@ -158,63 +159,21 @@ fn apply(edit deliveries: [Delivery], queue: [Turn], receipt: Receipt, rejected:
 
   claim credits_gained(receipt, good_taken(receipt, rejected, result), old deliveries, deliveries)
 
-  spec owed = commitments_of(deliveries)
-  var good: Units = receipt.quantity - rejected, bad = rejected
-  var place = next_waiting(queue, 0, deliveries, receipt)
-  while place < queue.size {
-    // The promises have gained just the units that this receipt has given up.
-    invariant every id: Text {
-      units_applied(deliveries, id) - units_applied(old deliveries, id)
-        == if receipt.receipt == id { receipt.quantity - good - bad } else { 0 }
-    }
+  openings = openings_in(queue, deliveries, receipt)
+  if openings.is_empty() { return receipt.quantity }
 
-    invariant every id: Text {
-      applied_as_good(deliveries, id) - applied_as_good(old deliveries, id)
-        == if receipt.receipt == id { receipt.quantity - rejected - good } else { 0 }
-    }
-
-    invariant credits_gained(
-      receipt,
-      receipt.quantity - rejected - good,
-      old deliveries,
-      deliveries,
-    )
-
-    // Once a promise has taken anything, no rejected unit gets past the last one.
-    invariant good <= receipt.quantity - rejected and bad <= rejected
-    invariant bad == 0 or place < queue.size or good + bad == receipt.quantity
-
-    invariant commitments_of(deliveries) == owed and 0 <= place <= queue.size
-    invariant every i, delivery in deliveries {
-      gained_from(receipt, (old deliveries)[i], delivery)
-    }
-
-    // Good units get past a turn only once it has no use for them.
-    invariant place == queue.size or queue[place].is_waiting(receipt, deliveries)
-    invariant if good > 0 or good + bad == receipt.quantity {
-      every turn in queue[..place] { not turn.is_waiting(receipt, deliveries) }
-    }
-
-    invariant gained_in_turn(receipt.date, old deliveries, deliveries)
-
-    at = queue[place].at
-    room = deliveries[at].room_on(receipt.date)
-    place = if good + bad > room {
-      next_waiting(queue, place + 1, deliveries, receipt)
-    } else {
-      queue.size
-    }
-
-    // Rejected units go where they would have gone if they were good. The last promise takes any
-    // that are left, so that shipping spares doesn't hide defects.
-    accepted = min(good, room)
-    charged = if place < queue.size { room - accepted } else { bad }
-    deliveries[at].add(Fill { receipt, accepted, rejected: charged })
-    good -= accepted
-    bad -= charged
+  // The promises that the receipt was for bear all its rejected units, so that shipping spares
+  // doesn't hide defects.
+  good = portions(openings, receipt.quantity - rejected)
+  bad = shares(rejected, portions(openings, receipt.quantity))
+  var left: Units = receipt.quantity
+  for i, opening in openings {
+    if good[i] + bad[i] == 0 { continue }
+    deliveries[opening.at].add(Fill { receipt, accepted: good[i], rejected: bad[i] })
+    left -= good[i] + bad[i]
   }
 
-  good + bad
+  left
 }
 
 // Units are left only once every promise for them is full.

@@ -64,7 +64,14 @@ test "a replacement goes to the promise whose units were rejected" {
 
 test "rejected units are spread over the promises that they would have filled" {
   expect traced([owed(10, 10), owed(10, 20, line: 2)], [received("R1", 20, 10)], [rejecting(14)])
-    == ["A1: R1 6+4", "A2: R1 0+10"]
+    == ["A1: R1 6+7", "A2: R1 0+7"]
+}
+
+test "rejected units are shared exactly, however many there are" {
+  most = Int.max_value()
+  commitments = [owed(most / 2, 10), owed(most, 20, line: 2)]
+  expect traced(commitments, [received("R1", most, 10)], [rejecting(most - 1)])
+    == ["A1: R1 1+{most / 2}", "A2: R1 0+{most / 2}"]
 }
 
 test "spare units don't hide defects" {

@@ -2,7 +2,7 @@
 // calls nothing of the library's.
 import time { Date }
 import ./helpers { day, ordered, promised, received }
-import ./matching { Delivery }
+import ./matching { Commitment, Delivery, trace_receipts }
 import ./measures { Weights }
 import ./rating { Hundredths, Standards }
 import ./records { Cancellation, DateChange, Party, Promise, PromiseId, Records, Rejection }
@@ -112,7 +112,6 @@ data Account {
   good: Int = 0,
   punctual: Int = 0,
   bad: Int = 0,
-  bad_on_this_truck: Int = 0,
 }
 
 fn open_account(owed: Owed, installment: Int, cuts: [Cut] = []) -> Account {
@@ -156,11 +155,10 @@ fn Account.awaits(self, truck: Truck) -> Bool {
   @owed.order == truck.order and @owed.line.item == truck.line.item and @good < @needs(truck.day)
 }
 
-// Returns the number of units that nothing took.
-fn unload(edit accounts: [Account], truck: Truck) -> Int {
-  last_open = accounts.find_last_where(account => account.awaits(truck)) else return truck.quantity
+// Hands out good units of this truck, and returns the number that nothing took.
+fn hand_out(edit accounts: [Account], truck: Truck, units: Int) -> Int {
   var spare = 0
-  for _ in 0..truck.quantity - truck.bad() {
+  for _ in 0..units {
     at = accounts.find_where(account => account.awaits(truck)) else {
       spare += 1
       continue
@@ -170,17 +168,24 @@ fn unload(edit accounts: [Account], truck: Truck) -> Int {
     if truck.day <= accounts[at].deadline { accounts[at].punctual += 1 }
   }
 
-  for edit account in accounts { account.bad_on_this_truck = 0 }
-  for _ in 0..truck.bad() {
-    at = accounts.find_where(
-      account => account.awaits(truck)
-        and account.good + account.bad_on_this_truck < account.needs(truck.day)
-    ) else last_open
-    accounts[at].bad += 1
-    accounts[at].bad_on_this_truck += 1
+  spare
+}
+
+// Returns the number of units that nothing took.
+fn unload(edit accounts: [Account], truck: Truck) -> Int {
+  var if_sound = copy accounts
+  total = truck.quantity - hand_out(edit if_sound, truck, truck.quantity)
+  if total == 0 { return truck.quantity }
+  var running = 0, shared = 0
+  for at in 0..accounts.size {
+    running += if_sound[at].good - accounts[at].good
+    while shared * total < truck.bad() * running {
+      accounts[at].bad += 1
+      shared += 1
+    }
   }
 
-  spare
+  hand_out(edit accounts, truck, truck.quantity - truck.bad())
 }
 
 // `spares` has each receipt that left units over, with their number and the reason.
@@ -546,29 +551,30 @@ test "a sound receipt hides no defect of its own day or an earlier one" (
 }
 
 // What each promise takes of `truck`, which comes after `earlier`, as its good and rejected units.
-fn parts_of(truck: Truck, owed: [Owed], earlier: [Truck], cuts: [Cut]) -> List<(Int, Int)> {
-  review(records_of(owed, earlier + [truck], cuts), terms_with(1)).traced.deliveries
-    .sorted_by(delivery => delivery.commitment.promise.installment)
-    .map(delivery => {
-      fills = delivery.fills.filter(fill => fill.receipt.date == day(truck.day))
-      expect fills.size <= 1 and fills.all(fill => fill.accepted + fill.rejected > 0)
-      (fills.sum(fill => fill.accepted), fills.sum(fill => fill.rejected))
-    })
+fn parts_of(truck: Truck, owed: [Commitment], earlier: [Truck]) -> List<(Int, Int)> {
+  loaded = records_of([], earlier + [truck])
+  trace_receipts(owed, loaded.receipts, loaded.rejections).deliveries.map(delivery => {
+    fills = delivery.fills.filter(fill => fill.receipt.date == day(truck.day))
+    expect fills.size <= 1 and fills.all(fill => fill.accepted + fill.rejected > 0)
+    (fills.sum(fill => fill.accepted), fills.sum(fill => fill.rejected))
+  })
 }
 
+// The dates are settled once, since a sound truck could make a late postponement needless.
 test "each promise bears its share of a receipt's rejected units, and good units stay put" (
   drawn: List<Owed>,
   trucks: List<Truck>,
   cuts: List<Cut>,
   last: Truck,
 ) {
-  owed = promises_of_one_item(drawn)
   truck = Truck { ..last, order: :a, line: :first }
   earlier = trucks_of_one_item(trucks).filter(one => one.day < truck.day)
+  found = review(records_of(promises_of_one_item(drawn), earlier + [truck], cuts), terms_with(1))
+  owed = found.traced.deliveries.map(delivery => delivery.commitment)
   bad = truck.bad()
   good = truck.quantity - bad
-  parts = parts_of(truck, owed, earlier, cuts)
-  if_sound = parts_of(Truck { ..truck, defects: 0 }, owed, earlier, cuts).map(part => part.0)
+  parts = parts_of(truck, owed, earlier)
+  if_sound = parts_of(Truck { ..truck, defects: 0 }, owed, earlier).map(part => part.0)
   total = if_sound.sum()
   expect parts.sum(part => part.1) == if total == 0 { 0 } else { bad }
   for at, (_, rejected) in parts {
@@ -576,7 +582,7 @@ test "each promise bears its share of a receipt's rejected units, and good units
   }
 
   if good > 0 {
-    without_bad = parts_of(Truck { ..truck, quantity: good, defects: 0 }, owed, earlier, cuts)
+    without_bad = parts_of(Truck { ..truck, quantity: good, defects: 0 }, owed, earlier)
     expect parts.map(part => part.0) == without_bad.map(part => part.0)
   }
 }

@@ -50,22 +50,19 @@ fn Turn.is_passed(self, deliveries: [Delivery], receipt: Receipt) -> Bool {
   has_expired or deliveries[@at].room_on(receipt.date) == 0
 }
 
-// The first turn from `from` on that can take units of this receipt, or else the queue's size.
-fn next_waiting(queue: [Turn], from: Int, deliveries: [Delivery], receipt: Receipt) -> Int {
-  proved require 0 <= from <= queue.size
-  proved require is_sorted_queue(queue, commitments_of(deliveries))
-  proved require starts_at(receipt, queue, commitments_of(deliveries))
-  claim from <= result <= queue.size
-  claim result == queue.size or queue[result].is_waiting(receipt, deliveries)
-  claim every place in from..result { not queue[place].is_waiting(receipt, deliveries) }
-
-  for place in from..queue.size {
-    delivery = deliveries[queue[place].at]
+// The open promises for this receipt, in turn, until they have room for all of it.
+fn openings_in(queue: [Turn], deliveries: [Delivery], receipt: Receipt) -> List<Opening> {
+  var openings = List<Opening>(), left = Int(receipt.quantity)
+  for turn in queue {
+    delivery = deliveries[turn.at]
     due = delivery.commitment.due
-    if delivery.commitment.goods() != goods_in(receipt) { break }
+    if left <= 0 or delivery.commitment.goods() != goods_in(receipt) { break }
     date = if receipt.date <= due.on_time_by { due.on_time_by } else { due.wanted_by }
-    if queue[place].date == date and delivery.room_on(receipt.date) > 0 { return place }
+    room = delivery.room_on(receipt.date)
+    if turn.date != date or room == 0 { continue }
+    openings.push(Opening { at: turn.at, room })
+    left -= room
   }
 
-  queue.size
+  openings
 }

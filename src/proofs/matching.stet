@@ -46,17 +46,6 @@ spec fn starts_at(receipt: Receipt, queue: [Turn], owed: [Commitment]) -> Bool {
   }
 }
 
-spec fn Turn.is_for(self, receipt: Receipt, owed: [Commitment]) -> Bool {
-  one = owed.get(@at) else return false
-  one.is_of(receipt.order, receipt.item) and @date == one.turn_on(receipt.date)
-}
-
-spec fn Turn.is_waiting(self, receipt: Receipt, deliveries: [Delivery]) -> Bool {
-  delivery = deliveries.get(@at) else return false
-  @is_for(receipt, commitments_of(deliveries))
-    and delivery.accepted < delivery.commitment.needed_on(receipt.date)
-}
-
 // Every open promise for this receipt's order and item has its turn of that day in the queue.
 spec fn is_queue_for(receipt: Receipt, queue: [Turn], deliveries: [Delivery]) -> Bool {
   is_sorted_queue(queue, commitments_of(deliveries))
