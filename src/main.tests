@@ -617,6 +617,10 @@ fn weekly_promises() -> List<Text> {
   List.filled_by(weeks.size, at => "A,1,{at + 1},100,{weeks[at]}")
 }
 
+fn weekly_receipts() -> List<Text> {
+  List.filled_by(weeks.size, at => "R{at + 1},{weeks[at]},A,bolt,100")
+}
+
 fn borrowed(rows: [Text]) -> List<Str> { rows.map(one => one[..]) }
 
 test "rejected units count in this period, even if the order goes on in the next" with scenarios {
@@ -690,6 +694,69 @@ test "shares of rejected units are rounded up in turn, and an empty one has no r
       R3,2026-10-01,C,bolt,1,1,2026-10-01,10,5,0
       R3,2026-10-01,C,bolt,1,2,2026-10-08,30,15,0
       R3,2026-10-01,C,bolt,,,,0,0,40
+      """)
+  })
+}
+
+test "a truck that we postponed past a cancelled one meets its own promise" with scenarios {
+  with_example(() => {
+    receipts: List<Text> = ["R1,2026-10-01,A,bolt,100", "R2,2026-10-14,A,bolt,100"]
+    outcome = run_on(
+      "",
+      lines: ["A,1,Acme,bolt,1300"],
+      promises: borrowed(weekly_promises()),
+      receipts: borrowed(receipts + weekly_receipts()[3..]),
+      cancellations: ["A,1,3,supplier,2026-10-15,100"],
+      changes: ["A,1,2,buyer,2026-10-07,2026-10-16"],
+    )
+
+    expect outcome == printed("""
+      Deliveries due from 2026-10-01 to 2026-12-31
+
+      Supplier  Rating    Deliveries  Score  Complete  Punctual  Defect-free  To move up
+      Acme      approved          13  92.30    92.30%    92.30%       92.30%  7 perfect deliveries
+
+      Orders that hurt Acme most
+        A cost 7.69 of the score
+          line 1/3, 100 x bolt due 2026-10-15: 100 cancelled
+
+      Cancelled units
+      Supplier  Order  Line  Item  Excused  Charged  Had come
+      Acme      A      1/3   bolt        0      100         0
+      """)
+  })
+}
+
+// A has units to spare, B has a tie, C is wholly rejected, and D is cancelled a day too late.
+test "units that are cancelled by their due date take only what's spare" with scenarios {
+  with_example(() => {
+    outcome = run_on(
+      "--trace",
+      lines: ["A,1,Acme,bolt,200", "B,1,Acme,bolt,200", "C,1,Acme,bolt,200", "D,1,Acme,bolt,200"],
+      promises: [
+        "A,1,1,100,2026-10-15", "A,1,2,100,2026-10-22", "B,1,1,100,2026-10-15",
+        "B,1,2,100,2026-10-15", "C,1,1,100,2026-10-15", "C,1,2,100,2026-10-22",
+        "D,1,1,100,2026-10-15", "D,1,2,100,2026-10-22",
+      ],
+      receipts: [
+        "R1,2026-10-15,A,bolt,170", "R2,2026-10-15,B,bolt,100", "R3,2026-10-15,C,bolt,100",
+        "R4,2026-10-22,C,bolt,100", "R5,2026-10-15,D,bolt,100",
+      ],
+      cancellations: [
+        "A,1,1,supplier,2026-10-15,40", "B,1,1,supplier,2026-10-15,100",
+        "C,1,1,supplier,2026-10-15,100", "D,1,1,supplier,2026-10-16,100",
+      ],
+      rejections: ["R3,100"],
+    )
+
+    expect outcome == printed("""
+      receipt,date,order,item,line,installment,due,accepted,rejected,unapplied
+      R1,2026-10-15,A,bolt,1,1,2026-10-15,70,0,0
+      R1,2026-10-15,A,bolt,1,2,2026-10-22,100,0,0
+      R2,2026-10-15,B,bolt,1,2,2026-10-15,100,0,0
+      R3,2026-10-15,C,bolt,1,1,2026-10-15,0,100,0
+      R4,2026-10-22,C,bolt,1,2,2026-10-22,100,0,0
+      R5,2026-10-15,D,bolt,1,1,2026-10-15,100,0,0
       """)
   })
 }
