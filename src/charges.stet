@@ -22,6 +22,13 @@ pub spec fn Charges.units_before(self, day: Date) -> Int {
   @steps.sum(step => if step.date < day { Int(step.units) } else { 0 })
 }
 
+// The units of the rows that are dated on or before `day`.
+pub spec fn Charges.units_through(self, day: Date) -> Int {
+  claim result >= 0
+
+  @steps.sum(step => if step.date <= day { Int(step.units) } else { 0 })
+}
+
 pub proof fn charges_only_grow(charges: Charges, day: Date, later: Date) {
   about charges.units_before(day), charges.units_before(later)
   claim if day <= later { charges.units_before(day) <= charges.units_before(later) }

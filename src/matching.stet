@@ -66,6 +66,7 @@ pub fn trace_receipts(
   claim every receipt in receipts { keeps_defects(result.deliveries, receipt, rejections) }
   claim is_in_turn(commitments_of(result.deliveries))
   claim fills_in_turn(result.deliveries)
+  claim cancelled_units_wait(result.deliveries)
   claim uses_what_came(result.deliveries, receipts, rejections)
 
   rejected = rejected_by_receipt(rejections)

@@ -740,14 +740,13 @@ test "a supplier that ships each promise on its due date loses no points" (owed:
   }
 }
 
-// Promises that are due on the same day are left out, since a truck may have been meant for either.
-test "what's cancelled by its due date, for any cause, makes no later truck late" (
+// Each truck brings what's left of its promise, on its due date or on an earlier day that's drawn.
+test "what's cancelled by its due date, for any cause, makes no other truck late" (
   drawn: List<Owed>,
   drawn_cuts: List<Cut>,
+  days: List<Day>,
 ) {
   owed = promises_of_one_item(drawn)
-    .group_by(one => open_account(one, 0).deadline)
-    .map((_, same_day) => same_day[0])
   if owed.is_empty() { return }
   cuts = drawn_cuts.map(cut => Cut {
     ..cut,
@@ -761,8 +760,9 @@ test "what's cancelled by its due date, for any cause, makes no later truck late
   var trucks = List<Truck>()
   for at, quantity in shipped {
     due = open_account(owed[at], 0).deadline
+    came = min(days.get(at) else due, due)
     if quantity > 0 {
-      trucks.push(Truck { order: :a, line: :first, quantity, defects: 0, day: due })
+      trucks.push(Truck { order: :a, line: :first, quantity, defects: 0, day: came })
     }
   }
 

@@ -8,9 +8,9 @@ import ./cancellations {
   with_cancellations,
 }
 import ./matching {
-  Commitment, Delivery, Trace, accounts_for, commitments_of, uses_what_came, good_arrived_by,
-  fills_in_turn, is_in_turn, is_spare, keeps_defects, punctual_units, quotes_receipts,
-  trace_receipts,
+  Commitment, Delivery, Trace, accounts_for, cancelled_units_wait, commitments_of, uses_what_came,
+  good_arrived_by, fills_in_turn, is_in_turn, is_spare, keeps_defects, punctual_units,
+  quotes_receipts, trace_receipts,
 }
 import ./measures {
   Measures, Weights, are_averages, average, lowest_total, measure, points_for, weakest_total,
@@ -83,6 +83,9 @@ pub fn review(loaded: Records, terms: Terms) -> Review {
   claim if succeeds {
     uses_what_came(result.traced.deliveries, loaded.receipts, loaded.rejections)
   }
+
+  // Units that were cancelled by their due date get only what nothing else is waiting for.
+  claim if succeeds { cancelled_units_wait(result.traced.deliveries) }
 
   // Each supplier has one card, which follows from its own deliveries.
   claim if succeeds {

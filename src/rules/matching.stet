@@ -118,6 +118,29 @@ pub spec fn is_full_by(day: Date, delivery: Delivery) -> Bool {
   accepted_by(day, delivery) >= delivery.commitment.needed_on(day)
 }
 
+// The units that weren't cancelled by the due date.
+pub spec fn Commitment.firm_units(self) -> Int {
+  max(@promise.quantity - @charges.units_through(@due.on_time_by), 0)
+}
+
+// The good units that it needs on `day`, leaving out those that were cancelled by the due date.
+pub spec fn Commitment.firm_on(self, day: Date) -> Int { min(@firm_units(), @needed_on(day)) }
+
+// Units that were cancelled by their due date get no good unit while other units of that order and
+// item are open.
+pub spec fn cancelled_units_wait(deliveries: [Delivery]) -> Bool {
+  every served in deliveries {
+    every other in deliveries {
+      every day: Date {
+        if accepted_by(day, served) > served.commitment.firm_units()
+            and other.commitment.is_of(served.commitment.promise.order, served.commitment.item) {
+          accepted_by(day, other) >= other.commitment.firm_on(day)
+        }
+      }
+    }
+  }
+}
+
 // A promise that's full takes no unit, good or rejected, and none takes more good ones than it
 // needs.
 pub spec fn takes_only_what_it_needs(owed: Commitment, fills: [Fill]) -> Bool {
