@@ -13,15 +13,18 @@ None.
 5. A supplier with fewer deliveries than the minimum is left unrated, and every other is rated.
 6. The number of perfect deliveries that we quote is enough to move up, and one fewer isn't.
 7. The good units that had come by a promise's due date are punctual for it, apart from those that
-   other promises were due by then, whatever we asked for afterward.
+   other promises were due by then, whatever we asked for afterward. Units that were cancelled by their
+   due date are the exception, by rule 14.
 8. Units that we cancel in time, for our own reasons, leave every score exactly as if they had never
    been ordered.
-9. Any other cancellation never shrinks what the supplier is measured against, and never changes where
-   a receipt went that had come by its date or by the due date.
+9. Any other cancellation never shrinks what the supplier is measured against. One that's dated after
+   the due date never changes where a receipt went that had come by its date.
 10. No supplier is preferred or approved while one of its measures is below the floor.
 11. The floor changes no score or measure, and never raises a rating.
 12. Without a floor, the score and the minimum alone decide a rating and the way up.
 13. Each promise bears its share of a receipt's rejected units, to within one.
+14. Units cancelled by their due date take no good unit while other units of that order and item are
+    open.
 
 ## Other rules
 - A delivery is one promise, a quantity for a date. So a supplier can't reach the minimum by splitting
@@ -61,9 +64,9 @@ None.
 - Any other cancellation is charged, and its units stay due. From the day after its date or the due
   date, whichever is later, the promise needs that many fewer good units to be full. It keeps what it
   has, and once it's full, receipts pass it, rejected units too.
-- A charged promise takes receipts as usual through its due date, so it doesn't yield to another that's
-  due on the same day. If the one that's filled first is cancelled, the other stays open, and later
-  trucks are late.
+- A wholly rejected receipt reaches cancelled units in their promise's usual turn, through the due date.
+  One that's partly rejected is shared as if it were good, so it reaches them last. Either way, the
+  shares are rounded in the promises' usual turn.
 - A promise's charged units are the total of its charged rows, or the units that it never got, if
   fewer. The rest of that total "had come". Charged units are shown as cancelled, and not as missing.
 - "Cancelled units" has a row for each promise that has cancellations and whose due date is in the

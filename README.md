@@ -31,13 +31,11 @@ name. Dates are written as 2026-10-01, and quantities are whole units.
 Load each order's whole history, including what falls outside the period. If your purchasing system
 overwrites a promised date, export the original one, since an overwritten date can't be detected.
 
-**If the supplier skipped a truck,** cancel it on its due date, with the cause `supplier`, so that
-later trucks meet their own promises. Otherwise each of them fills the promise before its own, late.
-If two promises for an order and item are due on the same day, cancel the one that's filled last, or
-the other stays open. They're filled by the date that they're wanted, then by line, and then by
-installment. A cancelled promise still takes receipts through its due date, so if another promise's
-truck comes by then, that promise can stay open and make later trucks late. "Had come" in the report
-shows the units that a cancelled promise took.
+**If the supplier skipped a truck,** or one came short or was rejected and won't be made up, cancel the
+missing units on their due date, with the cause `supplier`, so that later trucks meet their own
+promises. Otherwise each of them first fills the promise before its own, late. A row with a later date
+doesn't move the trucks that had come by then. If the cancelled truck came after all, remove its row, or
+its units go to later promises first. "Had come" in the report shows what cancelled units still took.
 
 **Don't record your acceptance of a supplier's slip as the buyer's change,** or it excuses the slip.
 Record it as asked by the `supplier`.
@@ -76,7 +74,9 @@ that's on probation only because of it has the rating `:probation`, and `is_floo
 2. **Cancellations.** Units that the buyer cancels for its own reasons, by the due date, are *excused*:
    they come off the promise from the start, and a promise with nothing left is no delivery. Any
    others are *charged*: they stay due, but once both the cancellation's date and the due date have
-   passed, the promise needs that many fewer to be full.
+   passed, the promise needs that many fewer to be full. Those that are charged by the due date wait
+   behind all other open units of their order and item. Through that date, they take only what would
+   otherwise be surplus, in the promises' usual turn.
 3. **Receipts.** Taken by date, each fills the open promises for its order and item, starting with the
    one whose turn is first. A promise's turn is its due date until that has passed, and then the date
    that it's wanted. Rejected units fill nothing. They count as defects of the promises that would have

@@ -75,9 +75,9 @@ fn punctual_after_cancelling(installment: Int) -> List<Int> {
   reviewed(loaded).traced.deliveries.map(one => Int(one.on_time()))
 }
 
-test "of two trucks that are due on the same day, the one to cancel is the one that's filled last" {
+test "of two trucks that are due on the same day, either may be the one that's cancelled" {
   expect punctual_after_cancelling(2) == [10, 0, 10]
-  expect punctual_after_cancelling(1) == [10, 0, 0]
+  expect punctual_after_cancelling(1) == [0, 10, 10]
 }
 
 // Eight of the ten bolts for day 10 came early, and ten more are promised for day 30. A receipt of
@@ -94,9 +94,12 @@ fn units_after(cancellations: List<Cancellation>, on_day: Int) -> List<Text> {
   reviewed(loaded).traced.deliveries.map(one => "{one.accepted}+{one.rejected()}")
 }
 
-test "a charged promise takes receipts through the row's date or the due date, whichever is later" {
-  expect units_after([cancelled(:supplier, 2, 5)], 10) == ["10+1", "1+0"]
-  expect units_after([cancelled(:supplier, 2, 5)], 11) == ["8+0", "3+1"]
+test "units that are charged by the due date wait for those of a later promise" {
+  expect units_after([cancelled(:supplier, 2, each(5, 10))], each(10, 11)) == ["8+0", "3+1"]
+}
+
+test "units that are charged after the due date take receipts through the row's date" {
+  expect units_after([cancelled(each(Party.all), 2, 11)], 10) == ["10+1", "1+0"]
   expect units_after([cancelled(each(Party.all), 2, 15)], 15) == ["10+1", "1+0"]
   expect units_after([cancelled(each(Party.all), 2, 15)], 16) == ["8+0", "3+1"]
 }

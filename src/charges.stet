@@ -67,3 +67,10 @@ pub fn Charges.before(self, day: Date) -> Int {
   count = @steps.partition_point(step => step.date < day)
   if count == 0 { 0 } else { @steps[count - 1].total }
 }
+
+pub fn Charges.through(self, day: Date) -> Int {
+  claim result == @units_through(day)
+
+  count = @steps.partition_point(step => step.date <= day)
+  if count == 0 { 0 } else { @steps[count - 1].total }
+}

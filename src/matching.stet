@@ -50,8 +50,9 @@ pub data Unapplied { receipt: Receipt, units: Quantity, reason: Reason }
 pub data Trace { deliveries: List<Delivery>, unapplied: List<Unapplied> }
 
 // Takes the receipts by date, and applies each to the open promises for its order and item,
-// starting with the one whose turn is first. The records have to be valid. `cancelled` are promises
-// that may have nothing left, but whose items were still ordered.
+// starting with the one whose turn is first. Units that were cancelled by their due date come last.
+// The records have to be valid. `cancelled` are promises that may have nothing left, but whose
+// items were still ordered.
 pub fn trace_receipts(
   commitments: [Commitment],
   receipts: [Receipt],
@@ -77,7 +78,7 @@ pub fn trace_receipts(
   prove is_in_turn(owed)
   queue = turns_of(deliveries)
   cancelled_goods = Set.of(cancelled.map(one => (Text(one.promise.order), Text(one.item))))
-  var unapplied = List<Unapplied>(), head = 0
+  var unapplied = List<Unapplied>(), head = 0, firm_head = 0
   in_turn = receipts.sorted_by(receipt => {
     rank = rank_in_day(receipt, rejected.get(receipt.receipt) else 0)
     (receipt.order[..], receipt.item[..], receipt.date, rank, receipt.receipt[..])
@@ -114,9 +115,12 @@ pub fn trace_receipts(
     invariant fills_in_turn(deliveries)
     invariant uses_what_came(deliveries, in_turn[..at], rejections)
 
-    head = skip_passed(queue, head, deliveries, receipt)
+    head = skip_passed(queue, head, deliveries, receipt, :all)
+    firm_head = skip_passed(queue, max(head, firm_head), deliveries, receipt, :firm)
+    bad = rejected.get(receipt.receipt) else 0
+    openings = openings_for(queue[head..], firm_head - head, deliveries, receipt, bad)
     spec before = deliveries
-    left = apply(edit deliveries, queue[head..], receipt, rejected.get(receipt.receipt) else 0)
+    left = apply(edit deliveries, openings, receipt, bad)
     spec taken = good_taken(receipt, units_rejected(rejections, receipt.receipt), left)
     proof still_in_turn(receipt, before, deliveries)
     proof still_uses_what_came(in_turn, at, rejections, taken, before, deliveries)
@@ -138,9 +142,13 @@ fn rank_in_day(receipt: Receipt, rejected: Units) -> (Int, Int) {
 }
 
 // Returns the number of units that no promise took.
-fn apply(edit deliveries: [Delivery], queue: [Turn], receipt: Receipt, rejected: Units) -> Units {
+fn apply(
+  edit deliveries: [Delivery],
+  openings: [Opening],
+  receipt: Receipt,
+  rejected: Units,
+) -> Units {
   require rejected <= receipt.quantity
-  proved require is_queue_for(receipt, queue, deliveries)
   claim commitments_of(deliveries) == commitments_of(old deliveries)
   claim every at, delivery in deliveries { gained_from(receipt, (old deliveries)[at], delivery) }
   claim gained_in_turn(receipt.date, old deliveries, deliveries)
@@ -160,7 +168,6 @@ fn apply(edit deliveries: [Delivery], queue: [Turn], receipt: Receipt, rejected:
 
   claim credits_gained(receipt, good_taken(receipt, rejected, result), old deliveries, deliveries)
 
-  openings = openings_in(queue, deliveries, receipt)
   if openings.is_empty() { return receipt.quantity }
 
   // The promises that the receipt was for bear all its rejected units, so that shipping spares
@@ -213,6 +220,12 @@ fn Delivery.room_on(self, day: Date) -> Units {
 
   if day <= @commitment.due.on_time_by { return @missing() }
   max(@missing() - @commitment.charges.before(day), 0)
+}
+
+fn Delivery.room_in(self, tier: Tier, day: Date) -> Units {
+  room = @room_on(day)
+  if tier is :all { return room }
+  min(room, max(@missing() - @commitment.charges.through(@commitment.due.on_time_by), 0))
 }
 
 // The good units that were due and never came, including any that were cancelled and charged.

@@ -155,11 +155,23 @@ fn Account.awaits(self, truck: Truck) -> Bool {
   @owed.order == truck.order and @owed.line.item == truck.line.item and @good < @needs(truck.day)
 }
 
+// Whether the next unit that it lacks was charged by a row that's dated by its deadline.
+fn Account.is_holding_back(self) -> Bool {
+  @good >= @quantity - @charged.filter(cut => cut.day <= @deadline).sum(cut => cut.quantity)
+}
+
+fn next_to_fill(accounts: [Account], truck: Truck) -> Int? {
+  first_open = accounts.find_where(account => account.awaits(truck))
+  if truck.bad() == truck.quantity { return first_open }
+  accounts.find_where(account => account.awaits(truck) and not account.is_holding_back())
+    else first_open
+}
+
 // Hands out good units of this truck, and returns the number that nothing took.
 fn hand_out(edit accounts: [Account], truck: Truck, units: Int) -> Int {
   var spare = 0
   for _ in 0..units {
-    at = accounts.find_where(account => account.awaits(truck)) else {
+    at = next_to_fill(accounts, truck) else {
       spare += 1
       continue
     }
@@ -577,6 +589,12 @@ test "each promise bears its share of a receipt's rejected units, and good units
   if_sound = parts_of(Truck { ..truck, defects: 0 }, owed, earlier).map(part => part.0)
   total = if_sound.sum()
   expect parts.sum(part => part.1) == if total == 0 { 0 } else { bad }
+
+  // A wholly rejected truck also reaches the cancelled units that a sound one would pass.
+  is_waiting = owed.any(
+    one => day(truck.day) <= one.due.on_time_by and one.charges.through(one.due.on_time_by) > 0
+  )
+  if good == 0 and is_waiting { return }
   for at, (_, rejected) in parts {
     expect total == 0 or (rejected * total - bad * if_sound[at]).abs() < total
   }
@@ -643,13 +661,8 @@ fn measured_against(found: Review) -> List<(Promise, Due)> {
   found.traced.deliveries.map(one => (one.commitment.promise, one.commitment.due))
 }
 
-test "a charged cancellation shrinks nothing that's due, and moves no receipt that had come" (
-  drawn: List<Owed>,
-  trucks: List<Truck>,
-  cuts: List<Cut>,
-) {
-  owed = promises_of_one_item(drawn)
-  loaded = records_of(owed, trucks_of_one_item(trucks), cuts)
+fn check_charged_rows(owed: [Owed], trucks: [Truck], cuts: [Cut]) {
+  loaded = records_of(owed, trucks, cuts)
   found = review(loaded, terms_with(1))
   for at, row in loaded.cancellations {
     due = day(open_account(owed[row.installment], 0).deadline)
@@ -659,8 +672,27 @@ test "a charged cancellation shrinks nothing that's due, and moves no receipt th
     without = review(others, terms_with(1))
     last = if row.date > due { row.date } else { due }
     expect measured_against(found) == measured_against(without)
-    expect trace_through(last, found) == trace_through(last, without)
+    if row.date > due or trucks.all(truck => truck.bad() == truck.quantity) {
+      expect trace_through(last, found) == trace_through(last, without)
+    }
   }
+}
+
+test "a charged row shrinks nothing that's due, and a late one moves no receipt that had come" (
+  drawn: List<Owed>,
+  trucks: List<Truck>,
+  cuts: List<Cut>,
+) {
+  check_charged_rows(promises_of_one_item(drawn), trucks_of_one_item(trucks), cuts)
+}
+
+test "no charged row moves a wholly rejected receipt that had come" (
+  drawn: List<Owed>,
+  trucks: List<Truck>,
+  cuts: List<Cut>,
+) {
+  rejected = trucks_of_one_item(trucks).map(truck => Truck { ..truck, defects: truck.quantity })
+  check_charged_rows(promises_of_one_item(drawn), rejected, cuts)
 }
 
 fn punctual_by_due_date(owed: [Owed], trucks: [Truck]) -> Map<Date, Int> {

@@ -6,6 +6,10 @@ part of matching
 // A place in the queue for the delivery at `at`.
 data Turn { at: Int, date: Date }
 
+// Which of a promise's open units count. The firm ones are those that weren't cancelled by its due
+// date.
+type Tier = firm | all
+
 // A promise that was postponed late has a turn for each of its dates, and any other has one.
 fn turns_of(deliveries: [Delivery]) -> List<Turn> {
   claim is_sorted_queue(result, commitments_of(deliveries))
@@ -29,7 +33,13 @@ fn turns_of(deliveries: [Delivery]) -> List<Turn> {
 
 // Receipts are taken by order, item and date, so a turn that one has passed is of no use to the
 // rest.
-fn skip_passed(queue: [Turn], from: Int, deliveries: [Delivery], receipt: Receipt) -> Int {
+fn skip_passed(
+  queue: [Turn],
+  from: Int,
+  deliveries: [Delivery],
+  receipt: Receipt,
+  tier: Tier,
+) -> Int {
   proved require 0 <= from <= queue.size
   proved require is_sorted_queue(queue, commitments_of(deliveries))
   proved require has_every_turn(queue, commitments_of(deliveries))
@@ -39,19 +49,38 @@ fn skip_passed(queue: [Turn], from: Int, deliveries: [Delivery], receipt: Receip
   claim is_queue_for(receipt, queue[result..], deliveries)
 
   var head = from
-  while head < queue.size and queue[head].is_passed(deliveries, receipt) { head += 1 }
+  while head < queue.size and queue[head].is_passed(deliveries, receipt, tier) { head += 1 }
   head
 }
 
-fn Turn.is_passed(self, deliveries: [Delivery], receipt: Receipt) -> Bool {
+fn Turn.is_passed(self, deliveries: [Delivery], receipt: Receipt, tier: Tier) -> Bool {
   owed = deliveries[@at].commitment
   if owed.goods() != goods_in(receipt) { return owed.goods() < goods_in(receipt) }
   has_expired = receipt.date > owed.due.on_time_by and @date != owed.due.wanted_by
-  has_expired or deliveries[@at].room_on(receipt.date) == 0
+  has_expired or deliveries[@at].room_in(tier, receipt.date) == 0
 }
 
-// The open promises for this receipt, in turn, until they have room for all of it.
-fn openings_in(queue: [Turn], deliveries: [Delivery], receipt: Receipt) -> List<Opening> {
+// The open promises that this receipt may reach, in turn. No turn before `firm_from` has firm units
+// open, so those are only looked at if the receipt has units to spare.
+fn openings_for(
+  queue: [Turn],
+  firm_from: Int,
+  deliveries: [Delivery],
+  receipt: Receipt,
+  rejected: Units,
+) -> List<Opening> {
+  // A wholly rejected receipt is likely to be the very truck that was cancelled, so no unit waits.
+  if rejected == receipt.quantity {
+    return reach(queue, deliveries, receipt, :all).map(one => Opening { ..one, firm: one.room })
+  }
+
+  openings = reach(queue[firm_from..], deliveries, receipt, :firm)
+  if openings.sum(one => i128(one.firm)) >= receipt.quantity { return openings }
+  reach(queue[..firm_from], deliveries, receipt, :all) + openings
+}
+
+// The open promises for this receipt, in turn, until their units in `tier` could take all of it.
+fn reach(queue: [Turn], deliveries: [Delivery], receipt: Receipt, tier: Tier) -> List<Opening> {
   var openings = List<Opening>(), left = Int(receipt.quantity)
   for turn in queue {
     delivery = deliveries[turn.at]
@@ -60,8 +89,8 @@ fn openings_in(queue: [Turn], deliveries: [Delivery], receipt: Receipt) -> List<
     date = if receipt.date <= due.on_time_by { due.on_time_by } else { due.wanted_by }
     room = delivery.room_on(receipt.date)
     if turn.date != date or room == 0 { continue }
-    openings.push(Opening { at: turn.at, room })
-    left -= room
+    openings.push(Opening { at: turn.at, room, firm: delivery.room_in(:firm, receipt.date) })
+    left -= delivery.room_in(tier, receipt.date)
   }
 
   openings
