@@ -760,3 +760,30 @@ test "units that are cancelled by their due date take only what's spare" with sc
       """)
   })
 }
+
+test "a way up says how many of the period's units are still owed" with scenarios {
+  with_example(() => {
+    promises: List<Text> = ["B,1,1,1500,2026-11-02", "C,1,1,100,2026-11-02", "C,1,2,100,2027-01-05"]
+    receipts: List<Text> = ["R1,2026-10-01,A,bolt,40", "R14,2026-11-02,C,bolt,99"]
+    outcome = run_on(
+      "--worst 0",
+      lines: ["A,1,Acme,bolt,1300", "B,1,Borg,bolt,1500", "C,1,Cole,bolt,200"],
+      promises: borrowed(weekly_promises() + promises),
+      receipts: borrowed(receipts + weekly_receipts()[1..]),
+      cancellations: ["B,1,1,supplier,2026-11-09,300"],
+    )
+
+    expect outcome == printed("""
+      Deliveries due from 2026-10-01 to 2026-12-31
+
+      Supplier  Rating        Deliveries  Score  Complete  Punctual  Defect-free  To move up
+      Acme      on probation          13  74.61    95.38%    40.00%      100.00%  4 perfect deliveries (60 units still owed)
+      Borg      unrated                1   0.00     0.00%     0.00%        0.00%  4 perfect deliveries (1,200 units still owed)
+      Cole      unrated                1  99.30    99.00%    99.00%      100.00%  4 perfect deliveries (1 unit still owed)
+
+      Cancelled units
+      Supplier  Order  Line  Item  Excused  Charged  Had come
+      Borg      B      1/1   bolt        0      300         0
+      """)
+  })
+}
