@@ -758,6 +758,39 @@ test "making the quoted perfect deliveries moves a supplier up, and one fewer do
   check_ways_up(records_of(owed, with_own_trucks(owed, trucks)), terms_with(minimum, floor))
 }
 
+// The units that the printed summary says its first supplier still owes.
+fn printed_as_owed(found: Review, period: Period) -> Int {
+  row = report.scorecards(found, period, 0).lines()[3].words().list()
+  if row.last() != "owed)" { return 0 }
+  row[row.size - 4].trim_prefix("(").replace(",", "").to_int() else panic("it's a count")
+}
+
+// The manager reads the row out to the supplier, which then ships just that, on the same order.
+test "the units that a row says are owed, and then the trucks that it quotes, move a supplier up" (
+  drawn: List<Owed>,
+  trucks: List<Truck>,
+  cuts: List<Cut>,
+  minimum: Minimum,
+) {
+  terms = Terms { ..terms_with(minimum), period: Period { first: day(1), last: day(11) } }
+  var loaded = records_of(promises_of_one_item(drawn), trucks_of_one_item(trucks), cuts)
+  before = review(loaded, terms)
+  [card] = before.scorecards else return
+  :perfect_deliveries(needed) = card.next_step else return
+
+  owed = printed_as_owed(before, terms.period)
+  if owed > 0 { loaded.receipts.push(received("owed", owed, 10, "a")) }
+  loaded.lines.push(ordered(3 * needed, "a", 4, card.supplier))
+  for number in 0..needed {
+    loaded.promises.push(promised(3, 11, "a", 4, number))
+    loaded.receipts.push(received("perfect {number}", 3, 11, "a"))
+  }
+
+  after = review(loaded, terms)
+  expect after.scorecards[0].rating.rank > card.rating.rank
+  if owed > 0 { expect after.traced.unapplied == before.traced.unapplied }
+}
+
 test "a supplier that ships each promise on its due date loses no points" (owed: List<Owed>) {
   trucks = owed.map(one => Truck {
     order: one.order,
