@@ -92,6 +92,10 @@ that's on probation only because of it has the rating `:probation`, and `is_floo
    equals the floor passes, and a measure with a weight of 0 counts too. If the score alone would have
    made it preferred or approved, its rating reads `on probation (floor)`. It's still listed by score,
    and the perfect deliveries that it needs to move up also bring every measure to the floor.
+7. **Moving up.** If the period's deliveries have missing units that weren't cancelled, the number of
+   perfect deliveries comes with them, as in `4 perfect deliveries (60 units still owed)`. Later trucks
+   on that order and item fill those first, so a full, punctual truck may not be a perfect delivery
+   until they're made up or cancelled.
 
 [NOTES.md](NOTES.md) has the finer rules.
 

@@ -60,10 +60,11 @@ test "cancellations that are there but can't be read are an error" with scenario
 test "the options set the weights, the thresholds and the minimum" with scenarios {
   with_example(() => {
     expect row("Cole", "{quarter} --complete 90 --punctual 10 --defect-free 0 --approved 77.2")
-      == "Cole Plastics approved 5 77.20 80.00% 52.00% 80.00% 18 perfect deliveries"
+      == "Cole Plastics approved 5 77.20 80.00% 52.00% 80.00% 18 perfect deliveries (50 units still owed)"
     expect row("Dent", "{quarter} --minimum 1")
       == "Dent Tooling preferred 1 100.00 100.00% 100.00% 100.00% -"
     expect row("Borg", "{quarter} --preferred 100").ends_with("out of reach")
+    expect row("Cole", "{quarter} --floor 100").ends_with("out of reach")
     expect row("Dent", "example --from 2026-10-01 --to 2026-10-31 --minimum 1")
       == "Dent Tooling unrated 0 - - - - 1 perfect delivery"
   })
@@ -337,7 +338,7 @@ test "a delivery's faults are missing, cancelled, late and rejected, in that ord
       Deliveries due from 2026-10-01 to 2026-12-31
 
       Supplier  Rating        Deliveries  Score  Complete  Punctual  Defect-free  To move up
-      Acme      on probation           1  74.62    75.00%    60.00%       93.75%  1 perfect delivery
+      Acme      on probation           1  74.62    75.00%    60.00%       93.75%  1 perfect delivery (10 units still owed)
 
       Orders that hurt Acme most
         PO-1 cost 25.38 of the score
@@ -531,7 +532,7 @@ test "suppliers are still listed by score under a floor" with scenarios {
       Supplier  Rating                Deliveries   Score  Complete  Punctual  Defect-free  To move up
       Elm       preferred                      5  100.00   100.00%   100.00%      100.00%  -
       Borg      on probation (floor)           5   94.00   100.00%   100.00%       80.00%  1 perfect delivery
-      Cole      approved                       5   93.00    90.00%    90.00%      100.00%  2 perfect deliveries
+      Cole      approved                       5   93.00    90.00%    90.00%      100.00%  2 perfect deliveries (50 units still owed)
       """)
   })
 }
@@ -550,8 +551,8 @@ test "the floor counts a measure with no weight, and isn't blamed for a low scor
       Deliveries due from 2026-10-01 to 2026-12-31
 
       Supplier  Rating                Deliveries  Score  Complete  Punctual  Defect-free  To move up
-      Acme      on probation (floor)           5  94.00    88.00%    68.00%      100.00%  1 perfect delivery
-      Dent      on probation                   5  60.00    60.00%    60.00%       60.00%  5 perfect deliveries
+      Acme      on probation (floor)           5  94.00    88.00%    68.00%      100.00%  1 perfect delivery (60 units still owed)
+      Dent      on probation                   5  60.00    60.00%    60.00%       60.00%  5 perfect deliveries (200 units still owed)
 
       Orders that hurt Acme most
         PO-104 cost 6.00 of the score

@@ -234,6 +234,9 @@ pub fn Delivery.missing(self) -> Units { @commitment.promise.quantity - @accepte
 // The missing units that were cancelled and charged.
 pub fn Delivery.charged(self) -> Units { min(@commitment.charges.total(), @missing()) }
 
+// The missing units that weren't cancelled.
+pub fn Delivery.still_owed(self) -> Units { @missing() - @charged() }
+
 pub fn Delivery.rejected(self) -> Units { @fills.sum(fill => fill.rejected) }
 
 // The good units that arrived by the due date.

@@ -280,6 +280,7 @@ data Card {
   score: Int?,
   averages: List<Int>,
   needed: Int,
+  still_owed: Int,
   losses: List<Hurt>,
 }
 
@@ -317,6 +318,9 @@ fn model_card(accounts: [Account], supplier: Str, minimum: Int, floor: Int) -> C
     score: if due.is_empty() { none } else { points.sum() / due.size / 100 },
     averages: if due.is_empty() { [] } else { figures(shares) },
     needed: perfect_needed(shares, minimum, floor),
+    still_owed: due.sum(
+      account => max(account.quantity - account.good - account.charged.sum(cut => cut.quantity), 0)
+    ),
     losses: model_losses(due),
   }
 }
@@ -342,6 +346,7 @@ fn real_card(card: Scorecard) -> Card {
       []
     },
     needed: if card.next_step is :perfect_deliveries(count) { count } else { 0 },
+    still_owed: Int(card.still_owed),
     losses: card.losses.map(loss => Hurt {
       order: loss.order,
       points: loss.points,
@@ -786,7 +791,11 @@ test "the units that a row says are owed, and then the trucks that it quotes, mo
     loaded.receipts.push(received("perfect {number}", 3, 11, "a"))
   }
 
+  // A promise is open from the start. If a new one takes an old receipt's spare or rejected units,
+  // it's no longer just a perfect delivery on top of the old ones.
   after = review(loaded, terms)
+  added = after.traced.deliveries.filter(delivery => delivery.commitment.promise.line == 4)
+  if added.any(delivery => delivery.fills.any(fill => fill.receipt.date < day(10))) { return }
   expect after.scorecards[0].rating.rank > card.rating.rank
   if owed > 0 { expect after.traced.unapplied == before.traced.unapplied }
 }

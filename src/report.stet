@@ -45,13 +45,20 @@ fn summary(cards: [Scorecard]) -> Text {
     row.push(match card.next_step {
       :at_top => "-"
       :out_of_reach => "out of reach"
-      :perfect_deliveries(count) => count.with_noun("perfect delivery", "perfect deliveries")
+      :perfect_deliveries(count) => way_up(count, card.still_owed)
     })
 
     rows.push(row)
   }
 
   unicode.format_table(rows, [:left, :left, :right, :right, :right, :right, :right])
+}
+
+fn way_up(deliveries: Int, still_owed: i128) -> Text {
+  quoted = deliveries.with_noun("perfect delivery", "perfect deliveries")
+  if still_owed == 0 { return quoted }
+  noun = if still_owed == 1 { "unit" } else { "units" }
+  "{quoted} ({still_owed.text().with_commas()} {noun} still owed)"
 }
 
 fn worst_orders(card: Scorecard, slips: Map<PromiseId, Date>, worst: Size) -> Text {
@@ -79,7 +86,7 @@ fn what_was_owed(delivery: Delivery) -> Text {
 
 fn faults(delivery: Delivery) -> Text {
   counts = [
-    (delivery.missing() - delivery.charged(), "missing"),
+    (Int(delivery.still_owed()), "missing"),
     (Int(delivery.charged()), "cancelled"),
     (delivery.accepted - delivery.on_time(), "late"),
     (Int(delivery.rejected()), "rejected"),

@@ -41,6 +41,17 @@ test "the report lists all the unapplied units, and mentions more orders only if
   ]
 }
 
+test "the units that are still owed may be more than an Int holds" {
+  most = Int.max_value()
+  loaded = Records {
+    lines: [ordered(most), ordered(most, line: 2)],
+    promises: [promised(most, 10), promised(most, 10, line: 2)],
+  }
+
+  expect scorecards(scorecard.review(loaded, Terms { period: quarter() }), quarter(), worst: 0)
+    .ends_with("8 perfect deliveries (18,446,744,073,709,551,614 units still owed)\n")
+}
+
 test "charged units are shown as cancelled, and their section comes before the unapplied units" {
   loaded = Records {
     lines: [ordered(12)],

@@ -48,8 +48,9 @@ pub data Scorecard {
   tally: Tally,
   measures: Measures?,  // none if no delivery was due
   next_step: NextStep,
-  losses: List<Loss>,        // the order that hurt most comes first
+  losses: List<Loss>,  // the order that hurt most comes first
   is_floored: Bool = false,  // on probation only because a measure is below the floor
+  still_owed: i128 = 0,  // units of the period's deliveries, which may be more than an Int holds
 }
 
 pub data Review {
@@ -222,6 +223,7 @@ fn score_supplier(supplier: Str, deliveries: [Delivery], terms: Terms) -> Scorec
     next_step: terms.standards.next_step(tally, weakest),
     losses: losses(deliveries, terms.weights),
     is_floored: terms.standards.is_floored(tally, weakest),
+    still_owed: deliveries.sum(delivery => i128(delivery.still_owed())),
   }
 }
 

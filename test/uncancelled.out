@@ -3,7 +3,7 @@ Deliveries due from 2026-10-01 to 2026-12-31
 Supplier        Rating        Deliveries   Score  Complete  Punctual  Defect-free  To move up
 Acme Fasteners  preferred              5  100.00   100.00%   100.00%      100.00%  -
 Borg Castings   approved               5   90.65   100.00%    78.00%       98.18%  5 perfect deliveries
-Cole Plastics   on probation           5   68.80    80.00%    52.00%       80.00%  3 perfect deliveries
+Cole Plastics   on probation           5   68.80    80.00%    52.00%       80.00%  3 perfect deliveries (200 units still owed)
 Dent Tooling    unrated                1  100.00   100.00%   100.00%      100.00%  4 perfect deliveries
 
 Orders that hurt Borg Castings most
