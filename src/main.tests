@@ -788,3 +788,25 @@ test "a way up says how many of the period's units are still owed" with scenario
       """)
   })
 }
+
+test "a no-break space after a supplier's name doesn't split it in two" with scenarios {
+  with_example(() => {
+    good = [1, 2, 3, 4, 5].map(n => "G{n}")
+    failed = [1, 2, 3, 4].map(n => "PO-{n}")
+    outcome = run_on(
+      "",
+      lines: borrowed(
+        good.map(order => "{order},1,Acme,bolt,100")
+          + failed.map(order => "{order},1,Acme\u{a0},bolt,100")
+      ),
+      promises: borrowed((good + failed).map(order => "{order},1,1,100,2026-11-02")),
+      receipts: borrowed(good.map(order => "R{order},2026-11-02,{order},bolt,100")),
+      cancellations: [],
+    )
+
+    expect outcome == refusal(
+      1,
+      `supplier Acme has spellings that look alike: "Acme" on order G1, "Acme<U+00A0>" on order PO-1`,
+    )
+  })
+}
