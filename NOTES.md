@@ -88,10 +88,14 @@ None.
 - Suppliers are listed by score and then name, with the unrated last, by name. An unrated supplier's
   measures are still shown. Orders that hurt equally are listed by id.
 - Names and ids are compared exactly, once the spaces around a CSV cell are dropped.
-- Records that contradict each other stop the whole review: a repeated line, promise or receipt, an
-  order with two suppliers, promises that don't add up to their line, a promise, change, rejection
-  or cancellation for something that isn't there, more units rejected than received or cancelled than
-  promised, or more received in all than a 64-bit number holds.
+- Two different supplier names look alike if they're equal once U+200B, U+200C, U+200D, U+2060 and U+FEFF
+  are dropped, each run of Unicode white space becomes one space, the ends are trimmed, and accents are
+  composed (NFC). Case matters. The error gives the name, and each of its spellings with an order. In a
+  spelling, all but printable ASCII is written like `<U+00A0>`.
+- Records that contradict each other stop the whole review: supplier names that look alike, a repeated
+  line, promise or receipt, an order with two suppliers, promises that don't add up to their line, a
+  promise, change, rejection or cancellation for something that isn't there, more units rejected than
+  received or cancelled than promised, or more received in all than a 64-bit number holds.
 - A promise's cancellations add up, even identical ones. cancellations.csv may be left out, but one
   that's there and can't be read is an error.
 - If `--to` is after today in UTC, the command warns that deliveries not yet due count as missing.

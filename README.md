@@ -28,6 +28,9 @@ name. Dates are written as 2026-10-01, and quantities are whole units.
 | rejections.csv | receipt, quantity | units of a receipt that were rejected |
 | cancellations.csv | order, line, installment, cause, date, quantity | units of a promise that you cancelled on that date, because of the `buyer` or the `supplier`. A promise's rows add up |
 
+Spell each supplier's name in one way. Two names that differ only in white space, zero-width characters
+or how an accent is encoded are refused as bad records. Case matters, so Acme and ACME are two suppliers.
+
 Load each order's whole history, including what falls outside the period. If your purchasing system
 overwrites a promised date, export the original one, since an overwritten date can't be detected.
 

@@ -1,6 +1,7 @@
 // What a purchasing manager loads, and the checks that it fits together.
 import csv
 import time { Date }
+import ./names { plain_name, spelled_out }
 
 pub type Name = Text where not it.is_blank(), "can't be blank"
 pub type Quantity = Int where it >= 1, "has to be at least 1"
@@ -101,8 +102,16 @@ pub proof fn ids_match_by_every_field(
       and promise.installment == row.installment)
 }
 
+// One way in which a supplier's name is written, and an order that has it.
+pub data Spelling { supplier: Text, order: Text }
+
+pub Spelling is Shown {
+  fn text(self) -> Text { "\"{spelled_out(@supplier)}\" on order {@order}" }
+}
+
 // A way in which records contradict each other, so that any rating from them would be a guess.
 pub type Conflict =
+  | lookalike_names(name: Text, spellings: List<Spelling>)
   | repeated_line(LineId)
   | two_suppliers(order: Text)
   | repeated_promise(PromiseId)
@@ -120,6 +129,7 @@ pub type Conflict =
 pub Conflict is Shown {
   fn text(self) -> Text {
     match self {
+      :lookalike_names(name, spellings) => "supplier {name} has spellings that look alike: {spellings.map(one => one.text()).join(", ")}"
       :repeated_line(line) => "{line} is listed twice"
       :two_suppliers(order) => "order {order} has more than one supplier"
       :repeated_promise(promise) => "{promise} is promised twice; a new date goes in the changes"
@@ -140,12 +150,21 @@ pub Conflict is Shown {
 
 // The records have no Conflict.
 pub spec fn is_consistent(loaded: Records) -> Bool {
-  lines_fit(loaded.lines)
+  names_fit(loaded.lines)
+    and lines_fit(loaded.lines)
     and promises_fit(loaded.promises, loaded.lines)
     and changes_fit(loaded.changes, loaded.promises)
     and receipts_fit(loaded.receipts)
     and rejections_fit(loaded.rejections, loaded.receipts)
     and cancellations_fit(loaded.cancellations, loaded.promises)
+}
+
+pub spec fn names_fit(lines: [OrderLine]) -> Bool {
+  every a in lines {
+    every b in lines {
+      if plain_name(a.supplier) == plain_name(b.supplier) { a.supplier == b.supplier }
+    }
+  }
 }
 
 pub spec fn lines_fit(lines: [OrderLine]) -> Bool {
@@ -225,12 +244,34 @@ pub fn rejected_by_receipt(rejections: [Rejection]) -> Map<Text, Int> {
 pub fn Records.validate(self) {
   claim succeeds == is_consistent(self)
 
+  validate_names(@lines)
   validate_lines(@lines)
   validate_promises(@promises, @lines)
   validate_changes(@changes, @promises)
   validate_receipts(@receipts)
   validate_rejections(@rejections, @receipts)
   validate_cancellations(@cancellations, @promises)
+}
+
+fn validate_names(lines: [OrderLine]) {
+  claim succeeds == names_fit(lines)
+
+  var spelled = Set<Text>(), seen = Set<Text>()
+  for line in lines {
+    if spelled.has(line.supplier) { continue }
+    spelled.add(line.supplier)
+    name = plain_name(line.supplier)
+    if not seen.add(name) {
+      fail Conflict.lookalike_names(name, spellings_of(name, lines))
+    }
+  }
+}
+
+fn spellings_of(name: Str, lines: [OrderLine]) -> List<Spelling> {
+  lines
+    .filter(line => plain_name(line.supplier) == name)
+    .group_by(line => Text(line.supplier))
+    .map((supplier, own) => Spelling { supplier, order: own[0].order })
 }
 
 fn validate_lines(lines: [OrderLine]) {

@@ -126,3 +126,17 @@ test "two suppliers are refused exactly when their names differ and look the sam
     }
   }
 }
+
+test "every spelling of a name is reported with an order, even if one order has two" {
+  lines: List<OrderLine> = [
+    ordered(1, "A", supplier: "Gr\u{fc}n AG"),
+    ordered(1, "A", line: 2, supplier: "Gru\u{308}n AG"),
+    ordered(1, "B", supplier: "Gr\u{fc}n AG"),
+    ordered(1, "C", supplier: "Gr\u{fc}n ag"),
+    ordered(1, "D", supplier: "Gr\u{fc}n  AG"),
+  ]
+
+  expect complaint(Records { lines })
+    == "supplier Gr\u{fc}n AG has spellings that look alike: "
+      + `"Gr<U+00FC>n AG" on order A, "Gru<U+0308>n AG" on order A, "Gr<U+00FC>n  AG" on order D`
+}
