@@ -810,3 +810,43 @@ test "a no-break space after a supplier's name doesn't split it in two" with sce
     )
   })
 }
+
+test "deliveries that we postponed past the period are listed, even with --worst 0" with scenarios {
+  with_example(() => {
+    good = [1, 2, 3, 4].map(n => "G{n}")
+    lines: List<Text> = ["A,1,Acme,bolt,100", "B,1,Acme,nut,200"]
+    promises: List<Text> = ["A,1,1,100,2026-12-01", "B,1,1,100,2026-12-20", "B,1,2,100,2027-01-20"]
+    spare: List<Text> = ["R9,2026-11-03,G1,bolt,5"]
+    outcome = run_on(
+      "--worst 0",
+      lines: borrowed(good.map(order => "{order},1,Acme,bolt,100") + lines),
+      promises: borrowed(good.map(order => "{order},1,1,100,2026-11-02") + promises),
+      receipts: borrowed(good.map(order => "R{order},2026-11-02,{order},bolt,100") + spare),
+      cancellations: ["B,1,1,supplier,2026-12-22,100"],
+      changes: [
+        "A,1,1,buyer,2026-11-20,2062-12-08", "A,1,1,buyer,2026-11-21,2026-12-08",
+        "B,1,1,buyer,2026-12-21,2027-01-05", "B,1,2,buyer,2026-12-21,2027-02-05",
+      ],
+    )
+
+    expect outcome == printed("""
+      Deliveries due from 2026-10-01 to 2026-12-31
+
+      Supplier  Rating   Deliveries   Score  Complete  Punctual  Defect-free  To move up
+      Acme      unrated           4  100.00   100.00%   100.00%      100.00%  1 perfect delivery
+
+      Cancelled units
+      Supplier  Order  Line  Item  Excused  Charged  Had come
+      Acme      B      1/1   nut         0      100         0
+
+      Postponed past the period
+      Supplier  Order  Line  Item  Promised    Wanted
+      Acme      A      1/1   bolt  2026-12-01  2062-12-08
+      Acme      B      1/1   nut   2026-12-20  2027-01-05
+
+      Units that went to no order line
+      Receipt  Date        Order  Item  Units  Why
+      R9       2026-11-03  G1     bolt      5  more than was ordered
+      """)
+  })
+}
