@@ -497,6 +497,44 @@ test "the floor changes nothing in a review but the ratings and the ways up" (
   expect found == plain
 }
 
+// The rows of one of the printed report's tables, with single spaces.
+fn printed_rows(title: Str, found: Review, period: Period) -> List<Text> {
+  printed = report.scorecards(found, period, 0)
+  (_, some(rest)) = printed.cut_text("\n{title}\n") else return []
+  rows = rest.cut_text("\n\n").0.lines()
+  expect rows.size > 1
+  rows[1..].map(row => row.words().list().join(" "))
+}
+
+test "each delivery that was promised by the period's end is counted or listed as postponed" (
+  owed: List<Owed>,
+  trucks: List<Truck>,
+  cuts: List<Cut>,
+) {
+  period = Period { first: day(1), last: day(last_day) }
+  found = review(records_of(owed, trucks, cuts), Terms { period })
+  accounts = run_dock(owed, trucks, cuts).accounts.filter(account => account.owed.day <= last_day)
+  listed = printed_rows("Postponed past the period", found, period)
+  expect found.scorecards.sum(card => card.tally.deliveries) + listed.size == accounts.size
+
+  // The list is the same whenever the period begins.
+  expected = accounts
+    .filter(account => account.wanted > last_day)
+    .sorted_by(
+      one => (one.owed.order.supplier, one.owed.order.name, one.owed.line.number, one.installment)
+    )
+    .map(account => {
+      one = account.owed
+      place = "{one.order.supplier} {one.order.name} {one.line.number}/{account.installment}"
+      "{place} {one.line.item} {day(one.day)} {day(account.wanted)}"
+    })
+
+  last_only = Period { ..period, first: period.last }
+  shorter = review(records_of(owed, trucks, cuts), Terms { period: last_only })
+  expect listed == expected
+    and printed_rows("Postponed past the period", shorter, last_only) == expected
+}
+
 test "the slips agree with the model" (owed: List<Owed>) {
   var slips = Map<PromiseId, Date>()
   for at, one in owed {
