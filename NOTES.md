@@ -35,7 +35,7 @@ None.
 - A delivery for which nothing arrived scores 0 on all three measures.
 - A date that we ask for by the due date is a postponement, even if the supplier slipped to it first.
 - We can't take a postponement back: a request for an earlier date changes nothing. A mistyped year
-  moves the delivery out of the period until that row is removed.
+  moves the delivery out of the period, and into "Postponed past the period", until that row is removed.
 - A postponement doesn't excuse a date that was already missed. It still moves the delivery to the
   period in which we want it, so one that a review has already counted is counted again in the next.
 - A postponement that's asked for after the due date changes nothing, not even the period, if all that
@@ -72,6 +72,10 @@ None.
 - "Cancelled units" has a row for each promise that has cancellations and whose due date is in the
   period, by supplier, order, line and installment. It's shown even with `--worst 0`, unless it's empty.
   So if we postponed a promise after its due date, its row can be in an earlier report than its score.
+- "Postponed past the period" has a row for each delivery that was first promised on or before the
+  period's last day, even in an earlier period, and is wanted after it. That includes one that has come
+  or was charged, but not a promise that's wholly excused. It's sorted like "Cancelled units", and is
+  shown even with `--worst 0`, unless it's empty.
 - Each delivery's measures, and the averages, are rounded down to a hundredth of a percent. What an
   order cost is rounded to the nearest hundredth.
 - To move up, an unrated supplier has to reach both the minimum and approved. The perfect deliveries

@@ -88,7 +88,9 @@ that's on probation only because of it has the rating `:probation`, and `is_floo
    is the share that did so by the due date. *Defect-free* is the accepted share of what arrived,
    leaving out surplus. By default they weigh 30%, 40% and 30%.
 5. **Rating.** The score is the average over the deliveries that were wanted in the period. By default,
-   95 is preferred, 80 is approved, and a supplier with fewer than 5 deliveries is unrated.
+   95 is preferred, 80 is approved, and a supplier with fewer than 5 deliveries is unrated. Those that
+   were first promised by the period's last day, and are wanted after it, are listed under "Postponed
+   past the period".
 6. **Floor.** `--floor N` keeps two good measures from hiding a bad one. N is a percentage from 0 to
    100, with at most two decimals, and is 0 by default. A supplier whose Complete, Punctual or
    Defect-free figure is below it, as its row shows them, can't be preferred or approved. A figure that

@@ -97,23 +97,14 @@ pub fn cancelled_units(
     }
   }
 
-  cancelled
-    .sorted_by(
-      owed => (
-        owed.supplier[..],
-        owed.promise.order[..],
-        owed.promise.line,
-        owed.promise.installment,
-      )
-    )
-    .map(owed => {
-      rows = by_promise.get(owed.promise.id()) else panic("the promise has cancellations")
-      charged = charged_by_promise.get(owed.promise.id()) else 0
-      Cancelled {
-        commitment: owed,
-        excused: excused_units(owed, rows),
-        charged,
-        had_come: charges_for(owed, rows).total() - charged,
-      }
-    })
+  cancelled.sorted_by(owed => owed.place_in_list()).map(owed => {
+    rows = by_promise.get(owed.promise.id()) else panic("the promise has cancellations")
+    charged = charged_by_promise.get(owed.promise.id()) else 0
+    Cancelled {
+      commitment: owed,
+      excused: excused_units(owed, rows),
+      charged,
+      had_come: charges_for(owed, rows).total() - charged,
+    }
+  })
 }

@@ -203,6 +203,11 @@ fn Commitment.place(self) -> (Str, Str, Date, Int, Int) {
   (@promise.order, @item, @due.wanted_by, @promise.line, @promise.installment)
 }
 
+// The order in which a report lists promises.
+pub fn Commitment.place_in_list(self) -> (Str, Str, Int, Int) {
+  (@supplier, @promise.order, @promise.line, @promise.installment)
+}
+
 fn Delivery.add(edit self, take fill: Fill) {
   proved require @accepted < @commitment.needed_on(fill.receipt.date)
   proved require @accepted + fill.accepted <= @commitment.needed_on(fill.receipt.date)

@@ -4,7 +4,7 @@ import printf
 import time { Date }
 import unicode
 import ./cancellations { Cancelled }
-import ./matching { Delivery, Trace, Unapplied }
+import ./matching { Commitment, Delivery, Trace, Unapplied }
 import ./records { PromiseId, Receipt }
 import ./scorecard { Period, Review, Scorecard }
 
@@ -21,6 +21,7 @@ pub fn scorecards(review: Review, period: Period, worst: Size) -> Text {
   }
 
   if not review.cancelled.is_empty() { sections.push(cancelled_table(review.cancelled)) }
+  if not review.postponed.is_empty() { sections.push(postponed_table(review.postponed)) }
   if not review.traced.unapplied.is_empty() { sections.push(unapplied(review.traced.unapplied)) }
   sections.join("\n")
 }
@@ -113,20 +114,26 @@ fn cancelled_table(promises: [Cancelled]) -> Text {
     ["Supplier", "Order", "Line", "Item", "Excused", "Charged", "Had come"],
   ]
   for units in promises {
-    owed = units.commitment
-    rows.push([
-      owed.supplier,
-      owed.promise.order,
-      "{owed.promise.line}/{owed.promise.installment}",
-      owed.item,
-      "{units.excused}",
-      "{units.charged}",
-      "{units.had_come}",
-    ])
+    rows.push(
+      promise_cells(units.commitment) + ["{units.excused}", "{units.charged}", "{units.had_come}"]
+    )
   }
 
   "Cancelled units\n"
     + unicode.format_table(rows, [:left, :left, :left, :left, :right, :right, :right])
+}
+
+fn postponed_table(promises: [Commitment]) -> Text {
+  var rows: List<List<Text>> = [["Supplier", "Order", "Line", "Item", "Promised", "Wanted"]]
+  for owed in promises {
+    rows.push(promise_cells(owed) + ["{owed.promise.date}", "{owed.due.wanted_by}"])
+  }
+
+  "Postponed past the period\n" + unicode.format_table(rows, [])
+}
+
+fn promise_cells(owed: Commitment) -> List<Text> {
+  [owed.supplier, owed.promise.order, "{owed.promise.line}/{owed.promise.installment}", owed.item]
 }
 
 fn unapplied(parts: [Unapplied]) -> Text {

@@ -54,10 +54,11 @@ pub data Scorecard {
 }
 
 pub data Review {
-  scorecards: List<Scorecard>,      // one for each supplier, with the best score first
-  traced: Trace,                    // of all the records, and not just the period's
-  slips: Map<PromiseId, Date>,      // for information, since no score depends on them
-  cancelled: List<Cancelled> = [],  // of the promises whose due dates are in the period
+  scorecards: List<Scorecard>,       // one for each supplier, with the best score first
+  traced: Trace,                     // of all the records, and not just the period's
+  slips: Map<PromiseId, Date>,       // for information, since no score depends on them
+  cancelled: List<Cancelled> = [],   // of the promises whose due dates are in the period
+  postponed: List<Commitment> = [],  // first promised by the period's end, and wanted after it
 }
 
 // Fails with a `records.Conflict` if the records contradict each other.
@@ -133,7 +134,14 @@ pub fn review(loaded: Records, terms: Terms) -> Review {
   listed = cancelled.filter(one => terms.period.first <= one.due.on_time_by <= terms.period.last)
   units = cancelled_units(listed, loaded.cancellations, traced.deliveries)
   slips = schedule.slips(loaded.promises, loaded.changes)
-  Review { scorecards, traced, slips, cancelled: units }
+  postponed = postponed_past(terms.period, owed)
+  Review { scorecards, traced, slips, cancelled: units, postponed }
+}
+
+fn postponed_past(period: Period, owed: [Commitment]) -> List<Commitment> {
+  owed
+    .filter(one => one.promise.date <= period.last < one.due.wanted_by)
+    .sorted_by(one => one.place_in_list())
 }
 
 fn commitments(lines: [OrderLine], promises: [Promise], requests: [Request]) -> List<Commitment> {
