@@ -134,14 +134,15 @@ pub fn review(loaded: Records, terms: Terms) -> Review {
   listed = cancelled.filter(one => terms.period.first <= one.due.on_time_by <= terms.period.last)
   units = cancelled_units(listed, loaded.cancellations, traced.deliveries)
   slips = schedule.slips(loaded.promises, loaded.changes)
-  postponed = postponed_past(terms.period, owed)
+  postponed = postponed_past(terms.period, traced.deliveries)
   Review { scorecards, traced, slips, cancelled: units, postponed }
 }
 
-fn postponed_past(period: Period, owed: [Commitment]) -> List<Commitment> {
-  owed
-    .filter(one => one.promise.date <= period.last < one.due.wanted_by)
-    .sorted_by(one => one.place_in_list())
+fn postponed_past(period: Period, deliveries: [Delivery]) -> List<Commitment> {
+  deliveries
+    .filter(one => one.commitment.promise.date <= period.last < one.commitment.due.wanted_by)
+    .map(one => one.commitment)
+    .sorted_by(owed => owed.place_in_list())
 }
 
 fn commitments(lines: [OrderLine], promises: [Promise], requests: [Request]) -> List<Commitment> {
