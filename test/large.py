@@ -90,3 +90,30 @@ def check_cancelled(promises, order_of):
 check_cancelled(COUNT, lambda n: f"PO-{n}")
 check_cancelled(COUNT, lambda n: "PO-1")
 check_cancelled(1, lambda n: "PO-1")
+
+
+# One order has promises of ten bolts for 12-30, and we cancel the first half of them in time. Each
+# receipt brings ten good bolts and ten rejected ones. The first receipts have to pass every
+# cancelled promise, and the rest are spare, so those take them. We put off another order until 2062.
+def check_waiting():
+    each, half = range(COUNT), COUNT // 2
+    write("lines", "order,line,supplier,item,quantity",
+          (f"{order},1,S,bolt,{10 * COUNT}" for order in "AB"))
+    write("promises", "order,line,installment,quantity,date",
+          (f"{order},1,{n},10,2026-12-30" for order in "AB" for n in each))
+    write("changes", "order,line,installment,asked_by,asked_on,new_date",
+          (f"B,1,{n},buyer,2026-10-01,2062-12-30" for n in each))
+    write("receipts", "receipt,date,order,item,quantity", (f"R{n:09},2026-11-01,A,bolt,20" for n in each))
+    write("rejections", "receipt,quantity", (f"R{n:09},10" for n in each))
+    write("cancellations", "order,line,installment,cause,date,quantity",
+          (f"A,1,{n},supplier,2026-10-01,10" for n in range(half)))
+
+    traced = list(csv.DictReader(io.StringIO(run("--trace"))))
+    filled = [(int(row["receipt"][1:]), int(row["installment"])) for row in traced if row["accepted"] == "10"]
+    assert sorted(filled) == list(enumerate([*range(half, COUNT), *range(half)]))
+    assert sum(int(row["rejected"]) for row in traced) == 10 * COUNT
+    postponed = run("--worst", "0").split("\n\n")[-1].splitlines()
+    assert [row.split()[2] for row in postponed[2:]] == [f"1/{n}" for n in each]
+
+
+check_waiting()
