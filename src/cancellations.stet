@@ -26,6 +26,8 @@ fn charges_for(owed: Commitment, rows: [Cancellation]) -> Charges {
     result.units_before(day) == charged_before(day, owed.due.on_time_by, rows)
   }
 
+  claim result.units_through(owed.due.on_time_by) == charged_by_due_date(owed.due.on_time_by, rows)
+
   Charges.of(rows.filter(row => not is_excused(row, owed.due.on_time_by)))
 }
 

@@ -39,6 +39,11 @@ pub fn Charges.of(rows: [Cancellation]) -> Charges {
     result.units_before(day) == rows.sum(row => if row.date < day { Int(row.quantity) } else { 0 })
   }
 
+  claim every day: Date {
+    result.units_through(day)
+      == rows.sum(row => if row.date <= day { Int(row.quantity) } else { 0 })
+  }
+
   var steps = List<Step>(), total = 0
   by_date = rows.sorted_by(row => (row.date, row.quantity))
   for at, row in by_date {
@@ -50,6 +55,11 @@ pub fn Charges.of(rows: [Cancellation]) -> Charges {
     invariant every day: Date {
       steps.sum(step => if step.date < day { Int(step.units) } else { 0 })
         == by_date[..at].sum(done => if done.date < day { Int(done.quantity) } else { 0 })
+    }
+
+    invariant every day: Date {
+      steps.sum(step => if step.date <= day { Int(step.units) } else { 0 })
+        == by_date[..at].sum(done => if done.date <= day { Int(done.quantity) } else { 0 })
     }
 
     total += row.quantity

@@ -3,7 +3,7 @@ part queue, rules/matching, proofs/matching
 
 import time { Date }
 import ./charges { Charges }
-import ./portions { Opening, portions, shares }
+import ./portions { Opening, firm_total, portions, room_total, shares, takes_in_turn }
 import ./records {
   Promise, Quantity, Receipt, Rejection, receipts_fit, rejected_by_receipt, rejections_fit,
   units_rejected,
@@ -106,13 +106,18 @@ pub fn trace_receipts(
       receipts.has(part.receipt) and is_spare(part.receipt, deliveries)
     }
 
-    invariant commitments_of(deliveries) == owed and 0 <= head <= queue.size
+    invariant commitments_of(deliveries) == owed and 0 <= head <= firm_head <= queue.size
     invariant every later in in_turn[at..] { comes_last(later, deliveries) }
     invariant every later in in_turn[at..] {
-      every turn in queue[..head] { turn.was_passed(deliveries, later) }
+      every turn in queue[..head] { turn.was_passed(deliveries, later, :all) }
+    }
+
+    invariant every later in in_turn[at..] {
+      every turn in queue[..firm_head] { turn.was_passed(deliveries, later, :firm) }
     }
 
     invariant fills_in_turn(deliveries)
+    invariant cancelled_units_wait(deliveries)
     invariant uses_what_came(deliveries, in_turn[..at], rejections)
 
     head = skip_passed(queue, head, deliveries, receipt, :all)
@@ -123,6 +128,7 @@ pub fn trace_receipts(
     left = apply(edit deliveries, openings, receipt, bad)
     spec taken = good_taken(receipt, units_rejected(rejections, receipt.receipt), left)
     proof still_in_turn(receipt, before, deliveries)
+    proof still_waiting(receipt, before, deliveries)
     proof still_uses_what_came(in_turn, at, rejections, taken, before, deliveries)
     if left > 0 {
       reason = reason_left(deliveries, cancelled_goods, receipt)
@@ -149,6 +155,9 @@ fn apply(
   rejected: Units,
 ) -> Units {
   require rejected <= receipt.quantity
+  proved require are_openings(openings, receipt, deliveries)
+  proved require reaches_far_enough(openings, receipt, deliveries)
+  proved require rejected == receipt.quantity or keeps_turns(openings, receipt, deliveries)
   claim commitments_of(deliveries) == commitments_of(old deliveries)
   claim every at, delivery in deliveries { gained_from(receipt, (old deliveries)[at], delivery) }
   claim gained_in_turn(receipt.date, old deliveries, deliveries)
@@ -175,10 +184,34 @@ fn apply(
   good = portions(openings, receipt.quantity - rejected)
   bad = shares(rejected, portions(openings, receipt.quantity))
   var left: Units = receipt.quantity
+  spec before = deliveries
   for i, opening in openings {
+    // The promises have gained just the units that this receipt has given up.
+    invariant left == receipt.quantity - good[..i].sum() - bad[..i].sum()
+    invariant every id: Text {
+      units_applied(deliveries, id) - units_applied(before, id)
+        == if receipt.receipt == id { receipt.quantity - left } else { 0 }
+    }
+
+    invariant every id: Text {
+      applied_as_good(deliveries, id) - applied_as_good(before, id)
+        == if receipt.receipt == id { good[..i].sum() } else { 0 }
+    }
+
+    invariant credits_gained(receipt, good[..i].sum(), before, deliveries)
+    invariant commitments_of(deliveries) == commitments_of(before)
+    invariant every at, delivery in deliveries { gained_from(receipt, before[at], delivery) }
+    invariant has_given(openings[..i], good[..i], before, deliveries)
+
     if good[i] + bad[i] == 0 { continue }
     deliveries[opening.at].add(Fill { receipt, accepted: good[i], rejected: bad[i] })
     left -= good[i] + bad[i]
+  }
+
+  prove gained_in_turn(receipt.date, before, deliveries) by {
+    if rejected < receipt.quantity {
+      given_in_turn(receipt, rejected, openings, good, before, deliveries)
+    }
   }
 
   left
@@ -228,6 +261,8 @@ fn Delivery.room_on(self, day: Date) -> Units {
 }
 
 fn Delivery.room_in(self, tier: Tier, day: Date) -> Units {
+  claim result == max(@commitment.needed_in(tier, day) - @accepted, 0)
+
   room = @room_on(day)
   if tier is :all { return room }
   min(room, max(@missing() - @commitment.charges.through(@commitment.due.on_time_by), 0))

@@ -5,19 +5,63 @@ import ./matching { Units }
 // it full. Those that are `firm` weren't cancelled by the due date.
 pub data Opening { at: Int, room: Units, firm: Units } where firm <= room
 
+pub spec fn firm_total(openings: [Opening]) -> Int { openings.sum(one => Int(one.firm)) }
+
+pub spec fn room_total(openings: [Opening]) -> Int { openings.sum(one => Int(one.room)) }
+
+// An opening takes a unit only once those before it have their firm ones. It takes a cancelled one
+// only once all have their firm ones, and those before it are full.
+pub spec fn takes_in_turn(openings: [Opening], taken: [Units], units: Int) -> Bool {
+  taken.size == openings.size and every second, part in taken {
+    is_past_firm = part > openings[second].firm
+    part <= openings[second].room
+      and (not is_past_firm
+        or (firm_total(openings) < units and room_total(openings[..second]) < units))
+      and every first, other in openings {
+        (if is_past_firm or (part > 0 and first < second) { taken[first] >= other.firm })
+          and if is_past_firm and first < second { taken[first] == other.room }
+      }
+  }
+}
+
 // What each of the openings takes of `units` good ones. All their firm units are filled in turn,
 // and only then the cancelled ones.
 pub fn portions(openings: [Opening], units: Units) -> List<Units> {
+  claim takes_in_turn(openings, result, units)
+  claim result.sum() == min(units, room_total(openings))
+  claim result.sum() == units or every i, opening in openings { result[i] == opening.room }
+
   var taken = List<Units>(), left = units
-  for opening in openings {
+  for at, opening in openings {
+    invariant taken.size == at and left == units - taken.sum()
+    invariant left == max(units - firm_total(openings[..at]), 0)
+    invariant every i, part in taken {
+      part <= openings[i].firm and (left == 0 or part == openings[i].firm)
+    }
+
+    invariant every second, part in taken {
+      every first in 0..second { part == 0 or taken[first] == openings[first].firm }
+    }
+
     part = min(left, opening.firm)
     taken.push(part)
     left -= part
   }
 
-  for i, opening in openings {
+  for at, opening in openings {
+    invariant takes_in_turn(openings, taken, units) and left == units - taken.sum()
+    invariant left == max(
+      units - firm_total(openings) - room_total(openings[..at]) + firm_total(openings[..at]),
+      0,
+    )
+    invariant every i in at..openings.size { taken[i] <= openings[i].firm }
+    invariant left == 0 or every i, one in openings {
+      taken[i] == if i < at { one.room } else { one.firm }
+    }
+
+    prove firm_total(openings[..at]) <= firm_total(openings)
     part = min(left, opening.room - opening.firm)
-    taken[i] += part
+    taken[at] += part
     left -= part
   }
 
@@ -27,9 +71,21 @@ pub fn portions(openings: [Opening], units: Units) -> List<Units> {
 // Shares out `rejected` units in proportion to `weights`. It's the running total that's rounded up,
 // so that the shares add up exactly.
 pub fn shares(rejected: Units, weights: [Units]) -> List<Units> {
+  proved require weights.sum() > 0
+  claim result.size == weights.size and result.sum() == rejected
+
+  // Each share is less than one unit away from its exact proportion.
+  claim every at, share in result {
+    -weights.sum() < share * weights.sum() - rejected * weights[at] < weights.sum()
+  }
+
   total = weights.sum(weight => Int(weight))
   var borne = List<Units>(), weighed = 0, shared = 0
-  for weight in weights {
+  for at, weight in weights {
+    invariant borne.size == at and shared == borne.sum() and weighed == weights[..at].sum()
+    invariant (shared - 1) * total < rejected * weighed <= shared * total
+    invariant every i, share in borne { -total < share * total - rejected * weights[i] < total }
+
     weighed += weight
     running = rejected.mul_div(weighed, total, :ceiling) else panic("the weights aren't all 0")
     borne.push(running - shared)

@@ -43,10 +43,10 @@ fn skip_passed(
   proved require 0 <= from <= queue.size
   proved require is_sorted_queue(queue, commitments_of(deliveries))
   proved require has_every_turn(queue, commitments_of(deliveries))
-  proved require every turn in queue[..from] { turn.was_passed(deliveries, receipt) }
+  proved require every turn in queue[..from] { turn.was_passed(deliveries, receipt, tier) }
   claim from <= result <= queue.size
-  claim every turn in queue[..result] { turn.was_passed(deliveries, receipt) }
-  claim is_queue_for(receipt, queue[result..], deliveries)
+  claim every turn in queue[..result] { turn.was_passed(deliveries, receipt, tier) }
+  claim if tier is :all { is_queue_for(receipt, queue[result..], deliveries) }
 
   var head = from
   while head < queue.size and queue[head].is_passed(deliveries, receipt, tier) { head += 1 }
@@ -69,6 +69,12 @@ fn openings_for(
   receipt: Receipt,
   rejected: Units,
 ) -> List<Opening> {
+  proved require 0 <= firm_from <= queue.size, is_queue_for(receipt, queue, deliveries)
+  proved require every turn in queue[..firm_from] { turn.was_passed(deliveries, receipt, :firm) }
+  claim are_openings(result, receipt, deliveries)
+  claim reaches_far_enough(result, receipt, deliveries)
+  claim rejected == receipt.quantity or keeps_turns(result, receipt, deliveries)
+
   // A wholly rejected receipt is likely to be the very truck that was cancelled, so no unit waits.
   if rejected == receipt.quantity {
     return reach(queue, deliveries, receipt, :all).map(one => Opening { ..one, firm: one.room })
@@ -76,13 +82,36 @@ fn openings_for(
 
   openings = reach(queue[firm_from..], deliveries, receipt, :firm)
   if openings.sum(one => i128(one.firm)) >= receipt.quantity { return openings }
-  reach(queue[..firm_from], deliveries, receipt, :all) + openings
+  earlier = reach(queue[..firm_from], deliveries, receipt, :all)
+  spec both = earlier + openings
+  prove every i in earlier.size..both.size { room_total(both[..i]) >= room_total(earlier) } by {
+    prove both[..i] == earlier + openings[..i - earlier.size]
+  }
+
+  earlier + openings
 }
 
 // The open promises for this receipt, in turn, until their units in `tier` could take all of it.
 fn reach(queue: [Turn], deliveries: [Delivery], receipt: Receipt, tier: Tier) -> List<Opening> {
+  proved require is_sorted_queue(queue, commitments_of(deliveries))
+  proved require starts_at(receipt, queue, commitments_of(deliveries))
+  claim is_reach_of(queue, result, receipt, deliveries)
+  claim every turn in queue {
+    if turn.is_waiting(receipt, deliveries) and not has_opening(result, turn.at) {
+      total_in(tier, result) >= receipt.quantity and every one in result {
+        is_ahead(commitments_of(deliveries), one.at, turn.at, receipt.date)
+      }
+    }
+  }
+
   var openings = List<Opening>(), left = Int(receipt.quantity)
-  for turn in queue {
+  for place, turn in queue {
+    invariant is_reach_of(queue[..place], openings, receipt, deliveries)
+    invariant left == receipt.quantity - total_in(tier, openings)
+    invariant every done in queue[..place] {
+      if done.is_waiting(receipt, deliveries) { has_opening(openings, done.at) }
+    }
+
     delivery = deliveries[turn.at]
     due = delivery.commitment.due
     if left <= 0 or delivery.commitment.goods() != goods_in(receipt) { break }

@@ -257,7 +257,20 @@ fn validate_names(lines: [OrderLine]) {
   claim succeeds == names_fit(lines)
 
   var spelled = Set<Text>(), seen = Set<Text>()
-  for line in lines {
+  for at, line in lines {
+    invariant names_fit(lines[..at])
+    invariant every done in lines[..at] {
+      spelled.has(done.supplier) and seen.has(plain_name(done.supplier))
+    }
+
+    invariant every supplier in spelled {
+      any done in lines[..at] { done.supplier == supplier }
+    }
+
+    invariant every name in seen {
+      any done in lines[..at] { plain_name(done.supplier) == name }
+    }
+
     if spelled.has(line.supplier) { continue }
     spelled.add(line.supplier)
     name = plain_name(line.supplier)

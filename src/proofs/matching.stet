@@ -10,11 +10,15 @@ spec fn comes_last(receipt: Receipt, deliveries: [Delivery]) -> Bool {
   }
 }
 
-spec fn Turn.was_passed(self, deliveries: [Delivery], receipt: Receipt) -> Bool {
+spec fn Commitment.needed_in(self, tier: Tier, day: Date) -> Int {
+  if tier is :firm { @firm_on(day) } else { @needed_on(day) }
+}
+
+spec fn Turn.was_passed(self, deliveries: [Delivery], receipt: Receipt, tier: Tier) -> Bool {
   delivery = deliveries.get(@at) else return false
   owed = delivery.commitment
   if owed.is_of(receipt.order, receipt.item) {
-    delivery.accepted >= owed.needed_on(receipt.date)
+    delivery.accepted >= owed.needed_in(tier, receipt.date)
       or (receipt.date > owed.due.on_time_by and @date != owed.due.wanted_by)
   } else {
     owed.goods() < goods_in(receipt)
@@ -59,6 +63,109 @@ spec fn is_queue_for(receipt: Receipt, queue: [Turn], deliveries: [Delivery]) ->
     }
 }
 
+// The promise at `at` has units in `tier` that this receipt could fill.
+spec fn is_open(at: Int, tier: Tier, receipt: Receipt, deliveries: [Delivery]) -> Bool {
+  delivery = deliveries.get(at) else return false
+  delivery.commitment.is_of(receipt.order, receipt.item)
+    and delivery.accepted < delivery.commitment.needed_in(tier, receipt.date)
+}
+
+spec fn Turn.is_waiting(self, receipt: Receipt, deliveries: [Delivery]) -> Bool {
+  is_open(@at, :all, receipt, deliveries)
+    and @date == deliveries[@at].commitment.turn_on(receipt.date)
+}
+
+spec fn has_opening(openings: [Opening], at: Int) -> Bool {
+  any one in openings { one.at == at }
+}
+
+spec fn total_in(tier: Tier, openings: [Opening]) -> Int {
+  if tier is :firm { firm_total(openings) } else { room_total(openings) }
+}
+
+// They're open promises for this receipt, in turn, and each has its promise's room.
+spec fn are_openings(openings: [Opening], receipt: Receipt, deliveries: [Delivery]) -> Bool {
+  (every one in openings {
+    is_open(one.at, :all, receipt, deliveries)
+      and one.room
+        == deliveries[one.at].commitment.needed_on(receipt.date) - deliveries[one.at].accepted
+  })
+    and every second, later in openings {
+      every first in 0..second {
+        is_ahead(commitments_of(deliveries), openings[first].at, later.at, receipt.date)
+      }
+    }
+}
+
+spec fn has_firm_rooms(openings: [Opening], receipt: Receipt, deliveries: [Delivery]) -> Bool {
+  every one in openings {
+    deliveries.get(one.at) is some(delivery)
+      and one.firm == max(delivery.commitment.firm_on(receipt.date) - delivery.accepted, 0)
+  }
+}
+
+spec fn is_reach_of(
+  queue: [Turn],
+  openings: [Opening],
+  receipt: Receipt,
+  deliveries: [Delivery],
+) -> Bool {
+  are_openings(openings, receipt, deliveries)
+    and has_firm_rooms(openings, receipt, deliveries)
+    and every one in openings {
+      any turn in queue { turn.at == one.at and turn.is_waiting(receipt, deliveries) }
+    }
+}
+
+// An open promise is left out only if the others have room for the whole receipt.
+spec fn reaches_far_enough(openings: [Opening], receipt: Receipt, deliveries: [Delivery]) -> Bool {
+  room_total(openings) >= receipt.quantity or every at in 0..deliveries.size {
+    if is_open(at, :all, receipt, deliveries) { has_opening(openings, at) }
+  }
+}
+
+// The receipt would run out before the turn of the promise at `at`.
+spec fn is_out_of_reach(
+  at: Int,
+  openings: [Opening],
+  receipt: Receipt,
+  deliveries: [Delivery],
+) -> Bool {
+  has_firm = is_open(at, :firm, receipt, deliveries)
+  is_all_firm = firm_total(openings) >= receipt.quantity
+  (is_all_firm or not has_firm) and every i, one in openings {
+    if is_ahead(commitments_of(deliveries), at, one.at, receipt.date) {
+      not has_firm and (is_all_firm or room_total(openings[..i]) >= receipt.quantity)
+    }
+  }
+}
+
+// No open promise loses its turn by being left out.
+spec fn keeps_turns(openings: [Opening], receipt: Receipt, deliveries: [Delivery]) -> Bool {
+  has_firm_rooms(openings, receipt, deliveries) and every at in 0..deliveries.size {
+    if is_open(at, :all, receipt, deliveries) and not has_opening(openings, at) {
+      is_out_of_reach(at, openings, receipt, deliveries)
+    }
+  }
+}
+
+// Each opening's promise gained its part of `good`, and no other gained any.
+spec fn has_given(
+  openings: [Opening],
+  good: [Units],
+  before: [Delivery],
+  after: [Delivery],
+) -> Bool {
+  before.size == after.size
+    and good.size == openings.size
+    and (every i, one in openings {
+      0 <= one.at < after.size and after[one.at].accepted == before[one.at].accepted + good[i]
+    })
+    and every at, delivery in after {
+      delivery.accepted == before[at].accepted or has_opening(openings, at)
+    }
+}
+
 // The good units that a receipt gave to promises, if `left` of its units were left over.
 spec fn good_taken(receipt: Receipt, rejected: Int, left: Int) -> Int {
   if left < receipt.quantity { receipt.quantity - rejected - left } else { 0 }
@@ -78,15 +185,31 @@ spec fn gained_from(receipt: Receipt, before: Delivery, after: Delivery) -> Bool
     }
 }
 
-// Those that were ahead of a promise that gained are now full.
+// If the promise at `second` gained, the one at `first` has what it had to get before that.
+spec fn gained_after(
+  first: Int,
+  second: Int,
+  day: Date,
+  before: [Delivery],
+  after: [Delivery],
+) -> Bool {
+  other = after.get(first) else return true
+  served = after.get(second) else return true
+  had = before.get(second) else return false
+  is_first = is_ahead(commitments_of(after), first, second, day)
+  is_past_firm = served.accepted > served.commitment.firm_units()
+  if served.accepted > had.accepted
+      and other.commitment.is_of(served.commitment.promise.order, served.commitment.item) {
+    (if is_first or is_past_firm { other.accepted >= other.commitment.firm_on(day) })
+      and if is_first and is_past_firm { other.accepted >= other.commitment.needed_on(day) }
+  } else {
+    true
+  }
+}
+
 spec fn gained_in_turn(day: Date, before: [Delivery], after: [Delivery]) -> Bool {
-  before.size == after.size and every second, served in after {
-    every first, other in after {
-      if served.accepted > before[second].accepted
-          and is_ahead(commitments_of(after), first, second, day) {
-        other.accepted >= other.commitment.needed_on(day)
-      }
-    }
+  before.size == after.size and every second in 0..after.size {
+    every first in 0..after.size { gained_after(first, second, day, before, after) }
   }
 }
 
@@ -115,6 +238,37 @@ spec fn all_gained_from(receipt: Receipt, before: [Delivery], after: [Delivery])
   }
 }
 
+proof fn given_in_turn(
+  receipt: Receipt,
+  rejected: Units,
+  openings: [Opening],
+  good: [Units],
+  before: [Delivery],
+  after: [Delivery],
+) {
+  require commitments_of(after) == commitments_of(before), has_given(openings, good, before, after)
+  require are_openings(openings, receipt, before), keeps_turns(openings, receipt, before)
+  require takes_in_turn(openings, good, receipt.quantity - rejected)
+  claim gained_in_turn(receipt.date, before, after)
+
+  prove every second in 0..after.size {
+    every first in 0..after.size { gained_after(first, second, receipt.date, before, after) }
+  } by {
+    prove after[first].commitment == before[first].commitment
+    prove after[second].commitment == before[second].commitment
+    prove after[first].accepted >= before[first].accepted
+    if openings.find_where(one => one.at == second) is some(served) {
+      prove after[second].accepted == before[second].accepted + good[served]
+      if openings.find_where(one => one.at == first) is some(other) {
+        prove after[first].accepted == before[first].accepted + good[other]
+        prove if is_ahead(commitments_of(before), first, second, receipt.date) { other < served }
+      } else if is_open(first, :all, receipt, before) {
+        prove is_out_of_reach(first, openings, receipt, before)
+      }
+    }
+  }
+}
+
 proof fn fill_is_in_turn(
   receipt: Receipt,
   before: [Delivery],
@@ -127,9 +281,15 @@ proof fn fill_is_in_turn(
   require fills_in_turn(before), comes_last(receipt, before)
   require 0 <= first < after.size, 0 <= second < after.size, after[second].fills.has(fill)
   require fill.accepted > 0, is_ahead(commitments_of(after), first, second, fill.receipt.date)
-  claim is_full_by(fill.receipt.date, after[first])
+  claim has_waited_for(after[first], after[second], fill.receipt.date)
 
   prove gained_from(receipt, before[first], after[first])
+  prove gained_from(receipt, before[second], after[second])
+  prove gained_after(first, second, receipt.date, before, after)
+  prove accepted_by(receipt.date, before[first]) == before[first].accepted
+    or not before[first].commitment.is_of(receipt.order, receipt.item)
+  prove accepted_by(receipt.date, before[second]) == before[second].accepted
+    or not before[second].commitment.is_of(receipt.order, receipt.item)
 
   if before[second].fills.has(fill) {
     prove is_ahead(commitments_of(before), first, second, fill.receipt.date)
@@ -145,12 +305,59 @@ proof fn still_in_turn(receipt: Receipt, before: [Delivery], after: [Delivery]) 
     every fill in served.fills {
       every first, other in after {
         if fill.accepted > 0 and is_ahead(commitments_of(after), first, second, fill.receipt.date) {
-          is_full_by(fill.receipt.date, other)
+          has_waited_for(other, served, fill.receipt.date)
         }
       }
     }
   } by {
     fill_is_in_turn(receipt, before, after, first, second, fill)
+  }
+}
+
+proof fn waits_on_day(
+  receipt: Receipt,
+  before: [Delivery],
+  after: [Delivery],
+  first: Int,
+  second: Int,
+  day: Date,
+) {
+  require all_gained_from(receipt, before, after), gained_in_turn(receipt.date, before, after)
+  require cancelled_units_wait(before), comes_last(receipt, before)
+  require 0 <= first < after.size, 0 <= second < after.size
+  require accepted_by(day, after[second]) > after[second].commitment.firm_units()
+  require after[first].commitment.is_of(
+    after[second].commitment.promise.order,
+    after[second].commitment.item,
+  )
+  claim accepted_by(day, after[first]) >= after[first].commitment.firm_on(day)
+
+  prove gained_from(receipt, before[first], after[first])
+  prove gained_from(receipt, before[second], after[second])
+
+  if receipt.date <= day and after[second].accepted > before[second].accepted {
+    prove gained_after(first, second, receipt.date, before, after)
+    prove accepted_by(day, before[first]) == before[first].accepted
+    prove accepted_by(day, before[second]) == before[second].accepted
+  }
+}
+
+proof fn still_waiting(receipt: Receipt, before: [Delivery], after: [Delivery]) {
+  require all_gained_from(receipt, before, after), gained_in_turn(receipt.date, before, after)
+  require cancelled_units_wait(before), comes_last(receipt, before)
+  claim cancelled_units_wait(after)
+
+  prove every second, served in after {
+    every first, other in after {
+      every day: Date {
+        if accepted_by(day, served) > served.commitment.firm_units()
+            and other.commitment.is_of(served.commitment.promise.order, served.commitment.item) {
+          accepted_by(day, other) >= other.commitment.firm_on(day)
+        }
+      }
+    }
+  } by {
+    waits_on_day(receipt, before, after, first, second, day)
   }
 }
 

@@ -9,15 +9,16 @@ proof fn later_day_has_more(loaded: Records, owed: Commitment, day: Date) {
 // While the promise at `at` is open and not yet late, another can get units only by being ahead.
 proof fn taken_while_open(all: [Delivery], at: Int, other: Int) {
   require 0 <= at < all.size, 0 <= other < all.size
-  require fills_in_turn(all), is_in_turn(commitments_of(all))
+  require fills_in_turn(all), cancelled_units_wait(all)
+  require is_in_turn(commitments_of(all))
   require every one in commitments_of(all) { one.due.on_time_by <= one.due.wanted_by }
-  require punctual_units(all[at]) < all[at].commitment.promise.quantity
+  require punctual_units(all[at]) < all[at].commitment.firm_units()
   require all[other].commitment.is_of(all[at].commitment.promise.order, all[at].commitment.item)
 
   spec due = all[at].commitment.due
   spec others = all[other].commitment.due
   spec taken = matching.accepted_by(due.on_time_by, all[other])
-  claim taken <= all[other].commitment.promise.quantity
+  claim taken <= all[other].commitment.firm_units()
   claim if others.on_time_by > due.on_time_by { taken == 0 }
   claim if others.wanted_by > due.wanted_by {
     taken <= if others.on_time_by < due.on_time_by { punctual_units(all[other]) } else { 0 }
@@ -38,26 +39,19 @@ spec fn taken_by_due_date(owed: Commitment, other: Delivery) -> Int {
   }
 }
 
-spec fn due_with(owed: Commitment, other: Commitment) -> Int {
-  if other.is_of(owed.promise.order, owed.item) and other.due.on_time_by <= owed.due.on_time_by {
-    Int(other.promise.quantity)
-  } else {
-    0
-  }
-}
-
 proof fn only_those_due_take_first(all: [Delivery], at: Int, loaded: Records) {
   require 0 <= at < all.size, is_in_turn(commitments_of(all))
-  require fills_in_turn(all), uses_what_came(all, loaded.receipts, loaded.rejections)
+  require fills_in_turn(all), cancelled_units_wait(all)
+  require uses_what_came(all, loaded.receipts, loaded.rejections)
   require every one in commitments_of(all) { one.due.on_time_by <= one.due.wanted_by }
   claim punctual_units(all[at]) >= came_in_time(all[at].commitment, commitments_of(all), loaded)
 
   spec owed = all[at].commitment
-  if punctual_units(all[at]) < owed.promise.quantity {
+  if punctual_units(all[at]) < owed.firm_units() {
     prove all.sum(one => taken_by_due_date(owed, one))
       == arrived_for(owed, owed.due.on_time_by, loaded)
     prove all.sum(one => due_with(owed, one.commitment))
-      == backlog.units_due_with(owed, commitments_of(all))
+      == commitments_of(all).sum(one => due_with(owed, one))
     prove every other, one in all {
       if one.commitment.is_of(owed.promise.order, owed.item) {
         taken_by_due_date(owed, one) <= due_with(owed, one.commitment)
@@ -70,16 +64,17 @@ proof fn only_those_due_take_first(all: [Delivery], at: Int, loaded: Records) {
 
 proof fn only_those_wanted_take_first(all: [Delivery], at: Int, loaded: Records) {
   require 0 <= at < all.size, is_in_turn(commitments_of(all))
-  require fills_in_turn(all), uses_what_came(all, loaded.receipts, loaded.rejections)
+  require fills_in_turn(all), cancelled_units_wait(all)
+  require uses_what_came(all, loaded.receipts, loaded.rejections)
   require every one in commitments_of(all) { one.due.on_time_by <= one.due.wanted_by }
 
   claim if arrived_for(all[at].commitment, all[at].commitment.due.on_time_by, loaded)
       >= units_wanted_with(all[at].commitment, all) {
-    punctual_units(all[at]) == all[at].commitment.promise.quantity
+    punctual_units(all[at]) >= all[at].commitment.firm_units()
   }
 
   spec owed = all[at].commitment
-  if punctual_units(all[at]) < owed.promise.quantity {
+  if punctual_units(all[at]) < owed.firm_units() {
     prove all.sum(one => taken_by_due_date(owed, one))
       == arrived_for(owed, owed.due.on_time_by, loaded)
     prove every other, one in all {

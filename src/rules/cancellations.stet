@@ -21,10 +21,15 @@ pub spec fn charged_before(day: Date, due: Date, rows: [Cancellation]) -> Int {
   })
 }
 
+pub spec fn charged_by_due_date(due: Date, rows: [Cancellation]) -> Int {
+  rows.sum(row => if row.cause is :supplier and row.date <= due { Int(row.quantity) } else { 0 })
+}
+
 pub spec fn has_right_charges(owed: Commitment, cancellations: [Cancellation]) -> Bool {
-  every day: Date {
-    owed.charges.units_before(day)
-      == charged_before(day, owed.due.on_time_by, rows_for(owed.promise.id(), cancellations))
+  due = owed.due.on_time_by
+  rows = rows_for(owed.promise.id(), cancellations)
+  owed.charges.units_through(due) == charged_by_due_date(due, rows) and every day: Date {
+    owed.charges.units_before(day) == charged_before(day, due, rows)
   }
 }
 

@@ -150,6 +150,13 @@ pub spec fn takes_only_what_it_needs(owed: Commitment, fills: [Fill]) -> Bool {
   }
 }
 
+// On `day`, `served` is done waiting for `other`, which is ahead of it. Its firm units wait only
+// for the other's firm ones, and its cancelled units wait for all.
+pub spec fn has_waited_for(other: Delivery, served: Delivery, day: Date) -> Bool {
+  if accepted_by(day, served) > served.commitment.firm_units() { return is_full_by(day, other) }
+  accepted_by(day, other) >= other.commitment.firm_on(day)
+}
+
 // No promise gets a good unit while one that's ahead of it is left waiting.
 pub spec fn fills_in_turn(deliveries: [Delivery]) -> Bool {
   every second, served in deliveries {
@@ -157,7 +164,7 @@ pub spec fn fills_in_turn(deliveries: [Delivery]) -> Bool {
       every first, other in deliveries {
         day = fill.receipt.date
         if fill.accepted > 0 and is_ahead(commitments_of(deliveries), first, second, day) {
-          is_full_by(day, other)
+          has_waited_for(other, served, day)
         }
       }
     }

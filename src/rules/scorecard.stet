@@ -130,7 +130,8 @@ pub proof fn floor_only_lowers_ratings(loaded: Records, low: Terms, high: Terms)
 }
 
 // Whatever the buyer asked for, and whenever, a promise is credited as punctual with the good units
-// that had come by its due date, apart from those that other promises were due by then.
+// that had come by its due date, apart from those that other promises were due by then. Units that
+// were cancelled by their due date are left out on both sides.
 pub proof fn what_came_in_time_is_punctual(loaded: Records, terms: Terms) {
   claim if review(loaded, terms) returns found {
     every delivery in found.traced.deliveries {
@@ -155,11 +156,20 @@ pub proof fn what_came_in_time_is_punctual(loaded: Records, terms: Terms) {
 }
 
 pub spec fn came_in_time(owed: Commitment, all: [Commitment], loaded: Records) -> Int {
-  due_to_others = backlog.units_due_with(owed, all) - owed.promise.quantity
-  min(arrived_for(owed, owed.due.on_time_by, loaded) - due_to_others, owed.promise.quantity)
+  due_to_others = all.sum(other => due_with(owed, other)) - owed.firm_units()
+  min(arrived_for(owed, owed.due.on_time_by, loaded) - due_to_others, owed.firm_units())
 }
 
-// A supplier that meets a date which the buyer asked for in time gets full marks for punctuality.
+pub spec fn due_with(owed: Commitment, other: Commitment) -> Int {
+  if other.is_of(owed.promise.order, owed.item) and other.due.on_time_by <= owed.due.on_time_by {
+    other.firm_units()
+  } else {
+    0
+  }
+}
+
+// A supplier that meets a date which the buyer asked for in time is punctual with every unit that
+// wasn't cancelled by the due date.
 pub proof fn meeting_a_postponed_date_is_punctual(
   loaded: Records,
   terms: Terms,
@@ -170,7 +180,7 @@ pub proof fn meeting_a_postponed_date_is_punctual(
   claim if review(loaded, terms) returns found {
     every delivery in found.traced.deliveries {
       if meets(change, delivery.commitment, found.traced.deliveries, loaded) {
-        punctual_units(delivery) == delivery.commitment.promise.quantity
+        punctual_units(delivery) >= delivery.commitment.firm_units()
       }
     }
   }
@@ -183,7 +193,7 @@ pub proof fn meeting_a_postponed_date_is_punctual(
 
     prove every at, delivery in found.traced.deliveries {
       if meets(change, delivery.commitment, found.traced.deliveries, loaded) {
-        punctual_units(delivery) == delivery.commitment.promise.quantity
+        punctual_units(delivery) >= delivery.commitment.firm_units()
       }
     } by {
       request_is_allowed(loaded, delivery.commitment, change)
@@ -205,8 +215,8 @@ pub spec fn arrived_for(owed: Commitment, day: Date, loaded: Records) -> Int {
   good_arrived_by(day, loaded.receipts, loaded.rejections, owed.promise.order, owed.item)
 }
 
-// The units of this promise's order and item that are wanted no later than it is, with its own, and
-// those that came in time for an earlier promise whose remainder was put off.
+// The firm units of this promise's order and item that are wanted no later than it is, with its
+// own, and those that came in time for an earlier promise whose remainder was put off.
 pub spec fn units_wanted_with(owed: Commitment, all: [Delivery]) -> Int {
   all.sum(other => wanted_with(owed, other))
 }
@@ -214,6 +224,6 @@ pub spec fn units_wanted_with(owed: Commitment, all: [Delivery]) -> Int {
 pub spec fn wanted_with(owed: Commitment, other: Delivery) -> Int {
   theirs = other.commitment
   if not theirs.is_of(owed.promise.order, owed.item) { return 0 }
-  if theirs.due.wanted_by <= owed.due.wanted_by { return theirs.promise.quantity }
+  if theirs.due.wanted_by <= owed.due.wanted_by { return theirs.firm_units() }
   if theirs.due.on_time_by < owed.due.on_time_by { punctual_units(other) } else { 0 }
 }
