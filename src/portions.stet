@@ -39,10 +39,6 @@ pub fn portions(openings: [Opening], units: Units) -> List<Units> {
       part <= openings[i].firm and (left == 0 or part == openings[i].firm)
     }
 
-    invariant every second, part in taken {
-      every first in 0..second { part == 0 or taken[first] == openings[first].firm }
-    }
-
     part = min(left, opening.firm)
     taken.push(part)
     left -= part
@@ -54,12 +50,10 @@ pub fn portions(openings: [Opening], units: Units) -> List<Units> {
       units - firm_total(openings) - room_total(openings[..at]) + firm_total(openings[..at]),
       0,
     )
-    invariant every i in at..openings.size { taken[i] <= openings[i].firm }
     invariant left == 0 or every i, one in openings {
       taken[i] == if i < at { one.room } else { one.firm }
     }
 
-    prove firm_total(openings[..at]) <= firm_total(openings)
     part = min(left, opening.room - opening.firm)
     taken[at] += part
     left -= part

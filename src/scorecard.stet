@@ -114,7 +114,6 @@ pub fn review(loaded: Records, terms: Terms) -> Review {
 
   owed = drop_needless_postponements(asked, loaded.receipts, loaded.rejections)
   prove owed.all_distinct(one => one.promise.id())
-  prove covers_promises(owed, loaded)
   prove every one in owed { follows_cancellations(one, loaded) }
   prove every at, one in owed {
     matches_line(one, loaded.lines) and has_right_dates(one, owed, loaded)

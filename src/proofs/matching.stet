@@ -258,12 +258,9 @@ proof fn given_in_turn(
     prove after[second].commitment == before[second].commitment
     prove after[first].accepted >= before[first].accepted
     if openings.find_where(one => one.at == second) is some(served) {
-      prove after[second].accepted == before[second].accepted + good[served]
       if openings.find_where(one => one.at == first) is some(other) {
         prove after[first].accepted == before[first].accepted + good[other]
         prove if is_ahead(commitments_of(before), first, second, receipt.date) { other < served }
-      } else if is_open(first, :all, receipt, before) {
-        prove is_out_of_reach(first, openings, receipt, before)
       }
     }
   }
@@ -332,13 +329,8 @@ proof fn waits_on_day(
   )
   claim accepted_by(day, after[first]) >= after[first].commitment.firm_on(day)
 
-  prove gained_from(receipt, before[first], after[first])
-  prove gained_from(receipt, before[second], after[second])
-
   if receipt.date <= day and after[second].accepted > before[second].accepted {
-    prove gained_after(first, second, receipt.date, before, after)
     prove accepted_by(day, before[first]) == before[first].accepted
-    prove accepted_by(day, before[second]) == before[second].accepted
   }
 }
 

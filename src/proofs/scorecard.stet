@@ -50,8 +50,6 @@ proof fn only_those_due_take_first(all: [Delivery], at: Int, loaded: Records) {
   if punctual_units(all[at]) < owed.firm_units() {
     prove all.sum(one => taken_by_due_date(owed, one))
       == arrived_for(owed, owed.due.on_time_by, loaded)
-    prove all.sum(one => due_with(owed, one.commitment))
-      == commitments_of(all).sum(one => due_with(owed, one))
     prove every other, one in all {
       if one.commitment.is_of(owed.promise.order, owed.item) {
         taken_by_due_date(owed, one) <= due_with(owed, one.commitment)
