@@ -1,7 +1,14 @@
 # Notes
 
 ## Open questions about the spec
-None.
+1. Should more characters count as invisible in a name? Only the five that are listed below do. So
+   `Acme` with a direction mark (U+200E) or a soft hyphen (U+00AD) is still a second supplier.
+2. Should a partly rejected truck reach its own cancelled units, as a wholly rejected one does? Of 100, we
+   reject 40, and cancel those on the due date. Had all been good, 40 would have gone to the next promise,
+   so that one bears 16 of the defects, even if it's in the next period.
+3. Should units that were cancelled by their due date still count as due when we judge whether a late
+   postponement was needless? They do. So after a skipped truck, a later one that came on time can still
+   be postponed out of the period. It's then listed.
 
 ## Rules that must always hold
 1. Every unit that we received is applied to at most one order line, and none goes missing: what no
@@ -102,4 +109,5 @@ None.
   received or cancelled than promised, or more received in all than a 64-bit number holds.
 - A promise's cancellations add up, even identical ones. cancellations.csv may be left out, but one
   that's there and can't be read is an error.
+- A table that's cut short inside its last number is read as it stands, with no warning.
 - If `--to` is after today in UTC, the command warns that deliveries not yet due count as missing.

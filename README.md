@@ -43,6 +43,14 @@ its units go to later promises first. "Had come" in the report shows what cancel
 **Don't record your acceptance of a supplier's slip as the buyer's change,** or it excuses the slip.
 Record it as asked by the `supplier`.
 
+### Limits
+- Tiny deliveries weigh like large ones, so many small installments can lift a rating.
+- Receipts' dates aren't questioned. A mistyped year can make a late truck punctual.
+- A rejected receipt that finds the order full costs nothing. It's listed as more than was ordered.
+- Repeated rejections add up, as cancellations do, so a row that's exported twice counts twice.
+- File names must match exactly. Where case matters, `Cancellations.csv` is ignored.
+- A table can't be a link to a file outside its folder.
+
 ## The library
 
 `review`, in src/scorecard.stet, is the entry point, and does no input or output. Build the `Records`
@@ -108,7 +116,8 @@ that's on probation only because of it has the rating `:probation`, and `is_floo
 
 These are proved of `review`, for every call that returns. Its claims are in src/scorecard.stet, and
 most of the terms that they use are in src/rules/.
-- **Records.** They're refused exactly when they contradict each other in a way that NOTES.md lists.
+- **Records.** They're refused exactly when they contradict each other in a way that NOTES.md lists. Which
+  names look alike is only tested.
 - **Promises.** Each one that was loaded is exactly one delivery, with its line's supplier and item,
   unless all its units are excused. Its quantity, here and below, is what was promised less the excused
   units, so a charged cancellation never shrinks what it's measured against.
@@ -123,14 +132,17 @@ most of the terms that they use are in src/rules/.
   unit is credited as a good one, and if any of a receipt is applied, all its rejected units count as
   defects.
 - **Matching.** No promise gets more good units than its quantity, or another order's or item's units.
-  None gets a good unit on a day when one with an earlier turn is left open. For as long as a promise
-  is open, the promises for its order and item are credited with exactly the good units that have come.
+  None gets a good unit on a day when one with an earlier turn is left open, except for waiting units.
+  For as long as a promise is open, the promises for its order and item are credited with exactly the
+  good units that have come.
+- **Waiting units,** which are those that were charged by their due date, get no good unit on a day when
+  a unit of that order and item is left open that isn't waiting, or that has an earlier turn.
 - **The buyer's delays.** Whatever the buyer asked for, the good units that had come by a promise's due
   date are punctual for it, apart from those that other promises were due by then. A promise that the
   buyer postponed in time is fully punctual if enough had come by the new date for it and for those
   ahead of it. Those are the promises that are wanted no later, and the punctual units of earlier ones
-  that were put off past it. In both rules, charged units still count as due, so postponing a promise
-  past a cancelled one can lower the score.
+  that were put off past it. Both rules leave out waiting units, which needn't be punctual, and don't
+  count as due or as ahead. Units that were charged after their due date still do.
 - **The supplier's dates.** Adding, altering or removing them leaves every scorecard the same.
 - **Cards.** Every supplier with an order line has exactly one, and nobody else has any. It counts the
   supplier's deliveries that were wanted in the period, its points are the sum of their weighted
@@ -145,9 +157,11 @@ most of the terms that they use are in src/rules/.
   and no smaller number is. An unrated supplier has to reach approved. If no number is quoted, the
   supplier is preferred, or none would be enough.
 
-**Defects are only partly proved.** Which promise a rejected unit is charged to is only tested, and so
-is that a wholly rejected receipt counts against an open promise, and isn't listed as surplus. The
-Defect-free figure depends on both, and so do the score and whether the floor is met.
+**Defects are only partly proved.** The arithmetic in src/portions.stet is: shares of rejected units add
+up exactly, and each is within one of its proportion. That they go by what each promise would have
+taken, and are rounded up in turn, is only tested. So is that a wholly rejected receipt counts against an
+open promise, and isn't listed as surplus. The Defect-free figure depends on all of that, and so do the
+score and whether the floor is met.
 
 The proofs start at the `Records` and end at the `Review`. They can't tell if an export overwrote a
 promised date. They don't rule out a panic: overflow, and lookups in records that were validated, are
@@ -156,14 +170,18 @@ checked at run time.
 The rest is only tested:
 - **Against a unit-by-unit model,** on generated records: where rejected units go, which receipts'
   units are the spare ones and the reason that's given, the orders that hurt most and their costs, the
-  order of the cards, the slips, and the rows and numbers under "Cancelled units".
+  order of the cards, the slips, the units still owed, and the rows and numbers under "Cancelled units"
+  and "Postponed past the period".
 - **On generated records:** that the order of the rows doesn't matter, that receipts' ids change no
   score, that a sound receipt hides no defect of its own day, and that the printed trace shows every
-  unit. Also that late postponements cost no punctual unit, if nothing is cancelled.
+  unit. Also that late postponements cost no punctual unit, if nothing is cancelled. That each promise
+  bears its share of a receipt's rejected units, going by what it takes when that receipt is sound. That
+  shipping what's still owed, and then the quoted trucks on the same order, moves a supplier up, unless
+  their promises take units of an old receipt. And that just the names that look alike are refused.
 - **On generated cancellations:** that excused units leave every score as if they had never been
-  ordered, and that a charged cancellation moves no receipt that had come by its date or the due date.
-  Also that a truck that's cancelled by its due date makes no later one late, if the due dates all
-  differ and every other truck comes on its own due date.
+  ordered, and that one that's dated after the due date moves no receipt that had come by its date.
+  Also that a truck that's cancelled by its due date makes no other one late, if each of those comes
+  by its own due date.
 - **By examples:** reading CSV, the options, the exit codes, which conflict is reported, and the
   printed report, with its `on probation (floor)`.
 

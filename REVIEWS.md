@@ -1,5 +1,8 @@
 # Reviews
 
+The owner has answered the questions of both reviews below. Five answers were changed, and the rest are
+settled as built. NOTES.md and README.md have today's rules, so the figures here may no longer apply.
+
 ## 2027-01-07, of 73d7db9 (the floor)
 
 **No bug found.** Every answer that I got follows the rules in NOTES.md and the tickets. Some of those
