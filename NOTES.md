@@ -89,8 +89,8 @@
   are counted on top of this period's. A threshold of 100 is out of reach once a point is lost.
 - The units that are still owed are shown only beside a number, and not beside "-" or "out of reach".
   They're counted after every receipt and cancellation, even those after the period.
-- A promise is open from the start, so one that's added to an order can take units of an old receipt,
-  including rejected ones that had cost nothing. Then it may not be a perfect delivery.
+- A promise is open from the start, so one that's added to an order can change where an old receipt's
+  units went, including rejected ones that had cost nothing. The number that we quote doesn't foresee that.
 - The perfect deliveries that we quote also lift every measure to the floor, for an unrated supplier
   too. One that only the floor holds down moves up as soon as they do, to whichever rating its score
   then earns. A floor of 100 is out of reach once a measure is below it.

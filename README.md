@@ -177,7 +177,7 @@ The rest is only tested:
   unit. Also that late postponements cost no punctual unit, if nothing is cancelled. That each promise
   bears its share of a receipt's rejected units, going by what it takes when that receipt is sound. That
   shipping what's still owed, and then the quoted trucks on the same order, moves a supplier up, unless
-  their promises take units of an old receipt. And that just the names that look alike are refused.
+  their promises change where an old receipt went. And that just the names that look alike are refused.
 - **On generated cancellations:** that excused units leave every score as if they had never been
   ordered, and that one that's dated after the due date moves no receipt that had come by its date.
   Also that a truck that's cancelled by its due date makes no other one late, if each of those comes
@@ -186,5 +186,5 @@ The rest is only tested:
   printed report, with its `on probation (floor)`.
 
 The tests run 100,000 promises through the built program. A million, with two million receipts, took
-6 to 12 seconds and 2.8 to 3.8 GB, the most if every promise was postponed after its due date. A
+6 to 13 seconds and 2.8 to 3.8 GB, the most if every promise was postponed after its due date. A
 million with two million cancellations and a million receipts took about 10 seconds.

@@ -110,6 +110,23 @@ test "each charged row counts from its own day, and the promise keeps what it ha
   expect units_after(cancellations, 21) == ["8+0", "3+1"]
 }
 
+// Had the receipt been good, its fifth unit would have gone to the cancelled promise, unless a
+// third one was open.
+test "cancelled units bear rejected ones in their usual turn, if the receipt would reach them" {
+  has_third = each(false, true)
+  var loaded = Records {
+    lines: [ordered(if has_third { 8 } else { 5 })],
+    promises: [promised(1, 1), promised(4, 2, installment: 2)],
+    receipts: [received("R1", 5, 1)],
+    rejections: [Rejection { receipt: "R1", quantity: 1 }],
+    cancellations: [cancelled(:supplier, 1, 1)],
+  }
+
+  if has_third { loaded.promises.push(promised(3, 11, installment: 3)) }
+  units = reviewed(loaded).traced.deliveries.map(one => "{one.accepted}+{one.rejected()}")
+  expect units.join(" ") == if has_third { "0+0 4+1 0+0" } else { "0+1 4+0" }
+}
+
 test "a receipt for an order that was closed short is surplus, even if it's rejected" {
   var loaded = came_short([cancelled(:supplier, 2, 10)])
   loaded.receipts.push(received("R2", 2, 11))

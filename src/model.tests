@@ -829,11 +829,10 @@ test "the units that a row says are owed, and then the trucks that it quotes, mo
     loaded.receipts.push(received("perfect {number}", 3, 11, "a"))
   }
 
-  // A promise is open from the start. If a new one takes an old receipt's spare or rejected units,
-  // it's no longer just a perfect delivery on top of the old ones.
+  // A promise is open from the start. If the new ones change where an old receipt went, they're no
+  // longer just perfect deliveries on top of the old ones.
   after = review(loaded, terms)
-  added = after.traced.deliveries.filter(delivery => delivery.commitment.promise.line == 4)
-  if added.any(delivery => delivery.fills.any(fill => fill.receipt.date < day(10))) { return }
+  if trace_through(day(9), after) != trace_through(day(9), before) { return }
   expect after.scorecards[0].rating.rank > card.rating.rank
   if owed > 0 { expect after.traced.unapplied == before.traced.unapplied }
 }
