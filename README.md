@@ -28,17 +28,22 @@ name. Dates are written as 2026-10-01, and quantities are whole units.
 | rejections.csv | receipt, quantity | units of a receipt that were rejected |
 | cancellations.csv | order, line, installment, cause, date, quantity | units of a promise that you cancelled on that date, because of the `buyer` or the `supplier`. A promise's rows add up |
 
-Spell each supplier's name in one way. Two names that differ only in white space, zero-width characters
-or how an accent is encoded are refused as bad records. Case matters, so Acme and ACME are two suppliers.
+Spell each supplier's name in one way. Two names that differ only in white space, in how an accent is
+encoded or in one of the five invisible characters under "Limits" are refused as bad records. Case
+matters, so Acme and ACME are two suppliers.
 
 Load each order's whole history, including what falls outside the period. If your purchasing system
 overwrites a promised date, export the original one, since an overwritten date can't be detected.
 
-**If the supplier skipped a truck,** or one came short or was rejected and won't be made up, cancel the
-missing units on their due date, with the cause `supplier`, so that later trucks meet their own
-promises. Otherwise each of them first fills the promise before its own, late. A row with a later date
-doesn't move the trucks that had come by then. If the cancelled truck came after all, remove its row, or
-its units go to later promises first. "Had come" in the report shows what cancelled units still took.
+**If the supplier skipped a truck,** or one came short and won't be made up, cancel the missing units on
+their due date, with the cause `supplier`, so that later trucks meet their own promises. Otherwise each
+of them first fills the promise before its own, late. A row with a later date doesn't move the trucks
+that had come by then. If the cancelled truck came after all, remove its row, or its units go to later
+promises first. "Had come" in the report shows what cancelled units still took.
+
+**If you rejected units that won't be replaced,** cancel them in the same way, but date the row the day
+after the due date, or the day that the truck came if that's later. This keeps the defects with that
+truck.
 
 **Don't record your acceptance of a supplier's slip as the buyer's change,** or it excuses the slip.
 Record it as asked by the `supplier`.
@@ -47,8 +52,15 @@ Record it as asked by the `supplier`.
 - Tiny deliveries weigh like large ones, so many small installments can lift a rating.
 - Receipts' dates aren't questioned. A mistyped year can make a late truck punctual.
 - A rejected receipt that finds the order full costs nothing. It's listed as more than was ordered.
+- If a truck is partly rejected and those units are cancelled on its due date, the next promise bears
+  some of the defects. Dating the row the day after keeps them with that truck.
+- After a skipped truck, a postponement that you ask for late can move a delivery that came on time out
+  of the period. It's then listed under "Postponed past the period".
+- Only U+200B, U+200C, U+200D, U+2060 and U+FEFF count as invisible in a name. So a direction mark or a
+  soft hyphen isn't refused, and still splits a supplier in two.
 - Repeated rejections add up, as cancellations do, so a row that's exported twice counts twice.
-- File names must match exactly. Where case matters, `Cancellations.csv` is ignored.
+- A cancellations.csv that's there but can't be read is an error. File names must match exactly, so
+  where case matters, `Cancellations.csv` is ignored.
 - A table can't be a link to a file outside its folder.
 
 ## The library
@@ -85,9 +97,9 @@ that's on probation only because of it has the rating `:probation`, and `is_floo
 2. **Cancellations.** Units that the buyer cancels for its own reasons, by the due date, are *excused*:
    they come off the promise from the start, and a promise with nothing left is no delivery. Any
    others are *charged*: they stay due, but once both the cancellation's date and the due date have
-   passed, the promise needs that many fewer to be full. Those that are charged by the due date wait
-   behind all other open units of their order and item. Through that date, they take only what would
-   otherwise be surplus, in the promises' usual turn.
+   passed, the promise needs that many fewer to be full. Units that are charged by the due date are
+   *waiting* units: they come behind all other open units of their order and item. Through that date,
+   they take only what would otherwise be surplus, in the promises' usual turn.
 3. **Receipts.** Taken by date, each fills the open promises for its order and item, starting with the
    one whose turn is first. A promise's turn is its due date until that has passed, and then the date
    that it's wanted. Rejected units fill nothing. They count as defects of the promises that would have
