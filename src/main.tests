@@ -850,3 +850,201 @@ test "deliveries that we postponed past the period are listed, even with --worst
       """)
   })
 }
+
+test "a delivery's notes give a postponement, a slip and a late postponement, in that order"
+    with scenarios {
+  with_example(() => {
+    outcome = run_on(
+      "--minimum 1",
+      lines: ["A,1,Acme,bolt,100"],
+      promises: ["A,1,1,100,2026-10-05"],
+      receipts: ["R1,2026-10-25,A,bolt,100", "R2,2026-10-25,A,nut,7"],
+      cancellations: [],
+      changes: [
+        "A,1,1,buyer,2026-10-01,2026-10-12", "A,1,1,supplier,2026-10-10,2026-10-20",
+        "A,1,1,buyer,2026-10-15,2026-10-25",
+      ],
+    )
+
+    expect outcome == printed("""
+      Deliveries due from 2026-10-01 to 2026-12-31
+
+      Supplier  Rating        Deliveries  Score  Complete  Punctual  Defect-free  To move up
+      Acme      on probation           1  60.00   100.00%     0.00%      100.00%  1 perfect delivery
+
+      Orders that hurt Acme most
+        A cost 40.00 of the score
+          line 1/1, 100 x bolt due 2026-10-12: 100 late
+            the buyer postponed it from 2026-10-05
+            the supplier slipped to 2026-10-20
+            the buyer postponed it to 2026-10-25 after its due date had passed
+
+      Units that went to no order line
+      Receipt  Date        Order  Item  Units  Why
+      R2       2026-10-25  A      nut       7  no line has that order and item
+      """)
+  })
+}
+
+test "after a skipped truck, a late postponement moves one that came on time out of the period"
+    with scenarios {
+  with_example(() => {
+    outcome = run_on(
+      "--minimum 1 --worst 0",
+      lines: ["A,1,Acme,bolt,100", "B,1,Borg,bolt,200"],
+      promises: ["A,1,1,100,2026-12-01", "B,1,1,100,2026-11-24", "B,1,2,100,2026-12-01"],
+      receipts: ["R1,2026-12-01,A,bolt,100", "R2,2026-12-01,B,bolt,100"],
+      cancellations: ["B,1,1,supplier,2026-11-24,100"],
+      changes: ["A,1,1,buyer,2026-12-05,2027-01-10", "B,1,2,buyer,2026-12-05,2027-01-10"],
+    )
+
+    expect outcome == printed("""
+      Deliveries due from 2026-10-01 to 2026-12-31
+
+      Supplier  Rating        Deliveries   Score  Complete  Punctual  Defect-free  To move up
+      Acme      preferred              1  100.00   100.00%   100.00%      100.00%  -
+      Borg      on probation           1    0.00     0.00%     0.00%        0.00%  4 perfect deliveries
+
+      Cancelled units
+      Supplier  Order  Line  Item  Excused  Charged  Had come
+      Borg      B      1/1   bolt        0      100         0
+
+      Postponed past the period
+      Supplier  Order  Line  Item  Promised    Wanted
+      Borg      B      1/2   bolt  2026-12-01  2027-01-10
+      """)
+  })
+}
+
+test "rejected units stay with their truck only if they're cancelled after its due date"
+    with scenarios {
+  with_example(() => {
+    outcome = run_on(
+      "--trace",
+      lines: ["A,1,Acme,bolt,200", "B,1,Acme,bolt,200"],
+      promises: [
+        "A,1,1,100,2026-10-15", "A,1,2,100,2026-10-22", "B,1,1,100,2026-10-15",
+        "B,1,2,100,2026-10-22",
+      ],
+      receipts: [
+        "R1,2026-10-15,A,bolt,100", "R2,2026-10-22,A,bolt,100", "R3,2026-10-15,B,bolt,100",
+        "R4,2026-10-22,B,bolt,100",
+      ],
+      cancellations: ["A,1,1,supplier,2026-10-15,40", "B,1,1,supplier,2026-10-16,40"],
+      rejections: ["R1,40", "R3,40"],
+    )
+
+    expect outcome == printed("""
+      receipt,date,order,item,line,installment,due,accepted,rejected,unapplied
+      R1,2026-10-15,A,bolt,1,1,2026-10-15,60,24,0
+      R1,2026-10-15,A,bolt,1,2,2026-10-22,0,16,0
+      R2,2026-10-22,A,bolt,1,2,2026-10-22,100,0,0
+      R3,2026-10-15,B,bolt,1,1,2026-10-15,60,40,0
+      R4,2026-10-22,B,bolt,1,2,2026-10-22,100,0,0
+      """)
+  })
+}
+
+test "a day's rejected receipt is taken first, and one that finds the order full is spare"
+    with scenarios {
+  with_example(() => {
+    outcome = run_on(
+      "--trace",
+      lines: ["A,1,Acme,bolt,100"],
+      promises: ["A,1,1,100,2026-10-05"],
+      receipts: ["R1,2026-10-05,A,bolt,100", "R2,2026-10-05,A,bolt,100", "R3,2026-10-06,A,bolt,50"],
+      cancellations: [],
+      rejections: ["R2,60", "R2,40", "R3,50"],
+    )
+
+    expect outcome == printed("""
+      receipt,date,order,item,line,installment,due,accepted,rejected,unapplied
+      R2,2026-10-05,A,bolt,1,1,2026-10-05,0,100,0
+      R1,2026-10-05,A,bolt,1,1,2026-10-05,100,0,0
+      R3,2026-10-06,A,bolt,,,,0,0,50
+      """)
+  })
+}
+
+test "equal scores are listed by name, and a threshold of 100 is out of reach for both"
+    with scenarios {
+  with_example(() => {
+    outcome = run_on(
+      "--preferred 100.00 --minimum 2 --worst 0",
+      lines: ["A,1,Cole,bolt,200", "B,1,Borg,bolt,200", "C,1,Acme,bolt,100", "D,1,Dent,bolt,200"],
+      promises: [
+        "A,1,1,100,2026-10-01", "A,1,2,100,2026-12-31", "B,1,1,100,2026-10-01",
+        "B,1,2,100,2026-12-31", "D,1,1,100,2026-10-01", "D,1,2,100,2026-12-31",
+        "C,1,1,100,2026-11-02",
+      ],
+      receipts: [
+        "R1,2026-10-01,A,bolt,100", "R2,2027-01-04,A,bolt,100", "R3,2026-10-02,B,bolt,200",
+        "R4,2026-11-02,C,bolt,100", "R5,2026-09-28,D,bolt,200",
+      ],
+      cancellations: [],
+    )
+
+    expect outcome == printed("""
+      Deliveries due from 2026-10-01 to 2026-12-31
+
+      Supplier  Rating     Deliveries   Score  Complete  Punctual  Defect-free  To move up
+      Dent      preferred           2  100.00   100.00%   100.00%      100.00%  -
+      Borg      approved            2   80.00   100.00%    50.00%      100.00%  out of reach
+      Cole      approved            2   80.00   100.00%    50.00%      100.00%  out of reach
+      Acme      unrated             1  100.00   100.00%   100.00%      100.00%  1 perfect delivery
+      """)
+  })
+}
+
+test "a direction mark, a soft hyphen or another case in a name isn't refused" with scenarios {
+  with_example(() => {
+    outcome = run_on(
+      "--trace",
+      lines: [
+        "A,1,Acme,bolt,10",
+        "B,1,Acme\u{200e},bolt,10",
+        "C,1,Ac\u{ad}me,bolt,10",
+        "D,1,ACME,bolt,10",
+      ],
+      promises: [
+        "A,1,1,10,2026-10-05", "B,1,1,10,2026-10-05", "C,1,1,10,2026-10-05", "D,1,1,10,2026-10-05",
+      ],
+      receipts: [
+        "R1,2026-10-05,A,bolt,10", "R2,2026-10-05,B,bolt,10", "R3,2026-10-05,C,bolt,10",
+        "R4,2026-10-05,D,bolt,10",
+      ],
+      cancellations: [],
+    )
+
+    expect outcome == printed("""
+      receipt,date,order,item,line,installment,due,accepted,rejected,unapplied
+      R1,2026-10-05,A,bolt,1,1,2026-10-05,10,0,0
+      R2,2026-10-05,B,bolt,1,1,2026-10-05,10,0,0
+      R3,2026-10-05,C,bolt,1,1,2026-10-05,10,0,0
+      R4,2026-10-05,D,bolt,1,1,2026-10-05,10,0,0
+      """)
+  })
+}
+
+test "cancellations that lack a column exit with 1" with scenarios {
+  with_example(() => {
+    write_file(
+      "example/cancellations.csv",
+      "order,line,installment,date,quantity\nA,1,1,2026-10-02,10\n",
+    )
+    expect run_command(quarter) == refusal(1, "cancellations.csv: there's no column cause")
+  })
+}
+
+test "no other table may be left out" with scenarios {
+  with_example(() => {
+    missing: Str =
+      each("lines.csv", "promises.csv", "changes.csv", "receipts.csv", "rejections.csv")
+    for (name, contents) in example {
+      if name != missing { write_file("five/{name}", contents) }
+    }
+
+    expect run_command("five --from 2026-10-01 --to 2026-12-31")
+      == refusal(2, "\"five/{missing}\": no such file or folder")
+  })
+}
