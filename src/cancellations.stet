@@ -3,8 +3,8 @@ part rules/cancellations
 
 import time { Date }
 import ./charges { Charges }
-import ./matching { Commitment, Delivery, Units }
-import ./records { Cancellation, Promise, PromiseId }
+import ./matching { Commitment, Delivery }
+import ./records { Cancellation, Promise, PromiseId, Units }
 
 // What became of one promise's cancelled units.
 pub data Cancelled {

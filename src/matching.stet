@@ -1,16 +1,17 @@
 // Applies receipts to the promises that they fulfill.
+//
+// A promise is *open* until it's full. Its units that were charged by its due date are *waiting*
+// units, which come behind all others of their order and item, and the rest are *firm*.
 part queue, rules/matching, proofs/matching
 
 import time { Date }
 import ./charges { Charges }
 import ./portions { Opening, firm_total, portions, room_total, shares, takes_in_turn }
 import ./records {
-  Promise, Quantity, Receipt, Rejection, receipts_fit, rejected_by_receipt, rejections_fit,
+  Promise, Quantity, Receipt, Rejection, Units, receipts_fit, rejected_by_receipt, rejections_fit,
   units_rejected,
 }
 import ./schedule { Due }
-
-pub type Units = Int where it >= 0
 
 // A promise, with what its order line, the buyer's requests and its cancellations add to it.
 pub data Commitment {
@@ -50,7 +51,7 @@ pub data Unapplied { receipt: Receipt, units: Quantity, reason: Reason }
 pub data Trace { deliveries: List<Delivery>, unapplied: List<Unapplied> }
 
 // Takes the receipts by date, and applies each to the open promises for its order and item,
-// starting with the one whose turn is first. Units that were cancelled by their due date come last.
+// starting with the one whose turn is first. Waiting units come last.
 // The records have to be valid. `cancelled` are promises that may have nothing left, but whose
 // items were still ordered.
 pub fn trace_receipts(
@@ -67,7 +68,7 @@ pub fn trace_receipts(
   claim every receipt in receipts { keeps_defects(result.deliveries, receipt, rejections) }
   claim is_in_turn(commitments_of(result.deliveries))
   claim fills_in_turn(result.deliveries)
-  claim cancelled_units_wait(result.deliveries)
+  claim waiting_units_come_last(result.deliveries)
   claim uses_what_came(result.deliveries, receipts, rejections)
 
   rejected = rejected_by_receipt(rejections)
@@ -117,7 +118,7 @@ pub fn trace_receipts(
     }
 
     invariant fills_in_turn(deliveries)
-    invariant cancelled_units_wait(deliveries)
+    invariant waiting_units_come_last(deliveries)
     invariant uses_what_came(deliveries, in_turn[..at], rejections)
 
     head = skip_passed(queue, head, deliveries, receipt, :all)
@@ -128,7 +129,7 @@ pub fn trace_receipts(
     left = apply(edit deliveries, openings, receipt, bad)
     spec taken = good_taken(receipt, units_rejected(rejections, receipt.receipt), left)
     proof still_in_turn(receipt, before, deliveries)
-    proof still_waiting(receipt, before, deliveries)
+    proof waiting_units_still_come_last(receipt, before, deliveries)
     proof still_uses_what_came(in_turn, at, rejections, taken, before, deliveries)
     if left > 0 {
       reason = reason_left(deliveries, cancelled_goods, receipt)

@@ -1,6 +1,7 @@
 // Measures how complete, punctual and defect-free a delivery was, and weighs those into points.
-import ./matching { Delivery, Units, punctual_units }
+import ./matching { Delivery, punctual_units }
 import ./rating { Hundredths, Percent, full_points }
+import ./records { Units }
 
 pub type Weight = Int where 0 <= it <= 100, "has to be from 0 to 100"
 

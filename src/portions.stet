@@ -1,15 +1,15 @@
 // Divides one receipt's units among the open promises that it reaches.
-import ./matching { Units }
+import ./records { Units }
 
 // An open promise, by its position among the deliveries. `room` is the good units that would make
-// it full. Those that are `firm` weren't cancelled by the due date.
+// it full. The `firm` ones weren't cancelled by the due date, and the rest are waiting units.
 pub data Opening { at: Int, room: Units, firm: Units } where firm <= room
 
 pub spec fn firm_total(openings: [Opening]) -> Int { openings.sum(one => Int(one.firm)) }
 
 pub spec fn room_total(openings: [Opening]) -> Int { openings.sum(one => Int(one.room)) }
 
-// An opening takes a unit only once those before it have their firm ones. It takes a cancelled one
+// An opening takes a unit only once those before it have their firm ones. It takes a waiting one
 // only once all have their firm ones, and those before it are full.
 pub spec fn takes_in_turn(openings: [Opening], taken: [Units], units: Int) -> Bool {
   taken.size == openings.size and every second, part in taken {
@@ -25,7 +25,7 @@ pub spec fn takes_in_turn(openings: [Opening], taken: [Units], units: Int) -> Bo
 }
 
 // What each of the openings takes of `units` good ones. All their firm units are filled in turn,
-// and only then the cancelled ones.
+// and only then the waiting ones.
 pub fn portions(openings: [Opening], units: Units) -> List<Units> {
   claim takes_in_turn(openings, result, units)
   claim result.sum() == min(units, room_total(openings))

@@ -6,8 +6,7 @@ part of matching
 // A place in the queue for the delivery at `at`.
 data Turn { at: Int, date: Date }
 
-// Which of a promise's open units count. The firm ones are those that weren't cancelled by its due
-// date.
+// Which of a promise's open units count. Those that are firm, or all, with the waiting ones.
 type Tier = firm | all
 
 // A promise that was postponed late has a turn for each of its dates, and any other has one.
@@ -97,7 +96,7 @@ fn reach(queue: [Turn], deliveries: [Delivery], receipt: Receipt, tier: Tier) ->
   proved require starts_at(receipt, queue, commitments_of(deliveries))
   claim is_reach_of(queue, result, receipt, deliveries)
   claim every turn in queue {
-    if turn.is_waiting(receipt, deliveries) and not has_opening(result, turn.at) {
+    if turn.is_open_turn(receipt, deliveries) and not has_opening(result, turn.at) {
       total_in(tier, result) >= receipt.quantity and every one in result {
         is_ahead(commitments_of(deliveries), one.at, turn.at, receipt.date)
       }
@@ -109,7 +108,7 @@ fn reach(queue: [Turn], deliveries: [Delivery], receipt: Receipt, tier: Tier) ->
     invariant is_reach_of(queue[..place], openings, receipt, deliveries)
     invariant left == receipt.quantity - total_in(tier, openings)
     invariant every done in queue[..place] {
-      if done.is_waiting(receipt, deliveries) { has_opening(openings, done.at) }
+      if done.is_open_turn(receipt, deliveries) { has_opening(openings, done.at) }
     }
 
     delivery = deliveries[turn.at]

@@ -5,6 +5,7 @@ import ./names { plain_name, spelled_out }
 
 pub type Name = Text where not it.is_blank(), "can't be blank"
 pub type Quantity = Int where it >= 1, "has to be at least 1"
+pub type Units = Int where it >= 0
 
 pub data OrderLine { order: Name, line: Int, supplier: Name, item: Name, quantity: Quantity }
 

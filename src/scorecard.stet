@@ -8,9 +8,9 @@ import ./cancellations {
   with_cancellations,
 }
 import ./matching {
-  Commitment, Delivery, Trace, accounts_for, cancelled_units_wait, commitments_of, uses_what_came,
-  good_arrived_by, fills_in_turn, is_in_turn, is_spare, keeps_defects, punctual_units,
-  quotes_receipts, trace_receipts,
+  Commitment, Delivery, Trace, accounts_for, waiting_units_come_last, commitments_of,
+  uses_what_came, good_arrived_by, fills_in_turn, is_in_turn, is_spare, keeps_defects,
+  punctual_units, quotes_receipts, trace_receipts,
 }
 import ./measures {
   Measures, Weights, are_averages, average, lowest_total, measure, points_for, weakest_total,
@@ -86,8 +86,8 @@ pub fn review(loaded: Records, terms: Terms) -> Review {
     uses_what_came(result.traced.deliveries, loaded.receipts, loaded.rejections)
   }
 
-  // Units that were cancelled by their due date get only what nothing else is waiting for.
-  claim if succeeds { cancelled_units_wait(result.traced.deliveries) }
+  // Waiting units, which were charged by their due date, get only what no other unit needs.
+  claim if succeeds { waiting_units_come_last(result.traced.deliveries) }
 
   // Each supplier has one card, which follows from its own deliveries.
   claim if succeeds {

@@ -70,7 +70,8 @@ spec fn is_open(at: Int, tier: Tier, receipt: Receipt, deliveries: [Delivery]) -
     and delivery.accepted < delivery.commitment.needed_in(tier, receipt.date)
 }
 
-spec fn Turn.is_waiting(self, receipt: Receipt, deliveries: [Delivery]) -> Bool {
+// Its promise is open, and queues by this turn on the receipt's day.
+spec fn Turn.is_open_turn(self, receipt: Receipt, deliveries: [Delivery]) -> Bool {
   is_open(@at, :all, receipt, deliveries)
     and @date == deliveries[@at].commitment.turn_on(receipt.date)
 }
@@ -113,7 +114,7 @@ spec fn is_reach_of(
   are_openings(openings, receipt, deliveries)
     and has_firm_rooms(openings, receipt, deliveries)
     and every one in openings {
-      any turn in queue { turn.at == one.at and turn.is_waiting(receipt, deliveries) }
+      any turn in queue { turn.at == one.at and turn.is_open_turn(receipt, deliveries) }
     }
 }
 
@@ -152,7 +153,7 @@ spec fn keeps_turns(openings: [Opening], receipt: Receipt, deliveries: [Delivery
 // Each opening's promise gained its part of `good`, and no other gained any.
 spec fn has_given(
   openings: [Opening],
-  good: [Units],
+  good: [records.Units],
   before: [Delivery],
   after: [Delivery],
 ) -> Bool {
@@ -240,9 +241,9 @@ spec fn all_gained_from(receipt: Receipt, before: [Delivery], after: [Delivery])
 
 proof fn given_in_turn(
   receipt: Receipt,
-  rejected: Units,
+  rejected: records.Units,
   openings: [Opening],
-  good: [Units],
+  good: [records.Units],
   before: [Delivery],
   after: [Delivery],
 ) {
@@ -278,7 +279,7 @@ proof fn fill_is_in_turn(
   require fills_in_turn(before), comes_last(receipt, before)
   require 0 <= first < after.size, 0 <= second < after.size, after[second].fills.has(fill)
   require fill.accepted > 0, is_ahead(commitments_of(after), first, second, fill.receipt.date)
-  claim has_waited_for(after[first], after[second], fill.receipt.date)
+  claim has_given_way_to(after[first], after[second], fill.receipt.date)
 
   prove gained_from(receipt, before[first], after[first])
   prove gained_from(receipt, before[second], after[second])
@@ -302,7 +303,7 @@ proof fn still_in_turn(receipt: Receipt, before: [Delivery], after: [Delivery]) 
     every fill in served.fills {
       every first, other in after {
         if fill.accepted > 0 and is_ahead(commitments_of(after), first, second, fill.receipt.date) {
-          has_waited_for(other, served, fill.receipt.date)
+          has_given_way_to(other, served, fill.receipt.date)
         }
       }
     }
@@ -311,7 +312,7 @@ proof fn still_in_turn(receipt: Receipt, before: [Delivery], after: [Delivery]) 
   }
 }
 
-proof fn waits_on_day(
+proof fn waiting_units_come_last_on(
   receipt: Receipt,
   before: [Delivery],
   after: [Delivery],
@@ -320,7 +321,7 @@ proof fn waits_on_day(
   day: Date,
 ) {
   require all_gained_from(receipt, before, after), gained_in_turn(receipt.date, before, after)
-  require cancelled_units_wait(before), comes_last(receipt, before)
+  require waiting_units_come_last(before), comes_last(receipt, before)
   require 0 <= first < after.size, 0 <= second < after.size
   require accepted_by(day, after[second]) > after[second].commitment.firm_units()
   require after[first].commitment.is_of(
@@ -334,10 +335,10 @@ proof fn waits_on_day(
   }
 }
 
-proof fn still_waiting(receipt: Receipt, before: [Delivery], after: [Delivery]) {
+proof fn waiting_units_still_come_last(receipt: Receipt, before: [Delivery], after: [Delivery]) {
   require all_gained_from(receipt, before, after), gained_in_turn(receipt.date, before, after)
-  require cancelled_units_wait(before), comes_last(receipt, before)
-  claim cancelled_units_wait(after)
+  require waiting_units_come_last(before), comes_last(receipt, before)
+  claim waiting_units_come_last(after)
 
   prove every second, served in after {
     every first, other in after {
@@ -349,7 +350,7 @@ proof fn still_waiting(receipt: Receipt, before: [Delivery], after: [Delivery]) 
       }
     }
   } by {
-    waits_on_day(receipt, before, after, first, second, day)
+    waiting_units_come_last_on(receipt, before, after, first, second, day)
   }
 }
 

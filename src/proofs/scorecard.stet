@@ -9,7 +9,7 @@ proof fn later_day_has_more(loaded: Records, owed: Commitment, day: Date) {
 // While the promise at `at` is open and not yet late, another can get units only by being ahead.
 proof fn taken_while_open(all: [Delivery], at: Int, other: Int) {
   require 0 <= at < all.size, 0 <= other < all.size
-  require fills_in_turn(all), cancelled_units_wait(all)
+  require fills_in_turn(all), waiting_units_come_last(all)
   require is_in_turn(commitments_of(all))
   require every one in commitments_of(all) { one.due.on_time_by <= one.due.wanted_by }
   require punctual_units(all[at]) < all[at].commitment.firm_units()
@@ -41,7 +41,7 @@ spec fn taken_by_due_date(owed: Commitment, other: Delivery) -> Int {
 
 proof fn only_those_due_take_first(all: [Delivery], at: Int, loaded: Records) {
   require 0 <= at < all.size, is_in_turn(commitments_of(all))
-  require fills_in_turn(all), cancelled_units_wait(all)
+  require fills_in_turn(all), waiting_units_come_last(all)
   require uses_what_came(all, loaded.receipts, loaded.rejections)
   require every one in commitments_of(all) { one.due.on_time_by <= one.due.wanted_by }
   claim punctual_units(all[at]) >= came_in_time(all[at].commitment, commitments_of(all), loaded)
@@ -62,7 +62,7 @@ proof fn only_those_due_take_first(all: [Delivery], at: Int, loaded: Records) {
 
 proof fn only_those_wanted_take_first(all: [Delivery], at: Int, loaded: Records) {
   require 0 <= at < all.size, is_in_turn(commitments_of(all))
-  require fills_in_turn(all), cancelled_units_wait(all)
+  require fills_in_turn(all), waiting_units_come_last(all)
   require uses_what_came(all, loaded.receipts, loaded.rejections)
   require every one in commitments_of(all) { one.due.on_time_by <= one.due.wanted_by }
 

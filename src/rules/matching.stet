@@ -118,17 +118,16 @@ pub spec fn is_full_by(day: Date, delivery: Delivery) -> Bool {
   accepted_by(day, delivery) >= delivery.commitment.needed_on(day)
 }
 
-// The units that weren't cancelled by the due date.
+// All but its waiting units, which are those that were charged by the due date.
 pub spec fn Commitment.firm_units(self) -> Int {
   max(@promise.quantity - @charges.units_through(@due.on_time_by), 0)
 }
 
-// The good units that it needs on `day`, leaving out those that were cancelled by the due date.
+// The good units that it needs on `day`, leaving out the waiting ones.
 pub spec fn Commitment.firm_on(self, day: Date) -> Int { min(@firm_units(), @needed_on(day)) }
 
-// Units that were cancelled by their due date get no good unit while other units of that order and
-// item are open.
-pub spec fn cancelled_units_wait(deliveries: [Delivery]) -> Bool {
+// Waiting units get no good unit while firm units of that order and item are open.
+pub spec fn waiting_units_come_last(deliveries: [Delivery]) -> Bool {
   every served in deliveries {
     every other in deliveries {
       every day: Date {
@@ -150,21 +149,21 @@ pub spec fn takes_only_what_it_needs(owed: Commitment, fills: [Fill]) -> Bool {
   }
 }
 
-// On `day`, `served` is done waiting for `other`, which is ahead of it. Its firm units wait only
-// for the other's firm ones, and its cancelled units wait for all.
-pub spec fn has_waited_for(other: Delivery, served: Delivery, day: Date) -> Bool {
+// On `day`, `served` has given way to `other`, which is ahead of it. Its firm units give way only
+// to the other's firm ones, and its waiting units give way to all.
+pub spec fn has_given_way_to(other: Delivery, served: Delivery, day: Date) -> Bool {
   if accepted_by(day, served) > served.commitment.firm_units() { return is_full_by(day, other) }
   accepted_by(day, other) >= other.commitment.firm_on(day)
 }
 
-// No promise gets a good unit while one that's ahead of it is left waiting.
+// No promise gets a good unit while one that's ahead of it is left open.
 pub spec fn fills_in_turn(deliveries: [Delivery]) -> Bool {
   every second, served in deliveries {
     every fill in served.fills {
       every first, other in deliveries {
         day = fill.receipt.date
         if fill.accepted > 0 and is_ahead(commitments_of(deliveries), first, second, day) {
-          has_waited_for(other, served, day)
+          has_given_way_to(other, served, day)
         }
       }
     }
@@ -196,7 +195,7 @@ pub spec fn uses_what_came(
   }
 }
 
-// Units are listed as unapplied only if no promise is still waiting for them.
+// Units are listed as unapplied only if no promise for their order and item is still open.
 pub spec fn is_spare(receipt: Receipt, deliveries: [Delivery]) -> Bool {
   every delivery in deliveries {
     if delivery.commitment.is_of(receipt.order, receipt.item) {

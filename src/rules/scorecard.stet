@@ -130,8 +130,8 @@ pub proof fn floor_only_lowers_ratings(loaded: Records, low: Terms, high: Terms)
 }
 
 // Whatever the buyer asked for, and whenever, a promise is credited as punctual with the good units
-// that had come by its due date, apart from those that other promises were due by then. Units that
-// were cancelled by their due date are left out on both sides.
+// that had come by its due date, apart from those that other promises were due by then. Waiting
+// units are left out on both sides.
 pub proof fn what_came_in_time_is_punctual(loaded: Records, terms: Terms) {
   claim if review(loaded, terms) returns found {
     every delivery in found.traced.deliveries {
@@ -168,8 +168,8 @@ pub spec fn due_with(owed: Commitment, other: Commitment) -> Int {
   }
 }
 
-// A supplier that meets a date which the buyer asked for in time is punctual with every unit that
-// wasn't cancelled by the due date.
+// A supplier that meets a date which the buyer asked for in time is punctual with all but its
+// waiting units.
 pub proof fn meeting_a_postponed_date_is_punctual(
   loaded: Records,
   terms: Terms,
