@@ -6,7 +6,9 @@ part queue, rules/matching, proofs/matching
 
 import time { Date }
 import ./charges { Charges }
-import ./portions { Opening, firm_total, portions, room_total, shares, takes_in_turn }
+import ./portions {
+  Opening, Tier, firm_total, portions, room_total, shares, takes_in_turn, total_in,
+}
 import ./records {
   Promise, Quantity, Receipt, Rejection, Units, receipts_fit, rejected_by_receipt, rejections_fit,
   units_rejected,
@@ -124,7 +126,8 @@ pub fn trace_receipts(
     head = skip_passed(queue, head, deliveries, receipt, :all)
     firm_head = skip_passed(queue, max(head, firm_head), deliveries, receipt, :firm)
     bad = rejected.get(receipt.receipt) else 0
-    openings = openings_for(queue[head..], firm_head - head, deliveries, receipt, bad)
+    openings =
+      openings_for(queue[head..], firm_head - head, deliveries, receipt, first_tier(receipt, bad))
     spec before = deliveries
     left = apply(edit deliveries, openings, receipt, bad)
     spec taken = good_taken(receipt, units_rejected(rejections, receipt.receipt), left)
@@ -146,6 +149,12 @@ pub fn trace_receipts(
 // to order only receipts that score alike.
 fn rank_in_day(receipt: Receipt, rejected: Units) -> (Int, Int) {
   if rejected == 0 { (0, 0) } else { (-rejected, receipt.quantity) }
+}
+
+// The units that a receipt goes to first. One that's wholly rejected is likely to be the very truck
+// that was cancelled, so no unit waits for it.
+fn first_tier(receipt: Receipt, rejected: Units) -> Tier {
+  if rejected == receipt.quantity { :all } else { :firm }
 }
 
 // Returns the number of units that no promise took.
@@ -182,8 +191,9 @@ fn apply(
 
   // The promises that the receipt was for bear all its rejected units, so that shipping spares
   // doesn't hide defects.
-  good = portions(openings, receipt.quantity - rejected)
-  bad = shares(rejected, portions(openings, receipt.quantity))
+  tier = first_tier(receipt, rejected)
+  good = portions(openings, receipt.quantity - rejected, tier)
+  bad = shares(rejected, portions(openings, receipt.quantity, tier))
   var left: Units = receipt.quantity
   spec before = deliveries
   for i, opening in openings {

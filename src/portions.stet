@@ -5,56 +5,75 @@ import ./records { Units }
 // it full. The `firm` ones weren't cancelled by the due date, and the rest are waiting units.
 pub data Opening { at: Int, room: Units, firm: Units } where firm <= room
 
+// Which of a promise's open units count: those that are firm, or all, with the waiting ones.
+pub type Tier = firm | all
+
+pub fn Opening.room_in(self, tier: Tier) -> Units {
+  if tier is :firm { @firm } else { @room }
+}
+
+// The claims use this in place of `room_in`, so that a slip in one isn't in both.
+pub spec fn Opening.units_in(self, tier: Tier) -> Int {
+  if tier is :firm { @firm } else { @room }
+}
+
 pub spec fn firm_total(openings: [Opening]) -> Int { openings.sum(one => Int(one.firm)) }
 
 pub spec fn room_total(openings: [Opening]) -> Int { openings.sum(one => Int(one.room)) }
 
-// An opening takes a unit only once those before it have their firm ones. It takes a waiting one
-// only once all have their firm ones, and those before it are full.
-pub spec fn takes_in_turn(openings: [Opening], taken: [Units], units: Int) -> Bool {
+pub spec fn total_in(tier: Tier, openings: [Opening]) -> Int {
+  if tier is :firm { firm_total(openings) } else { room_total(openings) }
+}
+
+// An opening takes a unit only once those before it have their units in `tier`. It takes any other
+// only once all have those, and the ones before it are full.
+pub spec fn takes_in_turn(openings: [Opening], taken: [Units], units: Int, tier: Tier) -> Bool {
   taken.size == openings.size and every second, part in taken {
-    is_past_firm = part > openings[second].firm
+    is_past_tier = part > openings[second].units_in(tier)
     part <= openings[second].room
-      and (not is_past_firm
-        or (firm_total(openings) < units and room_total(openings[..second]) < units))
+      and (not is_past_tier
+        or (total_in(tier, openings) < units and room_total(openings[..second]) < units))
       and every first, other in openings {
-        (if is_past_firm or (part > 0 and first < second) { taken[first] >= other.firm })
-          and if is_past_firm and first < second { taken[first] == other.room }
+        (if is_past_tier or (part > 0 and first < second) { taken[first] >= other.units_in(tier) })
+          and if is_past_tier and first < second { taken[first] == other.room }
       }
   }
 }
 
-// What each of the openings takes of `units` good ones. All their firm units are filled in turn,
-// and only then the waiting ones.
-pub fn portions(openings: [Opening], units: Units) -> List<Units> {
-  claim takes_in_turn(openings, result, units)
+// What each of the openings takes of `units` good ones. All their units in `tier` are filled in
+// turn, and only then the rest.
+pub fn portions(openings: [Opening], units: Units, tier: Tier) -> List<Units> {
+  claim takes_in_turn(openings, result, units, tier)
   claim result.sum() == min(units, room_total(openings))
   claim result.sum() == units or every i, opening in openings { result[i] == opening.room }
 
   var taken = List<Units>(), left = units
   for at, opening in openings {
     invariant taken.size == at and left == units - taken.sum()
-    invariant left == max(units - firm_total(openings[..at]), 0)
+    invariant left == max(units - total_in(tier, openings[..at]), 0)
     invariant every i, part in taken {
-      part <= openings[i].firm and (left == 0 or part == openings[i].firm)
+      part <= openings[i].units_in(tier) and (left == 0 or part == openings[i].units_in(tier))
     }
 
-    part = min(left, opening.firm)
+    part = min(left, opening.room_in(tier))
     taken.push(part)
     left -= part
   }
 
   for at, opening in openings {
-    invariant takes_in_turn(openings, taken, units) and left == units - taken.sum()
+    invariant takes_in_turn(openings, taken, units, tier) and left == units - taken.sum()
     invariant left == max(
-      units - firm_total(openings) - room_total(openings[..at]) + firm_total(openings[..at]),
+      units
+        - total_in(tier, openings)
+        - room_total(openings[..at])
+        + total_in(tier, openings[..at]),
       0,
     )
     invariant left == 0 or every i, one in openings {
-      taken[i] == if i < at { one.room } else { one.firm }
+      taken[i] == if i < at { Int(one.room) } else { one.units_in(tier) }
     }
 
-    part = min(left, opening.room - opening.firm)
+    part = min(left, opening.room - opening.room_in(tier))
     taken[at] += part
     left -= part
   }

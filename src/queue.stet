@@ -6,8 +6,16 @@ part of matching
 // A place in the queue for the delivery at `at`.
 data Turn { at: Int, date: Date }
 
-// Which of a promise's open units count. Those that are firm, or all, with the waiting ones.
-type Tier = firm | all
+// Whether a turn is the one by which its promise queues on a given day.
+type Timing = expired | current | upcoming
+
+fn Turn.timing_on(self, day: Date, due: Due) -> Timing {
+  if day <= due.on_time_by {
+    if @date == due.on_time_by { :current } else { :upcoming }
+  } else {
+    if @date == due.wanted_by { :current } else { :expired }
+  }
+}
 
 // A promise that was postponed late has a turn for each of its dates, and any other has one.
 fn turns_of(deliveries: [Delivery]) -> List<Turn> {
@@ -55,30 +63,27 @@ fn skip_passed(
 fn Turn.is_passed(self, deliveries: [Delivery], receipt: Receipt, tier: Tier) -> Bool {
   owed = deliveries[@at].commitment
   if owed.goods() != goods_in(receipt) { return owed.goods() < goods_in(receipt) }
-  has_expired = receipt.date > owed.due.on_time_by and @date != owed.due.wanted_by
-  has_expired or deliveries[@at].room_in(tier, receipt.date) == 0
+  @timing_on(receipt.date, owed.due) is :expired or deliveries[@at].room_in(tier, receipt.date) == 0
 }
 
-// The open promises that this receipt may reach, in turn. No turn before `firm_from` has firm units
-// open, so those are only looked at if the receipt has units to spare.
+// The open promises that this receipt may reach, in turn, if it goes to their units in `tier`
+// first. No turn before `firm_from` has firm units open, so those are only looked at for waiting
+// ones.
 fn openings_for(
   queue: [Turn],
   firm_from: Int,
   deliveries: [Delivery],
   receipt: Receipt,
-  rejected: Units,
+  tier: Tier,
 ) -> List<Opening> {
   proved require 0 <= firm_from <= queue.size, is_queue_for(receipt, queue, deliveries)
   proved require every turn in queue[..firm_from] { turn.was_passed(deliveries, receipt, :firm) }
   claim are_openings(result, receipt, deliveries)
   claim reaches_far_enough(result, receipt, deliveries)
-  claim rejected == receipt.quantity or keeps_turns(result, receipt, deliveries)
+  claim has_firm_rooms(result, receipt, deliveries)
+  claim if tier is :firm { keeps_turns(result, receipt, deliveries) }
 
-  // A wholly rejected receipt is likely to be the very truck that was cancelled, so no unit waits.
-  if rejected == receipt.quantity {
-    return reach(queue, deliveries, receipt, :all).map(one => Opening { ..one, firm: one.room })
-  }
-
+  if tier is :all { return reach(queue, deliveries, receipt, :all) }
   openings = reach(queue[firm_from..], deliveries, receipt, :firm)
   if openings.sum(one => i128(one.firm)) >= receipt.quantity { return openings }
   earlier = reach(queue[..firm_from], deliveries, receipt, :all)
@@ -112,11 +117,10 @@ fn reach(queue: [Turn], deliveries: [Delivery], receipt: Receipt, tier: Tier) ->
     }
 
     delivery = deliveries[turn.at]
-    due = delivery.commitment.due
     if left <= 0 or delivery.commitment.goods() != goods_in(receipt) { break }
-    date = if receipt.date <= due.on_time_by { due.on_time_by } else { due.wanted_by }
+    if turn.timing_on(receipt.date, delivery.commitment.due) is not :current { continue }
     room = delivery.room_on(receipt.date)
-    if turn.date != date or room == 0 { continue }
+    if room == 0 { continue }
     openings.push(Opening { at: turn.at, room, firm: delivery.room_in(:firm, receipt.date) })
     left -= delivery.room_in(tier, receipt.date)
   }

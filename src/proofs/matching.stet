@@ -80,10 +80,6 @@ spec fn has_opening(openings: [Opening], at: Int) -> Bool {
   any one in openings { one.at == at }
 }
 
-spec fn total_in(tier: Tier, openings: [Opening]) -> Int {
-  if tier is :firm { firm_total(openings) } else { room_total(openings) }
-}
-
 // They're open promises for this receipt, in turn, and each has its promise's room.
 spec fn are_openings(openings: [Opening], receipt: Receipt, deliveries: [Delivery]) -> Bool {
   (every one in openings {
@@ -249,7 +245,7 @@ proof fn given_in_turn(
 ) {
   require commitments_of(after) == commitments_of(before), has_given(openings, good, before, after)
   require are_openings(openings, receipt, before), keeps_turns(openings, receipt, before)
-  require takes_in_turn(openings, good, receipt.quantity - rejected)
+  require takes_in_turn(openings, good, receipt.quantity - rejected, :firm)
   claim gained_in_turn(receipt.date, before, after)
 
   prove every second in 0..after.size {
