@@ -79,9 +79,9 @@ pub fn trace_receipts(
     .map(commitment => Delivery { commitment })
   spec owed = commitments_of(deliveries)
   prove is_in_turn(owed)
-  queue = turns_of(deliveries)
+  var queue = Queue.of(deliveries)
   cancelled_goods = Set.of(cancelled.map(one => (Text(one.promise.order), Text(one.item))))
-  var unapplied = List<Unapplied>(), head = 0, firm_head = 0
+  var unapplied = List<Unapplied>()
   in_turn = receipts.sorted_by(receipt => {
     rank = rank_in_day(receipt, rejected.get(receipt.receipt) else 0)
     (receipt.order[..], receipt.item[..], receipt.date, rank, receipt.receipt[..])
@@ -109,25 +109,16 @@ pub fn trace_receipts(
       receipts.has(part.receipt) and is_spare(part.receipt, deliveries)
     }
 
-    invariant commitments_of(deliveries) == owed and 0 <= head <= firm_head <= queue.size
+    invariant commitments_of(deliveries) == owed and queue.is_queue_of(owed)
     invariant every later in in_turn[at..] { comes_last(later, deliveries) }
-    invariant every later in in_turn[at..] {
-      every turn in queue[..head] { turn.was_passed(deliveries, later, :all) }
-    }
-
-    invariant every later in in_turn[at..] {
-      every turn in queue[..firm_head] { turn.was_passed(deliveries, later, :firm) }
-    }
-
+    invariant every later in in_turn[at..] { queue.skips_only_passed(later, deliveries) }
     invariant fills_in_turn(deliveries)
     invariant waiting_units_come_last(deliveries)
     invariant uses_what_came(deliveries, in_turn[..at], rejections)
 
-    head = skip_passed(queue, head, deliveries, receipt, :all)
-    firm_head = skip_passed(queue, max(head, firm_head), deliveries, receipt, :firm)
+    queue.advance_to(receipt, deliveries)
     bad = rejected.get(receipt.receipt) else 0
-    openings =
-      openings_for(queue[head..], firm_head - head, deliveries, receipt, first_tier(receipt, bad))
+    openings = queue.openings_for(receipt, deliveries, first_tier(receipt, bad))
     spec before = deliveries
     left = apply(edit deliveries, openings, receipt, bad)
     spec taken = good_taken(receipt, units_rejected(rejections, receipt.receipt), left)

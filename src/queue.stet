@@ -6,15 +6,48 @@ part of matching
 // A place in the queue for the delivery at `at`.
 data Turn { at: Int, date: Date }
 
-// Whether a turn is the one by which its promise queues on a given day.
-type Timing = expired | current | upcoming
+// Receipts are taken by order, item and date, so a turn that one has passed is of no use to the
+// rest. Those before `head` have been passed, and those before `firm_head` have no firm units open.
+data Queue { turns: List<Turn>, head: Int = 0, firm_head: Int = 0 }
 
-fn Turn.timing_on(self, day: Date, due: Due) -> Timing {
-  if day <= due.on_time_by {
-    if @date == due.on_time_by { :current } else { :upcoming }
-  } else {
-    if @date == due.wanted_by { :current } else { :expired }
+fn Queue.of(deliveries: [Delivery]) -> Queue {
+  claim result.is_queue_of(commitments_of(deliveries))
+  claim result.head == 0 and result.firm_head == 0
+
+  Queue { turns: turns_of(deliveries) }
+}
+
+fn Queue.advance_to(edit self, receipt: Receipt, deliveries: [Delivery]) {
+  proved require @is_queue_of(commitments_of(deliveries)), @skips_only_passed(receipt, deliveries)
+  claim @is_queue_of(commitments_of(deliveries)) and @skips_only_passed(receipt, deliveries)
+  claim is_queue_for(receipt, @turns[@head..], deliveries)
+
+  @head = skip_passed(@turns, @head, deliveries, receipt, :all)
+  @firm_head = skip_passed(@turns, max(@head, @firm_head), deliveries, receipt, :firm)
+}
+
+// The open promises that this receipt may reach, in turn, if it goes first to their units in
+// `tier`.
+fn Queue.openings_for(self, receipt: Receipt, deliveries: [Delivery], tier: Tier) -> List<Opening> {
+  proved require @is_queue_of(commitments_of(deliveries)), @skips_only_passed(receipt, deliveries)
+  proved require is_queue_for(receipt, @turns[@head..], deliveries)
+  claim are_openings(result, receipt, deliveries)
+  claim reaches_far_enough(result, receipt, deliveries)
+  claim has_firm_rooms(result, receipt, deliveries)
+  claim if tier is :firm { keeps_turns(result, receipt, deliveries) }
+
+  if tier is :all { return reach(@turns[@head..], deliveries, receipt, :all) }
+  openings = reach(@turns[@firm_head..], deliveries, receipt, :firm)
+  if openings.sum(one => i128(one.firm)) >= receipt.quantity { return openings }
+
+  // The receipt has units to spare, so it also reaches the promises that have only waiting ones.
+  earlier = reach(@turns[@head..@firm_head], deliveries, receipt, :all)
+  spec both = earlier + openings
+  prove every i in earlier.size..both.size { room_total(both[..i]) >= room_total(earlier) } by {
+    prove both[..i] == earlier + openings[..i - earlier.size]
   }
+
+  earlier + openings
 }
 
 // A promise that was postponed late has a turn for each of its dates, and any other has one.
@@ -38,25 +71,23 @@ fn turns_of(deliveries: [Delivery]) -> List<Turn> {
   turns
 }
 
-// Receipts are taken by order, item and date, so a turn that one has passed is of no use to the
-// rest.
 fn skip_passed(
-  queue: [Turn],
+  turns: [Turn],
   from: Int,
   deliveries: [Delivery],
   receipt: Receipt,
   tier: Tier,
 ) -> Int {
-  proved require 0 <= from <= queue.size
-  proved require is_sorted_queue(queue, commitments_of(deliveries))
-  proved require has_every_turn(queue, commitments_of(deliveries))
-  proved require every turn in queue[..from] { turn.was_passed(deliveries, receipt, tier) }
-  claim from <= result <= queue.size
-  claim every turn in queue[..result] { turn.was_passed(deliveries, receipt, tier) }
-  claim if tier is :all { is_queue_for(receipt, queue[result..], deliveries) }
+  proved require 0 <= from <= turns.size
+  proved require is_sorted_queue(turns, commitments_of(deliveries))
+  proved require has_every_turn(turns, commitments_of(deliveries))
+  proved require every turn in turns[..from] { turn.was_passed(deliveries, receipt, tier) }
+  claim from <= result <= turns.size
+  claim every turn in turns[..result] { turn.was_passed(deliveries, receipt, tier) }
+  claim if tier is :all { is_queue_for(receipt, turns[result..], deliveries) }
 
   var head = from
-  while head < queue.size and queue[head].is_passed(deliveries, receipt, tier) { head += 1 }
+  while head < turns.size and turns[head].is_passed(deliveries, receipt, tier) { head += 1 }
   head
 }
 
@@ -66,41 +97,23 @@ fn Turn.is_passed(self, deliveries: [Delivery], receipt: Receipt, tier: Tier) ->
   @timing_on(receipt.date, owed.due) is :expired or deliveries[@at].room_in(tier, receipt.date) == 0
 }
 
-// The open promises that this receipt may reach, in turn, if it goes to their units in `tier`
-// first. No turn before `firm_from` has firm units open, so those are only looked at for waiting
-// ones.
-fn openings_for(
-  queue: [Turn],
-  firm_from: Int,
-  deliveries: [Delivery],
-  receipt: Receipt,
-  tier: Tier,
-) -> List<Opening> {
-  proved require 0 <= firm_from <= queue.size, is_queue_for(receipt, queue, deliveries)
-  proved require every turn in queue[..firm_from] { turn.was_passed(deliveries, receipt, :firm) }
-  claim are_openings(result, receipt, deliveries)
-  claim reaches_far_enough(result, receipt, deliveries)
-  claim has_firm_rooms(result, receipt, deliveries)
-  claim if tier is :firm { keeps_turns(result, receipt, deliveries) }
+// Whether a turn is the one by which its promise queues on a given day.
+type Timing = expired | current | upcoming
 
-  if tier is :all { return reach(queue, deliveries, receipt, :all) }
-  openings = reach(queue[firm_from..], deliveries, receipt, :firm)
-  if openings.sum(one => i128(one.firm)) >= receipt.quantity { return openings }
-  earlier = reach(queue[..firm_from], deliveries, receipt, :all)
-  spec both = earlier + openings
-  prove every i in earlier.size..both.size { room_total(both[..i]) >= room_total(earlier) } by {
-    prove both[..i] == earlier + openings[..i - earlier.size]
+fn Turn.timing_on(self, day: Date, due: Due) -> Timing {
+  if day <= due.on_time_by {
+    if @date == due.on_time_by { :current } else { :upcoming }
+  } else {
+    if @date == due.wanted_by { :current } else { :expired }
   }
-
-  earlier + openings
 }
 
 // The open promises for this receipt, in turn, until their units in `tier` could take all of it.
-fn reach(queue: [Turn], deliveries: [Delivery], receipt: Receipt, tier: Tier) -> List<Opening> {
-  proved require is_sorted_queue(queue, commitments_of(deliveries))
-  proved require starts_at(receipt, queue, commitments_of(deliveries))
-  claim is_reach_of(queue, result, receipt, deliveries)
-  claim every turn in queue {
+fn reach(turns: [Turn], deliveries: [Delivery], receipt: Receipt, tier: Tier) -> List<Opening> {
+  proved require is_sorted_queue(turns, commitments_of(deliveries))
+  proved require starts_at(receipt, turns, commitments_of(deliveries))
+  claim is_reach_of(turns, result, receipt, deliveries)
+  claim every turn in turns {
     if turn.is_open_turn(receipt, deliveries) and not has_opening(result, turn.at) {
       total_in(tier, result) >= receipt.quantity and every one in result {
         is_ahead(commitments_of(deliveries), one.at, turn.at, receipt.date)
@@ -109,10 +122,10 @@ fn reach(queue: [Turn], deliveries: [Delivery], receipt: Receipt, tier: Tier) ->
   }
 
   var openings = List<Opening>(), left = Int(receipt.quantity)
-  for place, turn in queue {
-    invariant is_reach_of(queue[..place], openings, receipt, deliveries)
+  for place, turn in turns {
+    invariant is_reach_of(turns[..place], openings, receipt, deliveries)
     invariant left == receipt.quantity - total_in(tier, openings)
-    invariant every done in queue[..place] {
+    invariant every done in turns[..place] {
       if done.is_open_turn(receipt, deliveries) { has_opening(openings, done.at) }
     }
 

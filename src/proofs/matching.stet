@@ -43,6 +43,19 @@ spec fn has_every_turn(queue: [Turn], owed: [Commitment]) -> Bool {
   }
 }
 
+spec fn Queue.is_queue_of(self, owed: [Commitment]) -> Bool {
+  0 <= @head <= @firm_head <= @turns.size
+    and is_sorted_queue(@turns, owed)
+    and has_every_turn(@turns, owed)
+}
+
+// This receipt has no use for the turns that the heads have left behind.
+spec fn Queue.skips_only_passed(self, receipt: Receipt, deliveries: [Delivery]) -> Bool {
+  0 <= @head <= @firm_head <= @turns.size
+    and (every turn in @turns[..@head] { turn.was_passed(deliveries, receipt, :all) })
+    and every turn in @turns[..@firm_head] { turn.was_passed(deliveries, receipt, :firm) }
+}
+
 // No turn is for an order and item that come before this receipt's.
 spec fn starts_at(receipt: Receipt, queue: [Turn], owed: [Commitment]) -> Bool {
   every turn in queue {
