@@ -2,7 +2,7 @@
 //
 // A promise is *open* until it's full. Its units that were charged by its due date are *waiting*
 // units, which come behind all others of their order and item, and the rest are *firm*.
-part queue, rules/matching, proofs/matching
+part queue, spares, rules/matching, proofs/matching
 
 import time { Date }
 import ./charges { Charges }
@@ -10,8 +10,8 @@ import ./portions {
   Opening, Tier, firm_total, portions, room_total, shares, takes_in_turn, total_in,
 }
 import ./records {
-  Promise, Quantity, Receipt, Rejection, Units, receipts_fit, rejected_by_receipt, rejections_fit,
-  units_rejected,
+  OrderLine, Promise, Quantity, Receipt, Rejection, Units, receipts_fit, rejected_by_receipt,
+  rejections_fit, units_rejected,
 }
 import ./schedule { Due }
 
@@ -40,27 +40,18 @@ pub type Delivery {
     fill.receipt.order == @commitment.promise.order and fill.receipt.item == @commitment.item
   }
 
-pub table Reason | text: Str {
-  not_ordered    | "no line has that order and item"
-  surplus        | "more than was ordered"
-}
-
-// The part of a receipt that no promise took.
-pub data Unapplied { receipt: Receipt, units: Quantity, reason: Reason }
-
 // Where every received unit went. The deliveries are sorted by order, item and the date that
 // they're wanted, and the unapplied units by date and receipt.
 pub data Trace { deliveries: List<Delivery>, unapplied: List<Unapplied> }
 
 // Takes the receipts by date, and applies each to the open promises for its order and item,
 // starting with the one whose turn is first. Waiting units come last.
-// The records have to be valid. `cancelled` are promises that may have nothing left, but whose
-// items were still ordered.
+// The records have to be valid.
 pub fn trace_receipts(
+  lines: [OrderLine],
   commitments: [Commitment],
   receipts: [Receipt],
   rejections: [Rejection],
-  cancelled: [Commitment] = [],
 ) -> Trace {
   proved require receipts_fit(receipts), rejections_fit(rejections, receipts)
   claim is_permutation(commitments_of(result.deliveries), commitments)
@@ -74,24 +65,14 @@ pub fn trace_receipts(
   claim uses_what_came(result.deliveries, receipts, rejections)
 
   rejected = rejected_by_receipt(rejections)
-  var deliveries = commitments
-    .sorted_by(commitment => commitment.place())
-    .map(commitment => Delivery { commitment })
+  var deliveries = empty_deliveries(commitments)
   spec owed = commitments_of(deliveries)
-  prove is_in_turn(owed)
-  var queue = Queue.of(deliveries)
-  cancelled_goods = Set.of(cancelled.map(one => (Text(one.promise.order), Text(one.item))))
-  var unapplied = List<Unapplied>()
-  in_turn = receipts.sorted_by(receipt => {
-    rank = rank_in_day(receipt, rejected.get(receipt.receipt) else 0)
-    (receipt.order[..], receipt.item[..], receipt.date, rank, receipt.receipt[..])
-  })
-
+  var queue = Queue.of(deliveries), spares = List<Spare>()
+  in_turn = receipts_in_turn(receipts, rejected)
   prove in_turn.all_distinct(receipt => receipt.receipt)
   for at, receipt in in_turn {
     invariant every id: Text {
-      units_applied(deliveries, id) + units_unapplied(unapplied, id)
-        == units_received(in_turn[..at], id)
+      units_applied(deliveries, id) + units_spare(spares, id) == units_received(in_turn[..at], id)
     }
 
     // No two receipts have the same id, so each one's units are applied in its own turn alone.
@@ -105,8 +86,8 @@ pub fn trace_receipts(
       every fill in delivery.fills { receipts.has(fill.receipt) }
     }
 
-    invariant every part in unapplied {
-      receipts.has(part.receipt) and is_spare(part.receipt, deliveries)
+    invariant every spare in spares {
+      receipts.has(spare.receipt) and is_spare(spare.receipt, deliveries)
     }
 
     invariant commitments_of(deliveries) == owed and queue.is_queue_of(owed)
@@ -125,14 +106,29 @@ pub fn trace_receipts(
     proof still_in_turn(receipt, before, deliveries)
     proof waiting_units_still_come_last(receipt, before, deliveries)
     proof still_uses_what_came(in_turn, at, rejections, taken, before, deliveries)
-    if left > 0 {
-      reason = reason_left(deliveries, cancelled_goods, receipt)
-      unapplied.push(Unapplied { receipt, units: left, reason })
-    }
+    if left > 0 { spares.push(Spare { receipt, units: left }) }
   }
 
-  unapplied.sort_by(part => (part.receipt.date, part.receipt.receipt[..]))
-  Trace { deliveries, unapplied }
+  spares.sort_by(spare => (spare.receipt.date, spare.receipt.receipt[..]))
+  Trace { deliveries, unapplied: with_reasons(spares, lines) }
+}
+
+fn empty_deliveries(commitments: [Commitment]) -> List<Delivery> {
+  claim is_permutation(commitments_of(result), commitments)
+  claim is_in_turn(commitments_of(result))
+
+  var deliveries = commitments.map(commitment => Delivery { commitment })
+  prove commitments_of(deliveries) == commitments
+  deliveries.sort_by(delivery => delivery.commitment.place())
+  deliveries
+}
+
+// `rejected` has the rejected units of each receipt that has any.
+fn receipts_in_turn(receipts: [Receipt], rejected: Map<Text, Int>) -> List<Receipt> {
+  receipts.sorted_by(receipt => {
+    rank = rank_in_day(receipt, rejected.get(receipt.receipt) else 0)
+    (receipt.order[..], receipt.item[..], receipt.date, rank, receipt.receipt[..])
+  })
 }
 
 // The records don't say which of a day's receipts came first. Those with the most rejected units go
@@ -217,17 +213,6 @@ fn apply(
   }
 
   left
-}
-
-// Units are left only once every promise for them is full.
-fn reason_left(deliveries: [Delivery], cancelled: Set<(Text, Text)>, receipt: Receipt) -> Reason {
-  if cancelled.has((receipt.order, receipt.item)) { return :surplus }
-  at = deliveries.partition_point(delivery => delivery.commitment.goods() < goods_in(receipt))
-  if deliveries.get(at) is some(first) and first.commitment.goods() == goods_in(receipt) {
-    :surplus
-  } else {
-    :not_ordered
-  }
 }
 
 fn goods_in(receipt: Receipt) -> (Str, Str) { (receipt.order, receipt.item) }

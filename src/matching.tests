@@ -1,4 +1,4 @@
-import ./helpers { day, promised, received }
+import ./helpers { day, ordered, promised, received }
 
 fn owed(
   quantity: Quantity,
@@ -21,7 +21,10 @@ fn traced(
   receipts: [Receipt],
   rejections: [Rejection] = [],
 ) -> List<Text> {
-  found = trace_receipts(commitments, receipts, rejections)
+  lines = commitments.map(
+    one => ordered(one.promise.quantity, one.promise.order, one.promise.line, item: one.item)
+  )
+  found = trace_receipts(lines, commitments, receipts, rejections)
   applied = found.deliveries.map(delivery => {
     promise = delivery.commitment.promise
     fills = delivery.fills.map(fill => " {fill.receipt.receipt} {fill.accepted}+{fill.rejected}")
@@ -81,6 +84,6 @@ test "spare units don't hide defects" {
 
 test "a delivery counts its punctual, rejected and missing units" {
   receipts = [received("R1", 5, 10), received("R2", 3, 11)]
-  delivery = trace_receipts([owed(10, 10)], receipts, [rejecting(1)]).deliveries[0]
+  delivery = trace_receipts([ordered(10)], [owed(10, 10)], receipts, [rejecting(1)]).deliveries[0]
   expect (delivery.on_time(), delivery.rejected(), delivery.missing()) == (4, 1, 3)
 }

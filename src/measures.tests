@@ -1,4 +1,4 @@
-import ./helpers { day, promised, received }
+import ./helpers { day, ordered, promised, received }
 import ./matching { Commitment, trace_receipts }
 import ./records { Quantity, Receipt, Rejection }
 import ./schedule { Due }
@@ -7,7 +7,7 @@ import ./schedule { Due }
 fn measured(quantity: Quantity, receipts: [Receipt], rejections: [Rejection] = []) -> Measures {
   due = Due { on_time_by: day(10), wanted_by: day(10) }
   commitment = Commitment { promise: promised(quantity, 10), supplier: "Acme", item: "bolt", due }
-  measure(trace_receipts([commitment], receipts, rejections).deliveries[0])
+  measure(trace_receipts([ordered(quantity)], [commitment], receipts, rejections).deliveries[0])
 }
 
 fn percents(complete: Percent, punctual: Percent, defect_free: Percent) -> Measures {

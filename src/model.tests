@@ -608,7 +608,7 @@ test "a sound receipt hides no defect of its own day or an earlier one" (
 // What each promise takes of `truck`, which comes after `earlier`, as its good and rejected units.
 fn parts_of(truck: Truck, owed: [Commitment], earlier: [Truck]) -> List<(Int, Int)> {
   loaded = records_of([], earlier + [truck])
-  trace_receipts(owed, loaded.receipts, loaded.rejections).deliveries.map(delivery => {
+  trace_receipts([], owed, loaded.receipts, loaded.rejections).deliveries.map(delivery => {
     fills = delivery.fills.filter(fill => fill.receipt.date == day(truck.day))
     expect fills.size <= 1 and fills.all(fill => fill.accepted + fill.rejected > 0)
     (fills.sum(fill => fill.accepted), fills.sum(fill => fill.rejected))

@@ -121,7 +121,7 @@ pub fn review(loaded: Records, terms: Terms) -> Review {
     same_units_due(requested, owed, at)
   }
 
-  traced = trace_receipts(owed, loaded.receipts, loaded.rejections, cancelled)
+  traced = trace_receipts(loaded.lines, owed, loaded.receipts, loaded.rejections)
   prove commitments_of(traced.deliveries).all_distinct(one => one.promise.id())
   prove covers_promises(commitments_of(traced.deliveries), loaded)
   prove every one in commitments_of(traced.deliveries) {

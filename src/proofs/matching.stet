@@ -10,6 +10,10 @@ spec fn comes_last(receipt: Receipt, deliveries: [Delivery]) -> Bool {
   }
 }
 
+spec fn units_spare(spares: [Spare], id: Text) -> Int {
+  spares.sum(spare => if spare.receipt.receipt == id { Int(spare.units) } else { 0 })
+}
+
 spec fn Commitment.needed_in(self, tier: Tier, day: Date) -> Int {
   if tier is :firm { @firm_on(day) } else { @needed_on(day) }
 }
