@@ -4,8 +4,9 @@ import ./matching { Commitment, good_arrived_by }
 import ./records { Receipt, Rejection, rejected_by_receipt }
 import ./schedule { Due }
 
-// The units of this promise's order and item that were due by its due date, with its own.
-pub spec fn units_due_with(owed: Commitment, all: [Commitment]) -> Int {
+// The units of this promise's order and item that were due by its due date, with its own. Charged
+// units count, even waiting ones.
+pub spec fn firm_and_waiting_due_with(owed: Commitment, all: [Commitment]) -> Int {
   all.sum(
     other => if other.is_of(owed.promise.order, owed.item)
         and other.due.on_time_by <= owed.due.on_time_by {
@@ -24,7 +25,7 @@ pub spec fn was_met(
   rejections: [Rejection],
 ) -> Bool {
   good_arrived_by(owed.due.on_time_by, receipts, rejections, owed.promise.order, owed.item)
-    >= units_due_with(owed, all)
+    >= firm_and_waiting_due_with(owed, all)
 }
 
 // A postponement that comes after the due date moves a promise to a later period, and behind those
@@ -88,7 +89,7 @@ fn entries_of(
   claim every one in owed {
     if orders.has(one.promise.order) {
       overdue_on(one.due.on_time_by, result, one.promise.order, one.item)
-        == units_due_with(one, owed)
+        == firm_and_waiting_due_with(one, owed)
           - good_arrived_by(one.due.on_time_by, receipts, rejections, one.promise.order, one.item)
     }
   }
@@ -111,7 +112,7 @@ fn entries_of(
   prove every one in owed {
     if orders.has(one.promise.order) {
       overdue_on(one.due.on_time_by, fell_due, one.promise.order, one.item)
-        == units_due_with(one, owed)
+        == firm_and_waiting_due_with(one, owed)
     }
   }
 

@@ -42,7 +42,7 @@ pub fn apply_cancellations(
   claim result.all_distinct(owed => owed.promise.id())
   claim every owed in result { has_right_charges(owed, cancellations) }
   claim every owed in result {
-    any first in old promised { is_rest_of(owed, first, cancellations) }
+    any first in old promised { differs_only_by_cancellations(owed, first, cancellations) }
   }
 
   claim every first in old promised {
@@ -57,7 +57,7 @@ pub fn apply_cancellations(
     invariant kept.all_distinct(one => one.promise.id())
     invariant every one in kept { has_right_charges(one, cancellations) }
     invariant every one in kept {
-      any first in promised[..at] { is_rest_of(one, first, cancellations) }
+      any first in promised[..at] { differs_only_by_cancellations(one, first, cancellations) }
     }
 
     invariant every first in promised[..at] {
@@ -77,10 +77,8 @@ pub fn apply_cancellations(
   kept
 }
 
-pub fn with_cancellations(
-  promised: [Commitment],
-  cancellations: [Cancellation],
-) -> List<Commitment> {
+// The promises that have any cancellation, unchanged.
+pub fn select_cancelled(promised: [Commitment], cancellations: [Cancellation]) -> List<Commitment> {
   ids = Set.of(cancellations.map(row => row.promise_id()))
   promised.filter(owed => ids.has(owed.promise.id()))
 }

@@ -4,8 +4,8 @@ part rules/scorecard, proofs/scorecard
 import time { Date }
 import ./backlog { drop_needless_postponements, was_met }
 import ./cancellations {
-  Cancelled, apply_cancellations, cancelled_units, has_right_charges, is_left_of, units_left,
-  with_cancellations,
+  Cancelled, apply_cancellations, cancelled_units, has_right_charges, is_promise_less_excused,
+  units_left, select_cancelled,
 }
 import ./matching {
   Commitment, Delivery, Trace, accounts_for, waiting_units_come_last, commitments_of,
@@ -46,7 +46,7 @@ pub data Scorecard {
   supplier: Text,
   rating: Rating,
   tally: Tally,
-  measures: Measures?,  // none if no delivery was due
+  measures: Measures?,  // none if no delivery was wanted in the period
   next_step: NextStep,
   losses: List<Loss>,  // the order that hurt most comes first
   is_floored: Bool = false,  // on probation only because a measure is below the floor
@@ -102,7 +102,7 @@ pub fn review(loaded: Records, terms: Terms) -> Review {
 
   loaded.validate()
   promised = commitments(loaded.lines, loaded.promises, schedule.buyer_requests(loaded.changes))
-  cancelled = with_cancellations(promised, loaded.cancellations)
+  cancelled = select_cancelled(promised, loaded.cancellations)
   asked = apply_cancellations(promised, loaded.cancellations)
   spec requested = asked
   prove covers_promises(requested, loaded)
@@ -125,8 +125,8 @@ pub fn review(loaded: Records, terms: Terms) -> Review {
   prove commitments_of(traced.deliveries).all_distinct(one => one.promise.id())
   prove covers_promises(commitments_of(traced.deliveries), loaded)
   prove every one in commitments_of(traced.deliveries) {
-    backlog.units_due_with(one, commitments_of(traced.deliveries))
-      == backlog.units_due_with(one, owed)
+    backlog.firm_and_waiting_due_with(one, commitments_of(traced.deliveries))
+      == backlog.firm_and_waiting_due_with(one, owed)
   }
 
   scorecards = score_suppliers(loaded.lines, traced.deliveries, terms)
@@ -177,14 +177,14 @@ fn score_suppliers(lines: [OrderLine], deliveries: [Delivery], terms: Terms) -> 
 
     own = by_supplier.get(supplier) else []
     prove own == deliveries.filter(delivery => delivery.commitment.supplier == supplier)
-    cards.push(score_supplier(supplier, due_in(terms.period, own), terms))
+    cards.push(score_supplier(supplier, select_wanted_in(terms.period, own), terms))
   }
 
   cards.sort_by(card => card.place())
   cards
 }
 
-fn due_in(period: Period, deliveries: [Delivery]) -> List<Delivery> {
+fn select_wanted_in(period: Period, deliveries: [Delivery]) -> List<Delivery> {
   claim result == wanted_in(deliveries, period)
 
   deliveries.filter(delivery => period.first <= delivery.commitment.due.wanted_by <= period.last)

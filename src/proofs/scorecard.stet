@@ -52,7 +52,7 @@ proof fn only_those_due_take_first(all: [Delivery], at: Int, loaded: Records) {
       == arrived_for(owed, owed.due.on_time_by, loaded)
     prove every other, one in all {
       if one.commitment.is_of(owed.promise.order, owed.item) {
-        taken_by_due_date(owed, one) <= due_with(owed, one.commitment)
+        taken_by_due_date(owed, one) <= firm_units_due_with(owed, one.commitment)
       }
     } by {
       taken_while_open(all, at, other)
@@ -105,7 +105,8 @@ proof fn same_units_due(before: [Commitment], after: [Commitment], at: Int) {
       and one.due.on_time_by == before[i].due.on_time_by
   }
 
-  claim backlog.units_due_with(after[at], after) == backlog.units_due_with(before[at], before)
+  claim backlog.firm_and_waiting_due_with(after[at], after)
+    == backlog.firm_and_waiting_due_with(before[at], before)
 }
 
 proof fn due_before_wanted(owed: Commitment, all: [Commitment], loaded: Records) {

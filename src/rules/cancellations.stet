@@ -33,14 +33,22 @@ pub spec fn has_right_charges(owed: Commitment, cancellations: [Cancellation]) -
   }
 }
 
-// It's that promise, less its excused units.
-pub spec fn is_left_of(owed: Commitment, promise: Promise, cancellations: [Cancellation]) -> Bool {
+pub spec fn is_promise_less_excused(
+  owed: Commitment,
+  promise: Promise,
+  cancellations: [Cancellation],
+) -> Bool {
   owed.promise.id() == promise.id()
     and owed.promise.date == promise.date
     and owed.promise.quantity == units_left(promise, owed.due.on_time_by, cancellations)
 }
 
-pub spec fn is_rest_of(owed: Commitment, first: Commitment, cancellations: [Cancellation]) -> Bool {
-  is_left_of(owed, first.promise, cancellations)
+// It has the first one's supplier, item and dates, and its promise less the excused units.
+pub spec fn differs_only_by_cancellations(
+  owed: Commitment,
+  first: Commitment,
+  cancellations: [Cancellation],
+) -> Bool {
+  is_promise_less_excused(owed, first.promise, cancellations)
     and (owed.supplier, owed.item, owed.due) == (first.supplier, first.item, first.due)
 }

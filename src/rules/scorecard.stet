@@ -28,8 +28,9 @@ pub spec fn is_all_excused(promise: Promise, loaded: Records) -> Bool {
 }
 
 pub spec fn follows_cancellations(owed: Commitment, loaded: Records) -> Bool {
-  has_right_charges(owed, loaded.cancellations)
-    and any promise in loaded.promises { is_left_of(owed, promise, loaded.cancellations) }
+  has_right_charges(owed, loaded.cancellations) and any promise in loaded.promises {
+    is_promise_less_excused(owed, promise, loaded.cancellations)
+  }
 }
 
 pub spec fn has_right_dates(owed: Commitment, all: [Commitment], loaded: Records) -> Bool {
@@ -65,15 +66,15 @@ pub spec fn has_one_card_each(cards: [Scorecard], lines: [OrderLine]) -> Bool {
 // A card counts the supplier's deliveries in the period, adds up their points and averages their
 // measures. Its rating and its way up are the ones that those earn.
 pub spec fn is_fair(card: Scorecard, deliveries: [Delivery], terms: Terms) -> Bool {
-  due = due_from(deliveries, card.supplier, terms.period)
-  count = due.size
+  wanted = wanted_from(deliveries, card.supplier, terms.period)
+  count = wanted.size
   card.tally.deliveries == count
-    and card.tally.points == due.sum(delivery => points_for(delivery, terms.weights))
-    and are_averages(card.measures, due)
+    and card.tally.points == wanted.sum(delivery => points_for(delivery, terms.weights))
+    and are_averages(card.measures, wanted)
     and (card.rating is :unrated) == (count < terms.standards.minimum_deliveries)
     and card.rating
-      == rating_with_floor(terms.standards, count, card.tally.points, lowest_total(due))
-    and is_right_step(terms.standards, card.tally, lowest_total(due), card.next_step)
+      == rating_with_floor(terms.standards, count, card.tally.points, lowest_total(wanted))
+    and is_right_step(terms.standards, card.tally, lowest_total(wanted), card.next_step)
 }
 
 // By the figures that the card shows, nobody is preferred or approved below the floor. The floor is
@@ -89,7 +90,7 @@ pub spec fn respects_floor(card: Scorecard, standards: Standards) -> Bool {
     and card.rating == if card.is_floored { :probation } else { by_score }
 }
 
-pub spec fn due_from(deliveries: [Delivery], supplier: Str, period: Period) -> [Delivery] {
+pub spec fn wanted_from(deliveries: [Delivery], supplier: Str, period: Period) -> [Delivery] {
   wanted_in(deliveries.filter(delivery => delivery.commitment.supplier == supplier), period)
 }
 
@@ -156,11 +157,12 @@ pub proof fn what_came_in_time_is_punctual(loaded: Records, terms: Terms) {
 }
 
 pub spec fn came_in_time(owed: Commitment, all: [Commitment], loaded: Records) -> Int {
-  due_to_others = all.sum(other => due_with(owed, other)) - owed.firm_units()
+  due_to_others = all.sum(other => firm_units_due_with(owed, other)) - owed.firm_units()
   min(arrived_for(owed, owed.due.on_time_by, loaded) - due_to_others, owed.firm_units())
 }
 
-pub spec fn due_with(owed: Commitment, other: Commitment) -> Int {
+// The other promise's firm units, if they were due by this one's due date.
+pub spec fn firm_units_due_with(owed: Commitment, other: Commitment) -> Int {
   if other.is_of(owed.promise.order, owed.item) and other.due.on_time_by <= owed.due.on_time_by {
     other.firm_units()
   } else {
