@@ -45,8 +45,7 @@ pub type Delivery {
 pub data Trace { deliveries: List<Delivery>, unapplied: List<Unapplied> }
 
 // Takes the receipts by date, and applies each to the open promises for its order and item,
-// starting with the one whose turn is first. Waiting units come last.
-// The records have to be valid.
+// starting with the one whose turn is first. Waiting units come last. The records have to be valid.
 pub fn trace_receipts(
   lines: [OrderLine],
   commitments: [Commitment],
@@ -116,6 +115,7 @@ pub fn trace_receipts(
 fn empty_deliveries(commitments: [Commitment]) -> List<Delivery> {
   claim is_permutation(commitments_of(result), commitments)
   claim is_in_turn(commitments_of(result))
+  claim every delivery in result { delivery.fills.size == 0 }
 
   var deliveries = commitments.map(commitment => Delivery { commitment })
   prove commitments_of(deliveries) == commitments
