@@ -28,6 +28,25 @@ pub spec fn was_met(
     >= firm_and_waiting_due_with(owed, all)
 }
 
+// Each promise that was met is wanted on its due date, and nothing else has changed.
+pub spec fn drops_just_the_needless(
+  before: [Commitment],
+  after: [Commitment],
+  receipts: [Receipt],
+  rejections: [Rejection],
+) -> Bool {
+  after.size == before.size and every at, one in after {
+    asked = before[at]
+    wanted_by = if was_met(asked, before, receipts, rejections) {
+      asked.due.on_time_by
+    } else {
+      asked.due.wanted_by
+    }
+
+    one == Commitment { ..asked, due: Due { ..asked.due, wanted_by } }
+  }
+}
+
 // A postponement that comes after the due date moves a promise to a later period, and behind those
 // that were due on the same day. Neither is right if the promise had been met, so this leaves it
 // wanted on its due date.
@@ -36,17 +55,7 @@ pub fn drop_needless_postponements(
   receipts: [Receipt],
   rejections: [Rejection],
 ) -> List<Commitment> {
-  claim result.size == old owed.size
-  claim every at, one in result {
-    asked = (old owed)[at]
-    wanted_by = if was_met(asked, old owed, receipts, rejections) {
-      asked.due.on_time_by
-    } else {
-      asked.due.wanted_by
-    }
-
-    one == Commitment { ..asked, due: Due { ..asked.due, wanted_by } }
-  }
+  claim drops_just_the_needless(old owed, result, receipts, rejections)
 
   orders = Set.of(owed.filter(one => is_postponed_late(one)).map(one => Text(one.promise.order)))
   entries = entries_of(orders, owed, receipts, rejections)

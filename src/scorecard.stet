@@ -2,7 +2,7 @@
 part rules/scorecard, proofs/scorecard
 
 import time { Date }
-import ./backlog { drop_needless_postponements, was_met }
+import ./backlog { drop_needless_postponements, drops_just_the_needless, was_met }
 import ./cancellations {
   Cancelled, apply_cancellations, cancelled_units, has_right_charges, is_promise_less_excused,
   units_left, select_cancelled,
@@ -26,6 +26,8 @@ import ./schedule {
 
 // Both days are included.
 pub data Period { first: Date, last: Date } where first <= last, "the period ends before it begins"
+
+fn Period.has(self, day: Date) -> Bool { @first <= day <= @last }
 
 // What's reviewed, and by which rules.
 pub data Terms {
@@ -101,40 +103,30 @@ pub fn review(loaded: Records, terms: Terms) -> Review {
   claim if succeeds { has_one_card_each(result.scorecards, loaded.lines) }
 
   loaded.validate()
-  promised = commitments(loaded.lines, loaded.promises, schedule.buyer_requests(loaded.changes))
-  cancelled = select_cancelled(promised, loaded.cancellations)
-  asked = apply_cancellations(promised, loaded.cancellations)
-  spec requested = asked
-  prove covers_promises(requested, loaded)
-  prove every one in requested {
-    follows_cancellations(one, loaded)
-      and matches_line(one, loaded.lines)
-      and is_right_due(one.due, one.promise.date, requests_for(loaded.changes, one.promise.id()))
-  }
 
-  owed = drop_needless_postponements(asked, loaded.receipts, loaded.rejections)
-  prove owed.all_distinct(one => one.promise.id())
-  prove every one in owed { follows_cancellations(one, loaded) }
-  prove every at, one in owed {
-    matches_line(one, loaded.lines) and has_right_dates(one, owed, loaded)
-  } by {
-    same_units_due(requested, owed, at)
-  }
+  // The dates come first, since a promise's due date decides which cancellations are excused.
+  in_full = commitments(loaded.lines, loaded.promises, schedule.buyer_requests(loaded.changes))
+
+  // These are picked out now, since the next step drops a promise that's wholly excused.
+  cancelled_in_period = select_cancelled(in_full, loaded.cancellations)
+    .into_filtered(one => terms.period.has(one.due.on_time_by))
+  less_excused = apply_cancellations(in_full, loaded.cancellations)
+  prove covers_promises(less_excused, loaded)
+  prove follows_requests(less_excused, loaded)
+
+  // Whether a late postponement was needless depends on what's left to be due.
+  spec before_dropping = less_excused
+  owed = drop_needless_postponements(less_excused, loaded.receipts, loaded.rejections)
+  proof owed_follows_records(before_dropping, owed, loaded)
 
   traced = trace_receipts(loaded.lines, owed, loaded.receipts, loaded.rejections)
-  prove commitments_of(traced.deliveries).all_distinct(one => one.promise.id())
-  prove covers_promises(commitments_of(traced.deliveries), loaded)
-  prove every one in commitments_of(traced.deliveries) {
-    backlog.firm_and_waiting_due_with(one, commitments_of(traced.deliveries))
-      == backlog.firm_and_waiting_due_with(one, owed)
-  }
+  proof deliveries_follow_records(owed, traced.deliveries, loaded)
 
   scorecards = score_suppliers(loaded.lines, traced.deliveries, terms)
-  listed = cancelled.filter(one => terms.period.first <= one.due.on_time_by <= terms.period.last)
-  units = cancelled_units(listed, loaded.cancellations, traced.deliveries)
   slips = schedule.slips(loaded.promises, loaded.changes)
+  cancelled = cancelled_units(cancelled_in_period, loaded.cancellations, traced.deliveries)
   postponed = postponed_past(terms.period, traced.deliveries)
-  Review { scorecards, traced, slips, cancelled: units, postponed }
+  Review { scorecards, traced, slips, cancelled, postponed }
 }
 
 fn postponed_past(period: Period, deliveries: [Delivery]) -> List<Commitment> {
@@ -187,7 +179,7 @@ fn score_suppliers(lines: [OrderLine], deliveries: [Delivery], terms: Terms) -> 
 fn select_wanted_in(period: Period, deliveries: [Delivery]) -> List<Delivery> {
   claim result == wanted_in(deliveries, period)
 
-  deliveries.filter(delivery => period.first <= delivery.commitment.due.wanted_by <= period.last)
+  deliveries.filter(delivery => period.has(delivery.commitment.due.wanted_by))
 }
 
 // The unrated come last, and by name, since their scores say too little to rank them.

@@ -1,6 +1,49 @@
 // Lemmas about a review's due dates, and why a supplier that meets them is punctual.
 part of scorecard
 
+// They follow the records, except that each is still wanted on the last date that was asked for.
+spec fn follows_requests(all: [Commitment], loaded: Records) -> Bool {
+  all.all_distinct(one => one.promise.id()) and covers_promises(all, loaded) and every one in all {
+    follows_cancellations(one, loaded)
+      and matches_line(one, loaded.lines)
+      and is_right_due(one.due, one.promise.date, requests_for(loaded.changes, one.promise.id()))
+  }
+}
+
+spec fn follows_records(all: [Commitment], loaded: Records) -> Bool {
+  all.all_distinct(one => one.promise.id()) and covers_promises(all, loaded) and every one in all {
+    follows_cancellations(one, loaded)
+      and matches_line(one, loaded.lines)
+      and has_right_dates(one, all, loaded)
+  }
+}
+
+proof fn owed_follows_records(requested: [Commitment], owed: [Commitment], loaded: Records) {
+  require follows_requests(requested, loaded)
+  require drops_just_the_needless(requested, owed, loaded.receipts, loaded.rejections)
+  claim follows_records(owed, loaded)
+
+  prove owed.all_distinct(one => one.promise.id())
+  prove every one in owed { follows_cancellations(one, loaded) }
+  prove every at, one in owed {
+    matches_line(one, loaded.lines) and has_right_dates(one, owed, loaded)
+  } by {
+    same_units_due(requested, owed, at)
+  }
+}
+
+proof fn deliveries_follow_records(owed: [Commitment], deliveries: [Delivery], loaded: Records) {
+  require follows_records(owed, loaded), is_permutation(commitments_of(deliveries), owed)
+  claim follows_promises(deliveries, loaded)
+
+  spec all = commitments_of(deliveries)
+  prove all.all_distinct(one => one.promise.id())
+  prove covers_promises(all, loaded)
+  prove every one in all {
+    backlog.firm_and_waiting_due_with(one, all) == backlog.firm_and_waiting_due_with(one, owed)
+  }
+}
+
 proof fn later_day_has_more(loaded: Records, owed: Commitment, day: Date) {
   require is_consistent(loaded), day <= owed.due.on_time_by
   claim arrived_for(owed, day, loaded) <= arrived_for(owed, owed.due.on_time_by, loaded)
