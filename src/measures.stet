@@ -1,6 +1,6 @@
 // Measures how complete, punctual and defect-free a delivery was, and weighs those into points.
 import ./matching { Delivery, punctual_units }
-import ./rating { Hundredths, Percent, full_points }
+import ./rating { Hundredths, Percent, full_points, points_per_hundredth }
 import ./records { Units }
 
 pub type Weight = Int where 0 <= it <= 100, "has to be from 0 to 100"
@@ -44,8 +44,12 @@ pub spec fn defect_free_total(deliveries: [Delivery]) -> Int {
   )
 }
 
-pub spec fn lowest_total(deliveries: [Delivery]) -> Int {
-  min(min(complete_total(deliveries), punctual_total(deliveries)), defect_free_total(deliveries))
+// The points that the rules give the weakest measure, which is the one with the smallest total.
+pub spec fn weakest_points_for(deliveries: [Delivery]) -> Int {
+  100 * min(
+    min(complete_total(deliveries), punctual_total(deliveries)),
+    defect_free_total(deliveries),
+  )
 }
 
 // The figures are the averages of the deliveries' measures, rounded down.
@@ -105,11 +109,11 @@ pub fn average(measured: [Measures]) -> Measures? {
   }
 }
 
-// The lowest of the three measures' totals, in hundredths of a percent. An average won't do, since
-// it's rounded, and the number of deliveries that it takes to reach the floor has to be exact.
-pub fn weakest_total(measured: [Measures]) -> Int {
+// The points that the deliveries would earn if all the weight were on their weakest measure. An
+// average won't do, since it's rounded, and the number of deliveries to reach the floor is exact.
+pub fn weakest_points(measured: [Measures]) -> Int {
   complete = measured.sum(one => one.complete.units)
   punctual = measured.sum(one => one.punctual.units)
   defect_free = measured.sum(one => one.defect_free.units)
-  min(min(complete, punctual), defect_free)
+  min(min(complete, punctual), defect_free) * points_per_hundredth
 }

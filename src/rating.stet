@@ -23,10 +23,12 @@ pub table Rating | rank: Int | title: Str {
 
 // What a perfect delivery earns.
 pub const full_points = 1_000_000
-const points_per_hundredth = 100
+pub const points_per_hundredth = 100
 
-// A supplier's deliveries in a period, and the points that they earned.
-pub data Tally { deliveries: Size, points: Int } where 0 <= points <= deliveries * full_points
+// A supplier's deliveries in a period, and the points that they earned. `weakest_points` are those
+// of its weakest measure alone, on the same scale, and are what the floor judges.
+pub data Tally { deliveries: Size, points: Int, weakest_points: Int }
+  where 0 <= points <= deliveries * full_points, 0 <= weakest_points <= deliveries * full_points
 
 // The way up from a rating.
 pub type NextStep =
@@ -49,81 +51,70 @@ pub fn Tally.score(self) -> Percent? {
 }
 
 // The rating that the score alone earns, in exact arithmetic.
-pub spec fn rating_for(standards: Standards, deliveries: Int, points: Int) -> Rating {
+pub spec fn rating_by_score(standards: Standards, deliveries: Int, points: Int) -> Rating {
   if deliveries < standards.minimum_deliveries { return :unrated }
   if points * 10_000 >= standards.preferred.units * deliveries * full_points { return :preferred }
   if points * 10_000 >= standards.approved.units * deliveries * full_points { return :approved }
   :probation
 }
 
-// The rating that the rules give. Here and below, `weakest` is the lowest of the three measures'
-// totals over the deliveries, in hundredths of a percent.
-pub spec fn rating_with_floor(
+// The rating that the rules give, floor included.
+pub spec fn earned_rating(
   standards: Standards,
   deliveries: Int,
   points: Int,
-  weakest: Int,
+  weakest_points: Int,
 ) -> Rating {
-  by_score = rating_for(standards, deliveries, points)
-  if by_score is :unrated or weakest >= standards.floor.units * deliveries {
-    by_score
-  } else {
-    :probation
-  }
+  by_score = rating_by_score(standards, deliveries, points)
+  meets_floor = weakest_points * 10_000 >= standards.floor.units * deliveries * full_points
+  if by_score is :unrated or meets_floor { by_score } else { :probation }
 }
 
 // Whether `more` perfect deliveries would earn a higher rating than the supplier has now.
-pub spec fn moves_up(standards: Standards, tally: Tally, weakest: Int, more: Int) -> Bool {
-  now = rating_with_floor(standards, tally.deliveries, tally.points, weakest)
-  later = rating_with_floor(
+pub spec fn moves_up(standards: Standards, tally: Tally, more: Int) -> Bool {
+  now = earned_rating(standards, tally.deliveries, tally.points, tally.weakest_points)
+  later = earned_rating(
     standards,
     tally.deliveries + more,
     tally.points + more * full_points,
-    weakest + more * 10_000,
+    tally.weakest_points + more * full_points,
   )
   later.rank > now.rank
 }
 
-pub spec fn is_right_step(
-  standards: Standards,
-  tally: Tally,
-  weakest: Int,
-  step: NextStep,
-) -> Bool {
-  is_preferred = rating_with_floor(standards, tally.deliveries, tally.points, weakest) is :preferred
+pub spec fn is_right_step(standards: Standards, tally: Tally, step: NextStep) -> Bool {
+  now = earned_rating(standards, tally.deliveries, tally.points, tally.weakest_points)
   match step {
-    :perfect_deliveries(needed) => needed >= 1 and every more in 0..=Int.max_value() {
-      moves_up(standards, tally, weakest, more) == (more >= needed)
-    }
-    :at_top | :out_of_reach => (step is :at_top) == is_preferred
-      and every more in 0..=Int.max_value() { not moves_up(standards, tally, weakest, more) }
+    :perfect_deliveries(needed) => needed >= 1
+      and every more in 0..=Int.max_value() { moves_up(standards, tally, more) == (more >= needed) }
+    :at_top | :out_of_reach => (step is :at_top) == (now is :preferred)
+      and every more in 0..=Int.max_value() { not moves_up(standards, tally, more) }
   }
 }
 
-// `weakest` may be left out if there's no floor. Under a floor, that counts as a measure of 0.
-pub fn Standards.rate(self, tally: Tally, weakest: Int = 0) -> Rating {
-  claim result == rating_with_floor(self, tally.deliveries, tally.points, weakest)
+pub fn Standards.rate(self, tally: Tally) -> Rating {
+  claim result == earned_rating(self, tally.deliveries, tally.points, tally.weakest_points)
   claim (result is :unrated) == (tally.deliveries < @minimum_deliveries)
 
-  if @is_floored(tally, weakest) { :probation } else { @rate_by_score(tally) }
+  if @is_floored(tally) { :probation } else { @rate_by_score(tally) }
 }
 
 // Whether the floor is all that keeps the supplier from being preferred or approved.
-pub fn Standards.is_floored(self, tally: Tally, weakest: Int) -> Bool {
+pub fn Standards.is_floored(self, tally: Tally) -> Bool {
   claim result
-    == (rating_with_floor(self, tally.deliveries, tally.points, weakest)
-      != rating_for(self, tally.deliveries, tally.points))
+    == (earned_rating(self, tally.deliveries, tally.points, tally.weakest_points)
+      != rating_by_score(self, tally.deliveries, tally.points))
 
   @rate_by_score(tally) is :approved | :preferred
-    and tally.of_measure(weakest).shortfall(@floor) > 0
+    and shortfall(tally.weakest_points, tally.deliveries, @floor) > 0
 }
 
 fn Standards.rate_by_score(self, tally: Tally) -> Rating {
-  claim result == rating_for(self, tally.deliveries, tally.points)
+  claim result == rating_by_score(self, tally.deliveries, tally.points)
 
   if tally.deliveries < @minimum_deliveries { return :unrated }
-  if tally.shortfall(@preferred) <= 0 { return :preferred }
-  if tally.shortfall(@approved) <= 0 { :approved } else { :probation }
+  if shortfall(tally.points, tally.deliveries, @preferred) <= 0 { return :preferred }
+  if shortfall(tally.points, tally.deliveries, @approved) <= 0 { :approved } else { :probation }
 }
 
 // Apart from the floor, nobody is shown a score that meets a threshold beside a rating that
@@ -131,7 +122,7 @@ fn Standards.rate_by_score(self, tally: Tally) -> Rating {
 pub proof fn score_agrees_with_rating(standards: Standards, tally: Tally) {
   require tally.deliveries >= standards.minimum_deliveries
 
-  spec rated = rating_for(standards, tally.deliveries, tally.points)
+  spec rated = rating_by_score(standards, tally.deliveries, tally.points)
   claim if tally.score() returns some(score) {
     (rated is :preferred) == (score >= standards.preferred)
       and (rated is :probation) == (score < standards.approved)
@@ -139,46 +130,42 @@ pub proof fn score_agrees_with_rating(standards: Standards, tally: Tally) {
 }
 
 // Without a floor, the measures make no difference to a rating, and so none to the way up.
-pub proof fn without_a_floor_the_score_decides(standards: Standards, tally: Tally, weakest: Int) {
-  require standards.floor == 0, weakest >= 0
+pub proof fn without_a_floor_the_score_decides(standards: Standards, tally: Tally) {
+  require standards.floor == 0
 
-  claim rating_with_floor(standards, tally.deliveries, tally.points, weakest)
-    == rating_for(standards, tally.deliveries, tally.points)
+  claim earned_rating(standards, tally.deliveries, tally.points, tally.weakest_points)
+    == rating_by_score(standards, tally.deliveries, tally.points)
 }
 
-pub fn Standards.next_step(self, tally: Tally, weakest: Int = 0) -> NextStep {
-  claim is_right_step(self, tally, weakest, result)
+pub fn Standards.next_step(self, tally: Tally) -> NextStep {
+  claim is_right_step(self, tally, result)
 
-  target = match @rate(tally, weakest) {
+  target = match @rate(tally) {
     :unrated | :probation => @approved
     :approved => @preferred
     :preferred => return :at_top
   }
 
-  for_score = tally.perfect_deliveries_to_reach(target) else return :out_of_reach
+  for_score = perfect_to_reach(tally.points, tally.deliveries, target) else return :out_of_reach
 
   // A perfect delivery adds the same to each measure, so the weakest is the last to reach the
   // floor.
   for_floor =
-    tally.of_measure(weakest).perfect_deliveries_to_reach(@floor) else return :out_of_reach
+    perfect_to_reach(tally.weakest_points, tally.deliveries, @floor) else return :out_of_reach
   :perfect_deliveries(max(max(for_score, for_floor), @minimum_deliveries - tally.deliveries))
 }
 
-// The same deliveries, if all the weight were on a measure that adds up to `total` hundredths.
-fn Tally.of_measure(self, total: Int) -> Tally {
-  Tally { deliveries: @deliveries, points: total * points_per_hundredth }
-}
-
 // How many points are missing for an average of `target`. It's negative if there are some to spare.
-fn Tally.shortfall(self, target: Percent) -> Int {
-  target.units * points_per_hundredth * @deliveries - @points
+fn shortfall(points: Int, deliveries: Size, target: Percent) -> Int {
+  target.units * points_per_hundredth * deliveries - points
 }
 
-fn Tally.perfect_deliveries_to_reach(self, target: Percent) -> Int? {
-  shortfall = @shortfall(target)
-  if shortfall <= 0 { return 0 }
+// The perfect deliveries that would bring the average up to `target`, or none if no number would.
+fn perfect_to_reach(points: Int, deliveries: Size, target: Percent) -> Int? {
+  missing = shortfall(points, deliveries, target)
+  if missing <= 0 { return 0 }
 
   // A perfect delivery makes up only what it earns above the target.
   gain = full_points - target.units * points_per_hundredth
-  if gain == 0 { none } else { shortfall.ceil_div(gain) }
+  if gain == 0 { none } else { missing.ceil_div(gain) }
 }

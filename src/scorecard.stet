@@ -13,11 +13,11 @@ import ./matching {
   punctual_units, quotes_receipts, trace_receipts,
 }
 import ./measures {
-  Measures, Weights, are_averages, average, lowest_total, measure, points_for, weakest_total,
+  Measures, Weights, are_averages, average, weakest_points_for, measure, points_for, weakest_points,
 }
 import ./rating {
-  Hundredths, NextStep, Percent, Rating, Standards, Tally, full_points, is_right_step, rating_for,
-  rating_with_floor,
+  Hundredths, NextStep, Percent, Rating, Standards, Tally, full_points, is_right_step,
+  rating_by_score, earned_rating,
 }
 import ./records { DateChange, OrderLine, Promise, PromiseId, Records, is_consistent }
 import ./schedule {
@@ -194,35 +194,38 @@ fn Scorecard.place(self) -> (Bool, Int, Str) {
 fn score_supplier(supplier: Str, deliveries: [Delivery], terms: Terms) -> Scorecard {
   claim result.supplier == supplier and result.tally.deliveries == deliveries.size
   claim result.tally.points == deliveries.sum(delivery => points_for(delivery, terms.weights))
+  claim result.tally.weakest_points == weakest_points_for(deliveries)
   claim are_averages(result.measures, deliveries)
-  claim result.rating == rating_with_floor(
+  claim result.rating == earned_rating(
     terms.standards,
     deliveries.size,
     result.tally.points,
-    lowest_total(deliveries),
+    weakest_points_for(deliveries),
   )
-  claim is_right_step(terms.standards, result.tally, lowest_total(deliveries), result.next_step)
+  claim is_right_step(terms.standards, result.tally, result.next_step)
   claim respects_floor(result, terms.standards)
 
   measured = deliveries.map(delivery => measure(delivery))
   tally = Tally {
     deliveries: deliveries.size,
     points: measured.sum(one => terms.weights.points(one)),
+    weakest_points: weakest_points(measured),
   }
 
   prove measured.sum(one => one.complete.units) == measures.complete_total(deliveries)
   prove measured.sum(one => one.punctual.units) == measures.punctual_total(deliveries)
   prove measured.sum(one => one.defect_free.units) == measures.defect_free_total(deliveries)
-  weakest = weakest_total(measured)
-  prove weakest == lowest_total(deliveries)
+  prove tally.weakest_points == weakest_points_for(deliveries)
+  averages = average(measured)
+  proof floor_goes_by_the_figures(averages, deliveries, terms.standards.floor)
   Scorecard {
     supplier,
-    rating: terms.standards.rate(tally, weakest),
+    rating: terms.standards.rate(tally),
     tally,
-    measures: average(measured),
-    next_step: terms.standards.next_step(tally, weakest),
+    measures: averages,
+    next_step: terms.standards.next_step(tally),
     losses: losses(deliveries, terms.weights),
-    is_floored: terms.standards.is_floored(tally, weakest),
+    is_floored: terms.standards.is_floored(tally),
     still_owed: deliveries.sum(delivery => i128(delivery.still_owed())),
   }
 }

@@ -50,7 +50,8 @@ test "a postponed promise doesn't take the receipt of one that's due before it" 
     receipts: [received("R1", 10, 20)],
   }
 
-  expect only_card(loaded).tally == Tally { deliveries: 1, points: full_points }
+  expect only_card(loaded).tally
+    == Tally { deliveries: 1, points: full_points, weakest_points: full_points }
 }
 
 // Ten bolts were promised for day 10, and `arrived` came then. Ten more were promised for day 20,
@@ -110,7 +111,8 @@ test "a late postponement is judged even if what's due is more than an Int holds
     receipts: [received("R1", most, 10)],
   }
 
-  expect only_card(loaded).tally == Tally { deliveries: 1, points: full_points }
+  expect only_card(loaded).tally
+    == Tally { deliveries: 1, points: full_points, weakest_points: full_points }
 }
 
 test "a rejection counts even if its replacement came that day, with an id that sorts first" {

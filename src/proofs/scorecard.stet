@@ -1,4 +1,4 @@
-// Lemmas about a review's due dates, and why a supplier that meets them is punctual.
+// Lemmas about a review's steps and its floor, and why a supplier that meets them is punctual.
 part of scorecard
 
 // They follow the records, except that each is still wanted on the last date that was asked for.
@@ -41,6 +41,15 @@ proof fn deliveries_follow_records(owed: [Commitment], deliveries: [Delivery], l
   prove covers_promises(all, loaded)
   prove every one in all {
     backlog.firm_and_waiting_due_with(one, all) == backlog.firm_and_waiting_due_with(one, owed)
+  }
+}
+
+// The figures are rounded down, so the weakest measure misses the floor just when one of them does.
+proof fn floor_goes_by_the_figures(figures: Measures?, deliveries: [Delivery], floor: Percent) {
+  require are_averages(figures, deliveries)
+  claim if figures is some(shown) {
+    (weakest_points_for(deliveries) * 10_000 < floor.units * deliveries.size * full_points)
+      == (shown.complete < floor or shown.punctual < floor or shown.defect_free < floor)
   }
 }
 

@@ -70,17 +70,18 @@ pub spec fn is_fair(card: Scorecard, deliveries: [Delivery], terms: Terms) -> Bo
   count = wanted.size
   card.tally.deliveries == count
     and card.tally.points == wanted.sum(delivery => points_for(delivery, terms.weights))
+    and card.tally.weakest_points == weakest_points_for(wanted)
     and are_averages(card.measures, wanted)
     and (card.rating is :unrated) == (count < terms.standards.minimum_deliveries)
     and card.rating
-      == rating_with_floor(terms.standards, count, card.tally.points, lowest_total(wanted))
-    and is_right_step(terms.standards, card.tally, lowest_total(wanted), card.next_step)
+      == earned_rating(terms.standards, count, card.tally.points, weakest_points_for(wanted))
+    and is_right_step(terms.standards, card.tally, card.next_step)
 }
 
 // By the figures that the card shows, nobody is preferred or approved below the floor. The floor is
 // given as the reason exactly when the score would have done, and otherwise the score decides.
 pub spec fn respects_floor(card: Scorecard, standards: Standards) -> Bool {
-  by_score = rating_for(standards, card.tally.deliveries, card.tally.points)
+  by_score = rating_by_score(standards, card.tally.deliveries, card.tally.points)
   is_below = card.measures is some(shown)
     and (shown.complete < standards.floor
       or shown.punctual < standards.floor
