@@ -50,13 +50,12 @@ fn Options.terms(self) -> Terms {
 
 fn run(options: Options) -> Text {
   folder = options.folder.path()
-  var loaded = tables.read_records(source => io.read_text("{folder}/{source.file_name()}"))
 
-  // A broken link exists too, so it's reported, and doesn't pass for having no cancellations.
-  cancellations: Path = "{folder}/{tables.cancellations_file}"
-  if io.exists(cancellations) {
-    loaded.cancellations = tables.read_cancellations(io.read_text(cancellations))
-  }
+  // A broken link exists too, so it's reported, and doesn't pass for a table that was left out.
+  loaded = tables.read_all(
+    source => io.exists("{folder}/{source.file_name()}"),
+    source => io.read_text("{folder}/{source.file_name()}"),
+  )
 
   terms = options.terms()
   review = scorecard.review(loaded, terms)

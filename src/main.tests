@@ -144,13 +144,7 @@ test "damaged input is reviewed or refused" (which: u8, position: u16, new_byte:
   if new_byte is some(byte) { damaged[at] = byte } else { damaged.truncate(at) }
 
   _ = tasks.isolated(limits: tasks.Limits { cpu: :total(1s), memory: 1 << 28 }, () => {
-    var loaded = tables.read_records(source => files[source.file_name()].utf8_lossy()) catch _ {
-      return 0
-    }
-
-    loaded.cancellations = tables.read_cancellations(
-      files[tables.cancellations_file].utf8_lossy()
-    ) catch _ {
+    loaded = tables.read_all(_ => true, source => files[source.file_name()].utf8_lossy()) catch _ {
       return 0
     }
 

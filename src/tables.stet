@@ -3,8 +3,14 @@
 import csv
 import ./records { Cancellation, DateChange, OrderLine, Promise, Receipt, Records, Rejection }
 
-// The tables that have to be there.
-pub type Table = lines | promises | changes | receipts | rejections
+pub table Table | is_required: Bool {
+  lines         | true
+  promises      | true
+  changes       | true
+  receipts      | true
+  rejections    | true
+  cancellations | false
+}
 
 pub fn Table.file_name(self) -> Text { "{@name}.csv" }
 
@@ -14,46 +20,49 @@ pub BadTable is Shown {
   fn text(self) -> Text { "{@source.file_name()}: {@problem}" }
 }
 
-// This table is optional, so it isn't a Table, which `read_records` would ask its callers for.
-pub const cancellations_file: Str = "cancellations.csv"
-
-pub data BadCancellations { problem: Text }
-
-pub BadCancellations is Shown {
-  fn text(self) -> Text { "{cancellations_file}: {@problem}" }
-}
-
-// Reads all but the cancellations. `text_of` gives a table's text, and its failures are passed on.
-pub fn read_records<E>(text_of: fn(Table) -> Text fails E) -> Records {
+// Reads every table. `exists` is asked about each one that may be left out, and `text_of` gives a
+// table's text. Their failures are passed on.
+pub fn read_all<E>(
+  exists: fn(Table) -> Bool fails E,
+  text_of: fn(Table) -> Text fails E,
+) -> Records {
   Records {
-    lines: decode<OrderLine>(:lines, text_of(:lines)),
-    promises: decode<Promise>(:promises, text_of(:promises)),
-    changes: decode<DateChange>(:changes, text_of(:changes)),
-    receipts: decode<Receipt>(:receipts, text_of(:receipts)),
-    rejections: decode<Rejection>(:rejections, text_of(:rejections)),
+    lines: read_table<OrderLine>(:lines, exists, text_of),
+    promises: read_table<Promise>(:promises, exists, text_of),
+    changes: read_table<DateChange>(:changes, exists, text_of),
+    receipts: read_table<Receipt>(:receipts, exists, text_of),
+    rejections: read_table<Rejection>(:rejections, exists, text_of),
+    cancellations: read_table<Cancellation>(:cancellations, exists, text_of),
   }
 }
 
+// Reads only the required tables.
+pub fn read_records<E>(text_of: fn(Table) -> Text fails E) -> Records {
+  read_all(_ => false, text_of)
+}
+
 pub fn read_cancellations(text: Str) -> List<Cancellation> {
-  rows_of<Cancellation>(text) catch e { fail BadCancellations { problem: e.problem } }
+  decode<Cancellation>(:cancellations, text)
+}
+
+fn read_table<T: csv.Csv + Owned, E>(
+  source: Table,
+  exists: fn(Table) -> Bool fails E,
+  text_of: fn(Table) -> Text fails E,
+) -> List<T> {
+  if source.is_required or exists(source) { decode<T>(source, text_of(source)) } else { [] }
 }
 
 fn decode<T: csv.Csv + Owned>(source: Table, text: Str) -> List<T> {
-  rows_of<T>(text) catch e { fail BadTable { source, problem: e.problem } }
-}
-
-data BadText { problem: Text }
-
-fn rows_of<T: csv.Csv + Owned>(text: Str) -> List<T> {
   // Otherwise an export that failed, or that has no header, could pass for a table with no rows.
-  header = csv.named_reader(text, ',').names catch e { fail BadText { problem: "{e}" } }
+  header = csv.named_reader(text, ',').names catch e { fail BadTable { source, problem: "{e}" } }
   for column in csv.column_names<T>() {
     if not header.any(name => name.trim() == column) {
-      fail BadText { problem: "there's no column {column}" }
+      fail BadTable { source, problem: "there's no column {column}" }
     }
   }
 
   csv.decode<T>(text, ',', csv.RecordOptions { trim_cells: true }) catch e {
-    fail BadText { problem: "{e}" }
+    fail BadTable { source, problem: "{e}" }
   }
 }
