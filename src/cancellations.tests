@@ -1,13 +1,8 @@
-import ./helpers { cancelled, day, moved, ordered, promised, received }
+import ./helpers { cancelled, moved, only_card, ordered, over_days, promised, received, reviewed }
+import ./rating { Percent }
 import ./records { Party, Records, Rejection }
-import ./scorecard { Period, Review, Terms }
-import ./rating
 
-fn reviewed(loaded: Records, first: Int = 1, last: Int = 92) -> Review {
-  scorecard.review(loaded, Terms { period: Period { first: day(first), last: day(last) } })
-}
-
-fn score(loaded: Records) -> rating.Percent? { reviewed(loaded).scorecards[0].tally.score() }
+fn score(loaded: Records) -> Percent? { only_card(loaded).tally.score() }
 
 // Ten bolts were promised for each of 13 weeks. The third truck, for day 21, never came.
 fn weekly(cancellations: List<Cancellation>) -> Records {
@@ -32,7 +27,7 @@ fn came_short(cancellations: List<Cancellation>) -> Records {
 
 test "a truck that we call off in time is no delivery, and later ones meet their own promises" {
   expect score(weekly([])) == 61.53
-  card = reviewed(weekly([cancelled(:buyer, 10, 15, installment: 3)])).scorecards[0]
+  card = only_card(weekly([cancelled(:buyer, 10, 15, installment: 3)]))
   expect card.tally.deliveries == 12 and card.tally.score() == 100
 }
 
@@ -55,7 +50,7 @@ test "a supplier with nothing left keeps its card, and what it ships is surplus"
 }
 
 test "a truck that the supplier skipped costs it that delivery alone" {
-  card = reviewed(weekly([cancelled(:supplier, 10, 21, installment: 3)])).scorecards[0]
+  card = only_card(weekly([cancelled(:supplier, 10, 21, installment: 3)]))
   expect card.tally.deliveries == 13 and card.tally.score() == 92.30
 }
 
@@ -142,7 +137,7 @@ test "cancellations are listed in the period of the due date, whenever the promi
     changes: [moved(:buyer, 5, 20), moved(:buyer, 25, 40)],
   }
 
-  expect reviewed(loaded, 20, 20).cancelled.size == 1
-  expect reviewed(loaded, 1, 19).cancelled.is_empty()
-    and reviewed(loaded, 21, 92).cancelled.is_empty()
+  expect reviewed(loaded, over_days(20, 20)).cancelled.size == 1
+  expect reviewed(loaded, over_days(1, 19)).cancelled.is_empty()
+    and reviewed(loaded, over_days(21, 92)).cancelled.is_empty()
 }

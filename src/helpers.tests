@@ -1,7 +1,9 @@
-// Short ways to write records in tests. Unless a test says otherwise, they're about bolts on line 1
-// of order A, from Acme.
+// Short ways to write records in tests, and to review them. Unless a test says otherwise, they're
+// about bolts on line 1 of order A, from Acme.
 import time { Date }
-import ./records { Cancellation, DateChange, OrderLine, Party, Promise, Quantity, Receipt }
+import ./rating { Minimum, Standards }
+import ./records { Cancellation, DateChange, OrderLine, Party, Promise, Quantity, Receipt, Records }
+import ./scorecard { Period, Review, Scorecard, Terms }
 
 // Day 1 is 2026-10-01.
 pub fn day(number: Int) -> Date {
@@ -56,4 +58,22 @@ pub fn cancelled(
   installment: Int = 1,
 ) -> Cancellation {
   Cancellation { order: "A", line: 1, installment, cause, date: day(on_day), quantity }
+}
+
+pub fn over_days(first: Int, last: Int, minimum: Minimum = 1) -> Terms {
+  Terms {
+    period: Period { first: day(first), last: day(last) },
+    standards: Standards { minimum_deliveries: minimum },
+  }
+}
+
+pub const quarter = over_days(1, 92)
+
+pub fn reviewed(loaded: Records, terms: Terms = quarter) -> Review {
+  scorecard.review(loaded, terms)
+}
+
+pub fn only_card(loaded: Records, terms: Terms = quarter) -> Scorecard {
+  [card] = reviewed(loaded, terms).scorecards else panic("the test has one supplier")
+  card
 }

@@ -1,11 +1,12 @@
 // These tests run the real main on a simulated machine, which has a copy of example/.
 import tasks
 import server/scenarios { CommandResult, move_clock, run_command, start_command, write_file }
+import ./helpers { quarter, reviewed }
 
 const example = embed "../example/"
 const example_report: Str = embed "../test/example.out"
 const uncancelled_report: Str = embed "../test/uncancelled.out"
-const quarter = "example --from 2026-10-01 --to 2026-12-31"
+const example_quarter = "example --from 2026-10-01 --to 2026-12-31"
 
 // The scene starts on the quarter's last day.
 fn with_example(scene: fn()) {
@@ -29,7 +30,7 @@ fn refusal(exit_code: u8, message: Str) -> CommandResult {
 
 test "the example's report" with scenarios {
   with_example(() => {
-    expect run_command(quarter) == CommandResult { stdout: example_report }
+    expect run_command(example_quarter) == CommandResult { stdout: example_report }
   })
 }
 
@@ -51,20 +52,24 @@ test "the cancellations may be left out, or have no rows" with scenarios {
 test "cancellations that are there but can't be read are an error" with scenarios {
   with_example(() => {
     write_file("example/cancellations.csv", "")
-    expect run_command(quarter) == refusal(1, "cancellations.csv: there's no column order")
+    expect run_command(example_quarter) == refusal(1, "cancellations.csv: there's no column order")
     write_file("example/cancellations.csv", [u8(0xff)])
-    expect run_command(quarter) == refusal(2, "\"example/cancellations.csv\": it isn't UTF-8 text")
+    expect run_command(example_quarter)
+      == refusal(2, "\"example/cancellations.csv\": it isn't UTF-8 text")
   })
 }
 
 test "the options set the weights, the thresholds and the minimum" with scenarios {
   with_example(() => {
-    expect row("Cole", "{quarter} --complete 90 --punctual 10 --defect-free 0 --approved 77.2")
+    expect row(
+      "Cole",
+      "{example_quarter} --complete 90 --punctual 10 --defect-free 0 --approved 77.2",
+    )
       == "Cole Plastics approved 5 77.20 80.00% 52.00% 80.00% 18 perfect deliveries (50 units still owed)"
-    expect row("Dent", "{quarter} --minimum 1")
+    expect row("Dent", "{example_quarter} --minimum 1")
       == "Dent Tooling preferred 1 100.00 100.00% 100.00% 100.00% -"
-    expect row("Borg", "{quarter} --preferred 100").ends_with("out of reach")
-    expect row("Cole", "{quarter} --floor 100").ends_with("out of reach")
+    expect row("Borg", "{example_quarter} --preferred 100").ends_with("out of reach")
+    expect row("Cole", "{example_quarter} --floor 100").ends_with("out of reach")
     expect row("Dent", "example --from 2026-10-01 --to 2026-10-31 --minimum 1")
       == "Dent Tooling unrated 0 - - - - 1 perfect delivery"
   })
@@ -72,16 +77,16 @@ test "the options set the weights, the thresholds and the minimum" with scenario
 
 test "--worst limits the orders that are shown" with scenarios {
   with_example(() => {
-    output = run_command("{quarter} --worst 1").stdout
+    output = run_command("{example_quarter} --worst 1").stdout
     expect output.contains("PO-201") and not output.contains("PO-202")
     expect output.contains("  and 1 more order\n")
-    expect not run_command("{quarter} --worst 0").stdout.contains("hurt")
+    expect not run_command("{example_quarter} --worst 0").stdout.contains("hurt")
   })
 }
 
 test "--trace shows where each receipt went" with scenarios {
   with_example(() => {
-    rows = run_command("{quarter} --trace").stdout.lines().map(line => Text(line))
+    rows = run_command("{example_quarter} --trace").stdout.lines().map(line => Text(line))
     expect rows[0] == "receipt,date,order,item,line,installment,due,accepted,rejected,unapplied"
     expect rows.filter(line => ["R-08", "R-12", "R-15"].any(id => line.starts_with(id))) == [
       "R-15,2026-12-03,PO-101,bolt,1,3,2026-12-04,1000,0,0",
@@ -105,9 +110,9 @@ test "options that contradict each other exit with 2" with scenarios {
   with_example(() => {
     expect run_command("example --from 2026-10-02 --to 2026-10-01")
       == refusal(2, "--from is after --to (see --help)")
-    expect run_command("{quarter} --complete 31")
+    expect run_command("{example_quarter} --complete 31")
       == refusal(2, "--complete, --punctual and --defect-free have to add up to 100 (see --help)")
-    expect run_command("{quarter} --approved 95")
+    expect run_command("{example_quarter} --approved 95")
       == refusal(2, "--approved has to be below --preferred (see --help)")
   })
 }
@@ -117,10 +122,10 @@ test "a missing table exits with 2, and bad records with 1" with scenarios {
     expect run_command("other --from 2026-10-01 --to 2026-12-31")
       == refusal(2, "\"other/lines.csv\": no such file or folder")
     write_file("example/rejections.csv", "receipt,quantity\nR-08,81\n")
-    expect run_command(quarter)
+    expect run_command(example_quarter)
       == refusal(1, "more units of receipt R-08 were rejected than received")
     write_file("example/rejections.csv", "receipt,quantity\nR-08,-1\n")
-    expect run_command(quarter)
+    expect run_command(example_quarter)
       == refusal(1, "rejections.csv: quantity: has to be at least 1, on line 2")
   })
 }
@@ -131,7 +136,7 @@ test "a name can't steer the terminal" with scenarios {
       write_file("example/{name}", contents.replace("Cole", "\u{1b}[2J").replace("PO-", "\u{1b}"))
     }
 
-    outcome = run_command(quarter + each("", " --trace"))
+    outcome = run_command(example_quarter + each("", " --trace"))
     expect outcome.exit_code == 0 and not outcome.stdout.contains("\u{1b}")
   })
 }
@@ -148,19 +153,14 @@ test "damaged input is reviewed or refused" (which: u8, position: u16, new_byte:
       return 0
     }
 
-    period = Period {
-      first: Date { year: 2026, month: 10, day: 1 },
-      last: Date { year: 2026, month: 12, day: 31 },
-    }
-
-    review = scorecard.review(loaded, Terms { period }) catch _ { return 0 }
-    report.scorecards(review, period, 3).size
+    review = reviewed(loaded, Terms { period: quarter.period }) catch _ { return 0 }
+    report.scorecards(review, quarter.period, 3).size
   })
 }
 
 test "a reader that goes away ends the tool with 141" with scenarios {
   with_example(() => {
-    process = start_command(quarter)
+    process = start_command(example_quarter)
     process.close_output()
     expect process.wait_for_exit(1m) == 141
   })
@@ -569,7 +569,7 @@ test "only a flawless supplier meets a floor of 100" with scenarios {
       Supplier  Rating     Deliveries   Score  Complete  Punctual  Defect-free  To move up
       Elm       preferred           5  100.00   100.00%   100.00%      100.00%  -
       """)
-    expect row("Borg", "{quarter} --floor 100")
+    expect row("Borg", "{example_quarter} --floor 100")
       == "Borg Castings on probation (floor) 5 90.65 100.00% 78.00% 98.18% out of reach"
   })
 }
@@ -584,7 +584,7 @@ test "the floor doesn't change the trace, and one of 0 changes nothing" with sce
       R-104,2026-11-16,PO-104,bolt,1,1,2026-11-16,100,0,0
       R-105,2026-11-30,PO-105,bolt,1,1,2026-11-30,100,0,0
       """)
-    expect run_command("{quarter} --floor 0") == CommandResult { stdout: example_report }
+    expect run_command("{example_quarter} --floor 0") == CommandResult { stdout: example_report }
   })
 }
 
@@ -1026,7 +1026,7 @@ test "cancellations that lack a column exit with 1" with scenarios {
       "example/cancellations.csv",
       "order,line,installment,date,quantity\nA,1,1,2026-10-02,10\n",
     )
-    expect run_command(quarter) == refusal(1, "cancellations.csv: there's no column cause")
+    expect run_command(example_quarter) == refusal(1, "cancellations.csv: there's no column cause")
   })
 }
 

@@ -1,8 +1,5 @@
-import ./helpers { cancelled, day, moved, ordered, promised, received }
+import ./helpers { cancelled, moved, ordered, promised, quarter, received, reviewed }
 import ./records { Records, Rejection }
-import ./scorecard { Terms }
-
-fn quarter() -> Period { Period { first: day(1), last: day(92) } }
 
 // The first receipt is all rejected, and its replacement comes late and with spares, after the
 // buyer has put it off. The last receipt is for an item that nobody ordered.
@@ -15,7 +12,7 @@ fn troubled() -> Review {
     rejections: [Rejection { receipt: "R1", quantity: 4 }],
   }
 
-  scorecard.review(loaded, Terms { period: quarter() })
+  reviewed(loaded)
 }
 
 test "the trace has a row for every part of a receipt, with the date that it was judged by" {
@@ -28,7 +25,7 @@ test "the trace has a row for every part of a receipt, with the date that it was
 }
 
 test "the report lists all the unapplied units, and mentions more orders only if there are any" {
-  expect scorecards(troubled(), quarter(), worst: 1).lines()[5..] == [
+  expect scorecards(troubled(), quarter.period, worst: 1).lines()[5..] == [
     "Orders that hurt Acme most",
     "  A cost 48.57 of the score",
     "    line 1/1, 10 x bolt due 2026-10-10: 10 late, 4 rejected",
@@ -48,7 +45,7 @@ test "the units that are still owed may be more than an Int holds" {
     promises: [promised(most, 10), promised(most, 10, line: 2)],
   }
 
-  expect scorecards(scorecard.review(loaded, Terms { period: quarter() }), quarter(), worst: 0)
+  expect scorecards(reviewed(loaded), quarter.period, worst: 0)
     .ends_with("8 perfect deliveries (18,446,744,073,709,551,614 units still owed)\n")
 }
 
@@ -60,8 +57,8 @@ test "charged units are shown as cancelled, and their section comes before the u
     cancellations: [cancelled(:buyer, 2, 1), cancelled(:supplier, 6, 12)],
   }
 
-  found = scorecard.review(loaded, Terms { period: quarter() })
-  expect scorecards(found, quarter(), worst: 1).lines()[7..] == [
+  found = reviewed(loaded)
+  expect scorecards(found, quarter.period, worst: 1).lines()[7..] == [
     "    line 1/1, 10 x bolt due 2026-10-10: 5 cancelled",
     "",
     "Cancelled units",

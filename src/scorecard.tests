@@ -1,16 +1,4 @@
-import ./helpers { day, moved, ordered, promised, received }
-
-fn over_days(first: Int, last: Int, minimum: rating.Minimum = 1) -> Terms {
-  Terms {
-    period: Period { first: day(first), last: day(last) },
-    standards: Standards { minimum_deliveries: minimum },
-  }
-}
-
-fn only_card(loaded: Records, terms: Terms = over_days(1, 92)) -> Scorecard {
-  [card] = review(loaded, terms).scorecards else panic("the test has one supplier")
-  card
-}
+import ./helpers { moved, only_card, ordered, over_days, promised, quarter, received, reviewed }
 
 // Ten bolts were promised for day 10, and came on day 20.
 fn came_late(changes: List<records.DateChange> = []) -> Records {
@@ -66,7 +54,7 @@ fn postponed_afterward(arrived: records.Quantity) -> Records {
 }
 
 fn punctual_by_installment(loaded: Records) -> List<(Int, Int)> {
-  review(loaded, over_days(1, 92)).traced.deliveries
+  reviewed(loaded).traced.deliveries
     .map(delivery => (delivery.commitment.promise.installment, Int(delivery.on_time())))
     .sorted()
 }
@@ -169,7 +157,7 @@ test "the best suppliers come first, and the unrated last" {
 test "the floor goes by the figure that's shown, and the way up by the exact one" {
   var loaded = came_late()
   for order in ["B", "C"] { loaded.add_order(order, "Acme", 10) }
-  var terms = over_days(1, 92)
+  var terms = quarter
   terms.standards.floor = 66.66
   expect only_card(loaded, terms) == only_card(loaded)
   terms.standards.floor = 66.67
@@ -181,6 +169,6 @@ test "the floor goes by the figure that's shown, and the way up by the exact one
 }
 
 test "conflicting records get no review, and no records get an empty one" {
-  expect review(Records { lines: [ordered(1)] }, over_days(1, 92)) fails :underpromised(_)
-  expect review(Records {}, over_days(1, 92)).scorecards.is_empty()
+  expect reviewed(Records { lines: [ordered(1)] }) fails :underpromised(_)
+  expect reviewed(Records {}).scorecards.is_empty()
 }
