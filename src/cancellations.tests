@@ -1,18 +1,13 @@
+import ./command { weekly_order }
 import ./helpers { cancelled, moved, only_card, ordered, over_days, promised, received, reviewed }
 import ./rating { Percent }
 import ./records { Party, Records, Rejection }
 
 fn score(loaded: Records) -> Percent? { only_card(loaded).tally.score() }
 
-// Ten bolts were promised for each of 13 weeks. The third truck, for day 21, never came.
-fn weekly(cancellations: List<Cancellation>) -> Records {
-  var loaded = Records { lines: [ordered(130)], cancellations }
-  for week in 1..=13 {
-    loaded.promises.push(promised(10, 7 * week, installment: week))
-    if week != 3 { loaded.receipts.push(received("R{week}", 10, 7 * week)) }
-  }
-
-  loaded
+// The third of 13 weekly trucks, for day 21, never came.
+fn third_truck_skipped(cancellations: List<Cancellation>) -> Records {
+  Records { ..weekly_order(first_day: 7, skipped: 3).records(), cancellations }
 }
 
 // Ten bolts were promised for day 10, and eight came then.
@@ -26,8 +21,8 @@ fn came_short(cancellations: List<Cancellation>) -> Records {
 }
 
 test "a truck that we call off in time is no delivery, and later ones meet their own promises" {
-  expect score(weekly([])) == 61.53
-  card = only_card(weekly([cancelled(:buyer, 10, 15, installment: 3)]))
+  expect score(third_truck_skipped([])) == 61.53
+  card = only_card(third_truck_skipped([cancelled(:buyer, 100, 15, installment: 3)]))
   expect card.tally.deliveries == 12 and card.tally.score() == 100
 }
 
@@ -50,7 +45,7 @@ test "a supplier with nothing left keeps its card, and what it ships is surplus"
 }
 
 test "a truck that the supplier skipped costs it that delivery alone" {
-  card = only_card(weekly([cancelled(:supplier, 10, 21, installment: 3)]))
+  card = only_card(third_truck_skipped([cancelled(:supplier, 100, 21, installment: 3)]))
   expect card.tally.deliveries == 13 and card.tally.score() == 92.30
 }
 

@@ -1,6 +1,7 @@
-// These tests run the real main on a simulated machine, which has a copy of example/.
+// These tests run the real main on a simulated machine.
 import tasks
-import server/scenarios { CommandResult, move_clock, run_command, start_command, write_file }
+import server/scenarios { CommandResult, run_command, start_command, write_file }
+import ./command { Rows, at_quarter_end, printed, refusal, run_on, weekly_order }
 import ./helpers { quarter, reviewed }
 
 const example = embed "../example/"
@@ -8,10 +9,9 @@ const example_report: Str = embed "../test/example.out"
 const uncancelled_report: Str = embed "../test/uncancelled.out"
 const example_quarter = "example --from 2026-10-01 --to 2026-12-31"
 
-// The scene starts on the quarter's last day.
+// The machine has a copy of example/.
 fn with_example(scene: fn()) {
-  scenarios.run(main, autostart: false, () => {
-    move_clock(Date { year: 2026, month: 12, day: 31 }.start_of_day() - Clock.now())
+  at_quarter_end(() => {
     for (name, contents) in example { write_file("example/{name}", contents) }
     scene()
   })
@@ -22,10 +22,6 @@ fn row(supplier: Str, arguments: Str) -> Text {
   output = run_command(arguments).stdout
   line = output.lines().first_where(line => line.starts_with(supplier)) else return "no row"
   line.words().list().join(" ")
-}
-
-fn refusal(exit_code: u8, message: Str) -> CommandResult {
-  CommandResult { exit_code, stderr: "scorecard: {message}\n" }
 }
 
 test "the example's report" with scenarios {
@@ -166,67 +162,22 @@ test "a reader that goes away ends the tool with 141" with scenarios {
   })
 }
 
-// Runs the quarter's review on tables with these rows.
-fn run_on(
-  options: Str,
-  lines: [Str],
-  promises: [Str],
-  receipts: [Str],
-  cancellations: [Str],
-  changes: [Str] = [],
-  rejections: [Str] = [],
-) -> CommandResult {
-  write_table("lines", "order,line,supplier,item,quantity", lines)
-  write_table("promises", "order,line,installment,quantity,date", promises)
-  write_table("changes", "order,line,installment,asked_by,asked_on,new_date", changes)
-  write_table("receipts", "receipt,date,order,item,quantity", receipts)
-  write_table("rejections", "receipt,quantity", rejections)
-  write_table("cancellations", "order,line,installment,cause,date,quantity", cancellations)
-  run_command("q4 --from 2026-10-01 --to 2026-12-31 {options}".trim())
-}
-
-fn write_table(name: Str, header: Str, rows: [Str]) {
-  write_file("q4/{name}.csv", "{header}\n" + rows.map(one => "{one}\n").join(""))
-}
-
-fn printed(text: Str) -> CommandResult { CommandResult { stdout: "{text}\n" } }
-
 // The second of five weekly trucks never came.
-fn run_weekly(cancellations: [Str]) -> CommandResult {
-  run_on(
-    "",
-    lines: ["PO-1,1,Acme,bolt,500"],
-    promises: [
-      "PO-1,1,1,100,2026-10-05", "PO-1,1,2,100,2026-10-12", "PO-1,1,3,100,2026-10-19",
-      "PO-1,1,4,100,2026-10-26", "PO-1,1,5,100,2026-11-02",
-    ],
-    receipts: [
-      "R1,2026-10-05,PO-1,bolt,100", "R3,2026-10-19,PO-1,bolt,100", "R4,2026-10-26,PO-1,bolt,100",
-      "R5,2026-11-02,PO-1,bolt,100",
-    ],
-    cancellations: cancellations,
-  )
+fn second_truck_skipped(cancellations: List<Text>) -> Rows {
+  Rows { ..weekly_order("PO-1", weeks: 5, first_day: 5, skipped: 2), cancellations }
 }
 
 test "promises that we cancel whole and in time are no deliveries" with scenarios {
-  with_example(() => {
-    outcome = run_on(
-      "",
-      lines: ["PO-1,1,Acme,bolt,500", "PO-2,1,Borg,cover,40"],
-      promises: [
-        "PO-1,1,1,100,2026-10-05", "PO-1,1,2,100,2026-10-12", "PO-1,1,3,100,2026-10-19",
-        "PO-1,1,4,100,2026-10-26", "PO-1,1,5,100,2026-11-02", "PO-2,1,1,40,2026-11-10",
-      ],
-      receipts: [
-        "R1,2026-10-05,PO-1,bolt,100", "R3,2026-10-19,PO-1,bolt,100", "R4,2026-10-26,PO-1,bolt,100",
-        "R5,2026-11-02,PO-1,bolt,100", "R9,2026-11-10,PO-2,cover,40",
-      ],
-      cancellations: [
-        "PO-2,1,1,buyer,2026-10-15,20", "PO-2,1,1,buyer,2026-10-15,20",
-        "PO-1,1,2,buyer,2026-10-06,100",
-      ],
-    )
+  at_quarter_end(() => {
+    var rows = second_truck_skipped([
+      "PO-2,1,1,buyer,2026-10-15,20", "PO-2,1,1,buyer,2026-10-15,20",
+      "PO-1,1,2,buyer,2026-10-06,100",
+    ])
 
+    rows.lines.push("PO-2,1,Borg,cover,40")
+    rows.promises.push("PO-2,1,1,40,2026-11-10")
+    rows.receipts.push("R9,2026-11-10,PO-2,cover,40")
+    outcome = run_on("", rows)
     expect outcome == printed("""
       Deliveries due from 2026-10-01 to 2026-12-31
 
@@ -247,8 +198,8 @@ test "promises that we cancel whole and in time are no deliveries" with scenario
 }
 
 test "a skipped truck is charged, and later trucks meet their own promises" with scenarios {
-  with_example(() => {
-    outcome = run_weekly(["PO-1,1,2,supplier,2026-10-12,100"])
+  at_quarter_end(() => {
+    outcome = run_on("", second_truck_skipped(["PO-1,1,2,supplier,2026-10-12,100"]))
     expect outcome == printed("""
       Deliveries due from 2026-10-01 to 2026-12-31
 
@@ -267,9 +218,8 @@ test "a skipped truck is charged, and later trucks meet their own promises" with
 }
 
 test "a cancellation is excused up to the due date, as we postponed it" with scenarios {
-  with_example(() => {
-    outcome = run_on(
-      "--minimum 1",
+  at_quarter_end(() => {
+    outcome = run_on("--minimum 1", Rows {
       lines: [
         "PO-1,1,Acme,bolt,100", "PO-2,1,Borg,bolt,100", "PO-3,1,Cole,bolt,100",
         "PO-4,1,Dent,bolt,100",
@@ -287,7 +237,7 @@ test "a cancellation is excused up to the due date, as we postponed it" with sce
         "PO-3,1,1,buyer,2026-10-20,20", "PO-4,1,1,buyer,2026-10-15,20",
       ],
       changes: ["PO-3,1,1,buyer,2026-10-05,2026-10-20", "PO-4,1,1,supplier,2026-10-05,2026-10-20"],
-    )
+    })
 
     expect outcome == printed("""
       Deliveries due from 2026-10-01 to 2026-12-31
@@ -318,15 +268,14 @@ test "a cancellation is excused up to the due date, as we postponed it" with sce
 }
 
 test "a delivery's faults are missing, cancelled, late and rejected, in that order" with scenarios {
-  with_example(() => {
-    outcome = run_on(
-      "--minimum 1",
+  at_quarter_end(() => {
+    outcome = run_on("--minimum 1", Rows {
       lines: ["PO-1,1,Acme,bolt,120"],
       promises: ["PO-1,1,1,120,2026-10-10"],
       receipts: ["R1,2026-10-10,PO-1,bolt,60", "R2,2026-10-15,PO-1,bolt,20"],
       cancellations: ["PO-1,1,1,buyer,2026-10-02,20", "PO-1,1,1,supplier,2026-10-20,15"],
       rejections: ["R2,5"],
-    )
+    })
 
     expect outcome == printed("""
       Deliveries due from 2026-10-01 to 2026-12-31
@@ -346,9 +295,8 @@ test "a delivery's faults are missing, cancelled, late and rejected, in that ord
 }
 
 test "cancelled units are listed for the period, even with --worst 0" with scenarios {
-  with_example(() => {
-    outcome = run_on(
-      "--minimum 1 --worst 0",
+  at_quarter_end(() => {
+    outcome = run_on("--minimum 1 --worst 0", Rows {
       lines: ["PO-1,1,Acme,bolt,100", "PO-1,2,Acme,nut,50", "PO-1,10,Acme,pin,30"],
       promises: [
         "PO-1,1,1,100,2026-10-10", "PO-1,2,1,25,2026-11-10", "PO-1,2,2,25,2027-01-05",
@@ -362,7 +310,7 @@ test "cancelled units are listed for the period, even with --worst 0" with scena
         "PO-1,10,1,buyer,2026-12-05,30", "PO-1,1,1,buyer,2026-10-20,50",
         "PO-1,2,1,supplier,2026-11-01,25", "PO-1,2,2,buyer,2026-12-01,25",
       ],
-    )
+    })
 
     expect outcome == printed("""
       Deliveries due from 2026-10-01 to 2026-12-31
@@ -384,9 +332,8 @@ test "cancelled units are listed for the period, even with --worst 0" with scena
 }
 
 test "the trace shows receipts passing a promise that was closed short" with scenarios {
-  with_example(() => {
-    outcome = run_on(
-      "--trace",
+  at_quarter_end(() => {
+    outcome = run_on("--trace", Rows {
       lines: ["PO-1,1,Acme,bolt,200"],
       promises: ["PO-1,1,1,100,2026-10-10", "PO-1,1,2,100,2026-11-10"],
       receipts: [
@@ -394,7 +341,7 @@ test "the trace shows receipts passing a promise that was closed short" with sce
       ],
       cancellations: ["PO-1,1,1,supplier,2026-10-12,30", "PO-1,1,2,buyer,2026-10-12,10"],
       rejections: ["R2,4"],
-    )
+    })
 
     expect outcome == printed("""
       receipt,date,order,item,line,installment,due,accepted,rejected,unapplied
@@ -408,10 +355,11 @@ test "the trace shows receipts passing a promise that was closed short" with sce
 }
 
 test "cancellations that contradict the promises are refused" with scenarios {
-  with_example(() => {
-    expect run_weekly(["PO-1,1,2,buyer,2026-10-06,60", "PO-1,1,2,supplier,2026-10-14,41"])
-      == refusal(1, "more units of order PO-1 line 1 installment 2 were cancelled than promised")
-    expect run_weekly(["PO-7,1,1,buyer,2026-10-06,10"]) == refusal(
+  at_quarter_end(() => {
+    expect run_on("", second_truck_skipped([
+      "PO-1,1,2,buyer,2026-10-06,60", "PO-1,1,2,supplier,2026-10-14,41",
+    ])) == refusal(1, "more units of order PO-1 line 1 installment 2 were cancelled than promised")
+    expect run_on("", second_truck_skipped(["PO-7,1,1,buyer,2026-10-06,10"])) == refusal(
       1,
       "there's a cancellation for order PO-7 line 1 installment 1, but no such promise",
     )
@@ -450,33 +398,25 @@ const overships = Vendor {
 const flawless = Vendor { name: "Elm", item: "cap", number: 5 }
 
 fn run_vendors(options: Str, vendors: [Vendor]) -> CommandResult {
-  var lines = List<Text>(), promises = List<Text>()
-  var receipts = List<Text>(), rejections = List<Text>()
+  var rows = Rows {}
   for vendor in vendors {
     for at, arrived in vendor.arrived {
       id = "{vendor.number}0{at + 1}"
-      lines.push("PO-{id},1,{vendor.name},{vendor.item},100")
-      promises.push("PO-{id},1,1,100,{five_dates[at]}")
+      rows.lines.push("PO-{id},1,{vendor.name},{vendor.item},100")
+      rows.promises.push("PO-{id},1,1,100,{five_dates[at]}")
       if arrived > 0 {
-        receipts.push("R-{id},{vendor.dates[at]},PO-{id},{vendor.item},{arrived}")
+        rows.receipts.push("R-{id},{vendor.dates[at]},PO-{id},{vendor.item},{arrived}")
       }
 
-      if vendor.rejected > 0 { rejections.push("R-{id},{vendor.rejected}") }
+      if vendor.rejected > 0 { rows.rejections.push("R-{id},{vendor.rejected}") }
     }
   }
 
-  run_on(
-    options,
-    lines.map(one => one[..]),
-    promises.map(one => one[..]),
-    receipts.map(one => one[..]),
-    cancellations: [],
-    rejections: rejections.map(one => one[..]),
-  )
+  run_on(options, rows)
 }
 
 test "a measure below the floor puts a supplier on probation, and its row says why" with scenarios {
-  with_example(() => {
+  at_quarter_end(() => {
     expect run_vendors("--floor 87.50", [late_once]) == printed("""
       Deliveries due from 2026-10-01 to 2026-12-31
 
@@ -491,7 +431,7 @@ test "a measure below the floor puts a supplier on probation, and its row says w
 }
 
 test "a measure that equals the floor passes, and one that's just below it doesn't" with scenarios {
-  with_example(() => {
+  at_quarter_end(() => {
     expect run_vendors("--floor 80 --worst 1", [overships]) == printed("""
       Deliveries due from 2026-10-01 to 2026-12-31
 
@@ -518,7 +458,7 @@ test "a measure that equals the floor passes, and one that's just below it doesn
 }
 
 test "suppliers are still listed by score under a floor" with scenarios {
-  with_example(() => {
+  at_quarter_end(() => {
     short = Vendor { name: "Cole", item: "seal", number: 3, arrived: [100, 50, 100, 100, 100] }
     expect run_vendors("--floor 82 --worst 0", [overships, short, flawless]) == printed("""
       Deliveries due from 2026-10-01 to 2026-12-31
@@ -532,7 +472,7 @@ test "suppliers are still listed by score under a floor" with scenarios {
 }
 
 test "the floor counts a measure with no weight, and isn't blamed for a low score" with scenarios {
-  with_example(() => {
+  at_quarter_end(() => {
     late_and_short = Vendor {
       ..late_once,
       arrived: [100, 100, 100, 40, 100],
@@ -561,21 +501,19 @@ test "the floor counts a measure with no weight, and isn't blamed for a low scor
   })
 }
 
-test "only a flawless supplier meets a floor of 100" with scenarios {
-  with_example(() => {
+test "a flawless supplier meets a floor of 100" with scenarios {
+  at_quarter_end(() => {
     expect run_vendors("--floor 100", [flawless]) == printed("""
       Deliveries due from 2026-10-01 to 2026-12-31
 
       Supplier  Rating     Deliveries   Score  Complete  Punctual  Defect-free  To move up
       Elm       preferred           5  100.00   100.00%   100.00%      100.00%  -
       """)
-    expect row("Borg", "{example_quarter} --floor 100")
-      == "Borg Castings on probation (floor) 5 90.65 100.00% 78.00% 98.18% out of reach"
   })
 }
 
-test "the floor doesn't change the trace, and one of 0 changes nothing" with scenarios {
-  with_example(() => {
+test "the floor doesn't change the trace" with scenarios {
+  at_quarter_end(() => {
     expect run_vendors("--floor 87.50 --trace", [late_once]) == printed("""
       receipt,date,order,item,line,installment,due,accepted,rejected,unapplied
       R-101,2026-10-05,PO-101,bolt,1,1,2026-10-05,100,0,0
@@ -584,12 +522,19 @@ test "the floor doesn't change the trace, and one of 0 changes nothing" with sce
       R-104,2026-11-16,PO-104,bolt,1,1,2026-11-16,100,0,0
       R-105,2026-11-30,PO-105,bolt,1,1,2026-11-30,100,0,0
       """)
+  })
+}
+
+test "a floor of 100 is out of reach with any flaw, and one of 0 changes nothing" with scenarios {
+  with_example(() => {
+    expect row("Borg", "{example_quarter} --floor 100")
+      == "Borg Castings on probation (floor) 5 90.65 100.00% 78.00% 98.18% out of reach"
     expect run_command("{example_quarter} --floor 0") == CommandResult { stdout: example_report }
   })
 }
 
 test "a floor that isn't a percentage with at most two decimals exits with 2" with scenarios {
-  with_example(() => {
+  at_quarter_end(() => {
     for floor in ["100.01", "-0.01"] {
       expect run_vendors("--floor {floor}", [flawless])
         == refusal(2, "--floor: has to be from 0 to 100 (see --help)")
@@ -602,35 +547,16 @@ test "a floor that isn't a percentage with at most two decimals exits with 2" wi
   })
 }
 
-// Order A is for 13 weekly trucks of 100 bolts. These are their due dates.
-const weeks: List<Text> = [
-  "2026-10-01", "2026-10-08", "2026-10-15", "2026-10-22", "2026-10-29", "2026-11-05", "2026-11-12",
-  "2026-11-19", "2026-11-26", "2026-12-03", "2026-12-10", "2026-12-17", "2026-12-24",
-]
-
-fn weekly_promises() -> List<Text> {
-  List.filled_by(weeks.size, at => "A,1,{at + 1},100,{weeks[at]}")
-}
-
-fn weekly_receipts() -> List<Text> {
-  List.filled_by(weeks.size, at => "R{at + 1},{weeks[at]},A,bolt,100")
-}
-
-fn borrowed(rows: [Text]) -> List<Str> { rows.map(one => one[..]) }
-
 test "rejected units count in this period, even if the order goes on in the next" with scenarios {
-  with_example(() => {
+  at_quarter_end(() => {
     orders = [1, 2, 3, 4, 5]
-    outcome = run_on(
-      "--floor 90 --worst 1",
-      lines: borrowed(orders.map(n => "P{n},1,Acme,bolt,200")),
-      promises: borrowed(
-        orders.map(n => "P{n},1,1,100,2026-12-01") + orders.map(n => "P{n},1,2,100,2027-01-05")
-      ),
-      receipts: borrowed(orders.map(n => "R{n},2026-12-01,P{n},bolt,120")),
-      cancellations: [],
-      rejections: borrowed(orders.map(n => "R{n},20")),
-    )
+    outcome = run_on("--floor 90 --worst 1", Rows {
+      lines: orders.map(n => "P{n},1,Acme,bolt,200"),
+      promises: orders.map(n => "P{n},1,1,100,2026-12-01")
+        + orders.map(n => "P{n},1,2,100,2027-01-05"),
+      receipts: orders.map(n => "R{n},2026-12-01,P{n},bolt,120"),
+      rejections: orders.map(n => "R{n},20"),
+    })
 
     expect outcome == printed("""
       Deliveries due from 2026-10-01 to 2026-12-31
@@ -647,16 +573,14 @@ test "rejected units count in this period, even if the order goes on in the next
 }
 
 test "a receipt that's half rejected is half defect-free for every promise" with scenarios {
-  with_example(() => {
-    outcome = run_on(
-      "--floor 90 --worst 0",
-      lines: ["A,1,Acme,bolt,1300"],
-      promises: borrowed(weekly_promises()),
+  at_quarter_end(() => {
+    rows = Rows {
+      ..weekly_order(),
       receipts: ["R1,2026-10-01,A,bolt,2600"],
-      cancellations: [],
       rejections: ["R1,1300"],
-    )
+    }
 
+    outcome = run_on("--floor 90 --worst 0", rows)
     expect outcome == printed("""
       Deliveries due from 2026-10-01 to 2026-12-31
 
@@ -667,18 +591,16 @@ test "a receipt that's half rejected is half defect-free for every promise" with
 }
 
 test "shares of rejected units are rounded up in turn, and an empty one has no row" with scenarios {
-  with_example(() => {
-    outcome = run_on(
-      "--trace",
+  at_quarter_end(() => {
+    outcome = run_on("--trace", Rows {
       lines: ["A,1,Acme,bolt,30", "B,1,Acme,bolt,200", "C,1,Acme,bolt,40"],
       promises: [
         "A,1,1,10,2026-10-01", "A,1,2,10,2026-10-08", "A,1,3,10,2026-10-15", "B,1,1,100,2026-10-01",
         "B,1,2,100,2026-10-08", "C,1,1,10,2026-10-01", "C,1,2,30,2026-10-08",
       ],
       receipts: ["R1,2026-10-01,A,bolt,30", "R2,2026-10-01,B,bolt,101", "R3,2026-10-01,C,bolt,100"],
-      cancellations: [],
       rejections: ["R1,4", "R2,1", "R3,20"],
-    )
+    })
 
     expect outcome == printed("""
       receipt,date,order,item,line,installment,due,accepted,rejected,unapplied
@@ -694,17 +616,12 @@ test "shares of rejected units are rounded up in turn, and an empty one has no r
 }
 
 test "a truck that we postponed past a cancelled one meets its own promise" with scenarios {
-  with_example(() => {
-    receipts: List<Text> = ["R1,2026-10-01,A,bolt,100", "R2,2026-10-14,A,bolt,100"]
-    outcome = run_on(
-      "",
-      lines: ["A,1,Acme,bolt,1300"],
-      promises: borrowed(weekly_promises()),
-      receipts: borrowed(receipts + weekly_receipts()[3..]),
-      cancellations: ["A,1,3,supplier,2026-10-15,100"],
-      changes: ["A,1,2,buyer,2026-10-07,2026-10-16"],
-    )
-
+  at_quarter_end(() => {
+    var rows = weekly_order(skipped: 3)
+    rows.cancellations.push("A,1,3,supplier,2026-10-15,100")
+    rows.changes.push("A,1,2,buyer,2026-10-07,2026-10-16")
+    rows.receipts[1] = "R2,2026-10-14,A,bolt,100"
+    outcome = run_on("", rows)
     expect outcome == printed("""
       Deliveries due from 2026-10-01 to 2026-12-31
 
@@ -724,9 +641,8 @@ test "a truck that we postponed past a cancelled one meets its own promise" with
 
 // A has units to spare, B has a tie, C is wholly rejected, and D is cancelled a day too late.
 test "units that are cancelled by their due date take only what's spare" with scenarios {
-  with_example(() => {
-    outcome = run_on(
-      "--trace",
+  at_quarter_end(() => {
+    outcome = run_on("--trace", Rows {
       lines: ["A,1,Acme,bolt,200", "B,1,Acme,bolt,200", "C,1,Acme,bolt,200", "D,1,Acme,bolt,200"],
       promises: [
         "A,1,1,100,2026-10-15", "A,1,2,100,2026-10-22", "B,1,1,100,2026-10-15",
@@ -742,7 +658,7 @@ test "units that are cancelled by their due date take only what's spare" with sc
         "C,1,1,supplier,2026-10-15,100", "D,1,1,supplier,2026-10-16,100",
       ],
       rejections: ["R3,100"],
-    )
+    })
 
     expect outcome == printed("""
       receipt,date,order,item,line,installment,due,accepted,rejected,unapplied
@@ -757,17 +673,14 @@ test "units that are cancelled by their due date take only what's spare" with sc
 }
 
 test "a way up says how many of the period's units are still owed" with scenarios {
-  with_example(() => {
-    promises: List<Text> = ["B,1,1,1500,2026-11-02", "C,1,1,100,2026-11-02", "C,1,2,100,2027-01-05"]
-    receipts: List<Text> = ["R1,2026-10-01,A,bolt,40", "R14,2026-11-02,C,bolt,99"]
-    outcome = run_on(
-      "--worst 0",
-      lines: ["A,1,Acme,bolt,1300", "B,1,Borg,bolt,1500", "C,1,Cole,bolt,200"],
-      promises: borrowed(weekly_promises() + promises),
-      receipts: borrowed(receipts + weekly_receipts()[1..]),
-      cancellations: ["B,1,1,supplier,2026-11-09,300"],
-    )
-
+  at_quarter_end(() => {
+    var rows = weekly_order()
+    rows.receipts[0] = "R1,2026-10-01,A,bolt,40"
+    rows.lines += ["B,1,Borg,bolt,1500", "C,1,Cole,bolt,200"]
+    rows.promises += ["B,1,1,1500,2026-11-02", "C,1,1,100,2026-11-02", "C,1,2,100,2027-01-05"]
+    rows.receipts.push("R14,2026-11-02,C,bolt,99")
+    rows.cancellations.push("B,1,1,supplier,2026-11-09,300")
+    outcome = run_on("--worst 0", rows)
     expect outcome == printed("""
       Deliveries due from 2026-10-01 to 2026-12-31
 
@@ -784,19 +697,15 @@ test "a way up says how many of the period's units are still owed" with scenario
 }
 
 test "a no-break space after a supplier's name doesn't split it in two" with scenarios {
-  with_example(() => {
+  at_quarter_end(() => {
     good = [1, 2, 3, 4, 5].map(n => "G{n}")
     failed = [1, 2, 3, 4].map(n => "PO-{n}")
-    outcome = run_on(
-      "",
-      lines: borrowed(
-        good.map(order => "{order},1,Acme,bolt,100")
-          + failed.map(order => "{order},1,Acme\u{a0},bolt,100")
-      ),
-      promises: borrowed((good + failed).map(order => "{order},1,1,100,2026-11-02")),
-      receipts: borrowed(good.map(order => "R{order},2026-11-02,{order},bolt,100")),
-      cancellations: [],
-    )
+    outcome = run_on("", Rows {
+      lines: good.map(order => "{order},1,Acme,bolt,100")
+        + failed.map(order => "{order},1,Acme\u{a0},bolt,100"),
+      promises: (good + failed).map(order => "{order},1,1,100,2026-11-02"),
+      receipts: good.map(order => "R{order},2026-11-02,{order},bolt,100"),
+    })
 
     expect outcome == refusal(
       1,
@@ -806,22 +715,21 @@ test "a no-break space after a supplier's name doesn't split it in two" with sce
 }
 
 test "deliveries that we postponed past the period are listed, even with --worst 0" with scenarios {
-  with_example(() => {
+  at_quarter_end(() => {
     good = [1, 2, 3, 4].map(n => "G{n}")
     lines: List<Text> = ["A,1,Acme,bolt,100", "B,1,Acme,nut,200"]
     promises: List<Text> = ["A,1,1,100,2026-12-01", "B,1,1,100,2026-12-20", "B,1,2,100,2027-01-20"]
     spare: List<Text> = ["R9,2026-11-03,G1,bolt,5"]
-    outcome = run_on(
-      "--worst 0",
-      lines: borrowed(good.map(order => "{order},1,Acme,bolt,100") + lines),
-      promises: borrowed(good.map(order => "{order},1,1,100,2026-11-02") + promises),
-      receipts: borrowed(good.map(order => "R{order},2026-11-02,{order},bolt,100") + spare),
+    outcome = run_on("--worst 0", Rows {
+      lines: good.map(order => "{order},1,Acme,bolt,100") + lines,
+      promises: good.map(order => "{order},1,1,100,2026-11-02") + promises,
+      receipts: good.map(order => "R{order},2026-11-02,{order},bolt,100") + spare,
       cancellations: ["B,1,1,supplier,2026-12-22,100"],
       changes: [
         "A,1,1,buyer,2026-11-20,2062-12-08", "A,1,1,buyer,2026-11-21,2026-12-08",
         "B,1,1,buyer,2026-12-21,2027-01-05", "B,1,2,buyer,2026-12-21,2027-02-05",
       ],
-    )
+    })
 
     expect outcome == printed("""
       Deliveries due from 2026-10-01 to 2026-12-31
@@ -847,18 +755,16 @@ test "deliveries that we postponed past the period are listed, even with --worst
 
 test "a delivery's notes give a postponement, a slip and a late postponement, in that order"
     with scenarios {
-  with_example(() => {
-    outcome = run_on(
-      "--minimum 1",
+  at_quarter_end(() => {
+    outcome = run_on("--minimum 1", Rows {
       lines: ["A,1,Acme,bolt,100"],
       promises: ["A,1,1,100,2026-10-05"],
       receipts: ["R1,2026-10-25,A,bolt,100", "R2,2026-10-25,A,nut,7"],
-      cancellations: [],
       changes: [
         "A,1,1,buyer,2026-10-01,2026-10-12", "A,1,1,supplier,2026-10-10,2026-10-20",
         "A,1,1,buyer,2026-10-15,2026-10-25",
       ],
-    )
+    })
 
     expect outcome == printed("""
       Deliveries due from 2026-10-01 to 2026-12-31
@@ -882,15 +788,14 @@ test "a delivery's notes give a postponement, a slip and a late postponement, in
 
 test "after a skipped truck, a late postponement moves one that came on time out of the period"
     with scenarios {
-  with_example(() => {
-    outcome = run_on(
-      "--minimum 1 --worst 0",
+  at_quarter_end(() => {
+    outcome = run_on("--minimum 1 --worst 0", Rows {
       lines: ["A,1,Acme,bolt,100", "B,1,Borg,bolt,200"],
       promises: ["A,1,1,100,2026-12-01", "B,1,1,100,2026-11-24", "B,1,2,100,2026-12-01"],
       receipts: ["R1,2026-12-01,A,bolt,100", "R2,2026-12-01,B,bolt,100"],
       cancellations: ["B,1,1,supplier,2026-11-24,100"],
       changes: ["A,1,1,buyer,2026-12-05,2027-01-10", "B,1,2,buyer,2026-12-05,2027-01-10"],
-    )
+    })
 
     expect outcome == printed("""
       Deliveries due from 2026-10-01 to 2026-12-31
@@ -912,9 +817,8 @@ test "after a skipped truck, a late postponement moves one that came on time out
 
 test "rejected units stay with their truck only if they're cancelled after its due date"
     with scenarios {
-  with_example(() => {
-    outcome = run_on(
-      "--trace",
+  at_quarter_end(() => {
+    outcome = run_on("--trace", Rows {
       lines: ["A,1,Acme,bolt,200", "B,1,Acme,bolt,200"],
       promises: [
         "A,1,1,100,2026-10-15", "A,1,2,100,2026-10-22", "B,1,1,100,2026-10-15",
@@ -926,7 +830,7 @@ test "rejected units stay with their truck only if they're cancelled after its d
       ],
       cancellations: ["A,1,1,supplier,2026-10-15,40", "B,1,1,supplier,2026-10-16,40"],
       rejections: ["R1,40", "R3,40"],
-    )
+    })
 
     expect outcome == printed("""
       receipt,date,order,item,line,installment,due,accepted,rejected,unapplied
@@ -941,15 +845,13 @@ test "rejected units stay with their truck only if they're cancelled after its d
 
 test "a day's rejected receipt is taken first, and one that finds the order full is spare"
     with scenarios {
-  with_example(() => {
-    outcome = run_on(
-      "--trace",
+  at_quarter_end(() => {
+    outcome = run_on("--trace", Rows {
       lines: ["A,1,Acme,bolt,100"],
       promises: ["A,1,1,100,2026-10-05"],
       receipts: ["R1,2026-10-05,A,bolt,100", "R2,2026-10-05,A,bolt,100", "R3,2026-10-06,A,bolt,50"],
-      cancellations: [],
       rejections: ["R2,60", "R2,40", "R3,50"],
-    )
+    })
 
     expect outcome == printed("""
       receipt,date,order,item,line,installment,due,accepted,rejected,unapplied
@@ -962,9 +864,8 @@ test "a day's rejected receipt is taken first, and one that finds the order full
 
 test "equal scores are listed by name, and a threshold of 100 is out of reach for both"
     with scenarios {
-  with_example(() => {
-    outcome = run_on(
-      "--preferred 100.00 --minimum 2 --worst 0",
+  at_quarter_end(() => {
+    outcome = run_on("--preferred 100.00 --minimum 2 --worst 0", Rows {
       lines: ["A,1,Cole,bolt,200", "B,1,Borg,bolt,200", "C,1,Acme,bolt,100", "D,1,Dent,bolt,200"],
       promises: [
         "A,1,1,100,2026-10-01", "A,1,2,100,2026-12-31", "B,1,1,100,2026-10-01",
@@ -975,8 +876,7 @@ test "equal scores are listed by name, and a threshold of 100 is out of reach fo
         "R1,2026-10-01,A,bolt,100", "R2,2027-01-04,A,bolt,100", "R3,2026-10-02,B,bolt,200",
         "R4,2026-11-02,C,bolt,100", "R5,2026-09-28,D,bolt,200",
       ],
-      cancellations: [],
-    )
+    })
 
     expect outcome == printed("""
       Deliveries due from 2026-10-01 to 2026-12-31
@@ -991,9 +891,8 @@ test "equal scores are listed by name, and a threshold of 100 is out of reach fo
 }
 
 test "a direction mark, a soft hyphen or another case in a name isn't refused" with scenarios {
-  with_example(() => {
-    outcome = run_on(
-      "--trace",
+  at_quarter_end(() => {
+    outcome = run_on("--trace", Rows {
       lines: [
         "A,1,Acme,bolt,10",
         "B,1,Acme\u{200e},bolt,10",
@@ -1007,8 +906,7 @@ test "a direction mark, a soft hyphen or another case in a name isn't refused" w
         "R1,2026-10-05,A,bolt,10", "R2,2026-10-05,B,bolt,10", "R3,2026-10-05,C,bolt,10",
         "R4,2026-10-05,D,bolt,10",
       ],
-      cancellations: [],
-    )
+    })
 
     expect outcome == printed("""
       receipt,date,order,item,line,installment,due,accepted,rejected,unapplied
