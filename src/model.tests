@@ -1,106 +1,16 @@
 // Compares the library with a slow model of README.md's rules, which moves one unit at a time and
 // calls nothing of the library's.
 import time { Date }
+import ./generator {
+  Cut, Day, Floor, Minimum, Order, Owed, Truck, cuts_of, first_day, last_day, promises_of_one_item,
+  records_of, terms_with, trucks_of_one_item, with_own_trucks,
+}
 import ./helpers { day, ordered, promised, received }
 import ./matching { Commitment, Delivery, trace_receipts }
-import ./measures { Weights }
-import ./rating { Hundredths, Standards }
-import ./records { Cancellation, DateChange, Party, Promise, PromiseId, Records, Rejection }
+import ./records { Promise, PromiseId, Records }
 import ./report
 import ./schedule { Due }
 import ./scorecard { Period, Review, Scorecard, Terms, review }
-
-// There are few of everything, so that records often overlap and dates often tie.
-type Day = Int where 1 <= it <= 9
-type Count = Int where 1 <= it <= 6
-type Defects = Int where 0 <= it <= 6
-type Minimum = Int where 1 <= it <= 4
-
-// In hundredths of a percent. It stays short of 100%, since the model counts perfect deliveries one
-// by one. rating.tests tries a floor of 100.
-type Floor = Int where 0 <= it <= 9_500
-
-// The suppliers' names aren't in the order of their orders, so that the cards have to be sorted.
-table Order | supplier: Str {
-  a         | "Borg"
-  b         | "Borg"
-  c         | "Cole"
-  d         | "Acme"
-}
-
-table Line | number: Int | item: Str {
-  first    | 1           | "bolt"
-  second   | 2           | "nut"
-  third    | 3           | "bolt"
-}
-
-data Move { asked_by: Party, on_day: Day, to_day: Day }
-data Owed { order: Order, line: Line, quantity: Count, day: Day, moves: List<Move> }
-data Truck { order: Order, line: Line, quantity: Count, defects: Defects, day: Day }
-
-// A cancellation of the promise at a position, counted round and round.
-data Cut { promise: u8, cause: Party, quantity: Count, day: Day }
-
-const first_day = 2
-const last_day = 7
-
-fn Truck.bad(self) -> Int { min(@defects, @quantity) }
-
-// The cuts of the promise at `at`, trimmed so that they don't exceed it.
-fn cuts_of(owed: [Owed], at: Int, cuts: [Cut]) -> List<Cut> {
-  var own = List<Cut>(), left = Int(owed[at].quantity)
-  for cut in cuts {
-    if Int(cut.promise) % owed.size != at or left == 0 { continue }
-    quantity = min(cut.quantity, left)
-    own.push(Cut { ..cut, quantity })
-    left -= quantity
-  }
-
-  own
-}
-
-fn records_of(owed: [Owed], trucks: [Truck], cuts: [Cut] = []) -> Records {
-  var loaded = Records {}
-  for (order, line), parts in owed.group_by(one => (one.order, one.line)) {
-    quantity = parts.sum(one => one.quantity)
-    loaded.lines.push(ordered(quantity, order.name, line.number, order.supplier, line.item))
-  }
-
-  for at, one in owed {
-    loaded.promises.push(promised(one.quantity, one.day, one.order.name, one.line.number, at))
-    for move in one.moves {
-      loaded.changes.push(DateChange {
-        order: one.order.name,
-        line: one.line.number,
-        installment: at,
-        asked_by: move.asked_by,
-        asked_on: day(move.on_day),
-        new_date: day(move.to_day),
-      })
-    }
-
-    for cut in cuts_of(owed, at, cuts) {
-      loaded.cancellations.push(Cancellation {
-        order: one.order.name,
-        line: one.line.number,
-        installment: at,
-        cause: cut.cause,
-        date: day(cut.day),
-        quantity: cut.quantity,
-      })
-    }
-  }
-
-  for at, truck in trucks {
-    receipt = at.zero_pad(6)
-    loaded.receipts.push(
-      received(receipt, truck.quantity, truck.day, truck.order.name, truck.line.item)
-    )
-    for _ in 0..truck.bad() { loaded.rejections.push(Rejection { receipt, quantity: 1 }) }
-  }
-
-  loaded
-}
 
 data Account {
   owed: Owed,
@@ -114,14 +24,24 @@ data Account {
   bad: Int = 0,
 }
 
-fn open_account(owed: Owed, installment: Int, cuts: [Cut] = []) -> Account {
-  var deadline = Int(owed.day), wanted = Int(owed.day)
+// The day that it's due, after the postponements that the buyer asked for in time.
+pub fn deadline_of(owed: Owed) -> Int {
+  var deadline = Int(owed.day)
   for today in 1..=9 {
     for move in owed.moves {
       if move.asked_by is :supplier or move.on_day != today { continue }
-      wanted = max(wanted, move.to_day)
       if today <= deadline { deadline = max(deadline, move.to_day) }
     }
+  }
+
+  deadline
+}
+
+fn open_account(owed: Owed, installment: Int, cuts: [Cut]) -> Account {
+  deadline = deadline_of(owed)
+  var wanted = Int(owed.day)
+  for move in owed.moves {
+    if move.asked_by is :buyer { wanted = max(wanted, move.to_day) }
   }
 
   var quantity = Int(owed.quantity), charged = List<Cut>()
@@ -399,19 +319,6 @@ fn Owed.slip(self) -> Day? {
     .max()
 }
 
-fn terms_with(minimum: Minimum, floor: Floor = 0) -> Terms {
-  Terms {
-    period: Period { first: day(first_day), last: day(last_day) },
-    weights: Weights { complete: 20, punctual: 45, defect_free: 35 },
-    standards: Standards {
-      preferred: 75,
-      approved: 40,
-      minimum_deliveries: minimum,
-      floor: Hundredths.units(floor),
-    },
-  }
-}
-
 fn compare_with_model(
   owed: [Owed],
   trucks: [Truck],
@@ -450,17 +357,6 @@ test "a review with cancellations agrees with the model" (
 ) {
   compare_with_model(owed, trucks, cuts, minimum)
   compare_with_model(promises_of_one_item(owed), trucks_of_one_item(trucks), cuts, minimum)
-}
-
-// Few suppliers score well on random trucks, so each promise also gets one of its own, on its date.
-fn with_own_trucks(owed: [Owed], trucks: [Truck]) -> List<Truck> {
-  owed.map(one => Truck {
-    order: one.order,
-    line: one.line,
-    quantity: one.quantity,
-    defects: 0,
-    day: one.day,
-  }) + trucks
 }
 
 test "a review with a floor agrees with the model" (
@@ -563,15 +459,6 @@ test "the order of the rows doesn't matter" (
   expect review(reversed, terms_with(2)) == review(loaded, terms_with(2))
 }
 
-// These put all the records on one order and item, so that receipts compete for its promises.
-fn promises_of_one_item(owed: [Owed]) -> List<Owed> {
-  owed.map(one => Owed { ..one, order: :a, line: if one.line is :third { :third } else { :first } })
-}
-
-fn trucks_of_one_item(trucks: [Truck]) -> List<Truck> {
-  trucks.map(truck => Truck { ..truck, order: :a, line: :first })
-}
-
 // A receipt's id is its truck's position.
 test "the receipts' ids don't change any card" (
   drawn: List<Owed>,
@@ -652,7 +539,7 @@ test "each promise bears its share of a receipt's rejected units, and good units
 fn never_ordered(owed: [Owed], trucks: [Truck], cuts: [Cut]) -> Records {
   var loaded = records_of(owed, trucks, cuts)
   for row in replace(edit loaded.cancellations, []) {
-    if row.cause is :supplier or row.date > day(open_account(owed[row.installment], 0).deadline) {
+    if row.cause is :supplier or row.date > day(deadline_of(owed[row.installment])) {
       loaded.cancellations.push(row)
       continue
     }
@@ -708,7 +595,7 @@ fn check_charged_rows(owed: [Owed], trucks: [Truck], cuts: [Cut]) {
   loaded = records_of(owed, trucks, cuts)
   found = review(loaded, terms_with(1))
   for at, row in loaded.cancellations {
-    due = day(open_account(owed[row.installment], 0).deadline)
+    due = day(deadline_of(owed[row.installment]))
     if row.cause is :buyer and row.date <= due { continue }
     var others = copy loaded
     _ = others.cancellations.remove(at)
@@ -756,7 +643,7 @@ test "postponements after the due date cost no punctual unit" (
   came = trucks_of_one_item(trucks)
   in_time = owed.map(one => Owed {
     ..one,
-    moves: one.moves.filter(move => move.on_day <= open_account(one, 0).deadline),
+    moves: one.moves.filter(move => move.on_day <= deadline_of(one)),
   })
 
   punctual = punctual_by_due_date(owed, came)
@@ -843,7 +730,7 @@ test "a supplier that ships each promise on its due date loses no points" (owed:
     line: one.line,
     quantity: one.quantity,
     defects: 0,
-    day: open_account(one, 0).deadline,
+    day: deadline_of(one),
   })
 
   for card in review(records_of(owed, trucks), terms_with(1)).scorecards {
@@ -861,7 +748,7 @@ test "what's cancelled by its due date, for any cause, makes no other truck late
   if owed.is_empty() { return }
   cuts = drawn_cuts.map(cut => Cut {
     ..cut,
-    day: min(cut.day, open_account(owed[Int(cut.promise) % owed.size], 0).deadline),
+    day: min(cut.day, deadline_of(owed[Int(cut.promise) % owed.size])),
   })
 
   shipped = List.filled_by(
@@ -870,7 +757,7 @@ test "what's cancelled by its due date, for any cause, makes no other truck late
   )
   var trucks = List<Truck>()
   for at, quantity in shipped {
-    due = open_account(owed[at], 0).deadline
+    due = deadline_of(owed[at])
     came = min(days.get(at) else due, due)
     if quantity > 0 {
       trucks.push(Truck { order: :a, line: :first, quantity, defects: 0, day: came })
