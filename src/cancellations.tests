@@ -1,7 +1,17 @@
+// Excused and charged cancellations. Those that are charged by the due date have more tests in
+// waiting_units.tests.
 import ./command { weekly_order }
-import ./helpers { cancelled, moved, only_card, ordered, over_days, promised, received, reviewed }
+import ./generator {
+  Cut, Owed, Truck, promises_of_one_item, records_of, terms_with, trucks_of_one_item,
+}
+import ./helpers {
+  cancelled, day, moved, only_card, ordered, over_days, promised, received, reviewed, trace_through,
+}
+import ./model { deadline_of }
 import ./rating { Percent }
 import ./records { Party, Records, Rejection }
+import ./schedule { Due }
+import ./scorecard { Review, review }
 
 fn score(loaded: Records) -> Percent? { only_card(loaded).tally.score() }
 
@@ -135,4 +145,88 @@ test "cancellations are listed in the period of the due date, whenever the promi
   expect reviewed(loaded, over_days(20, 20)).cancelled.size == 1
   expect reviewed(loaded, over_days(1, 19)).cancelled.is_empty()
     and reviewed(loaded, over_days(21, 92)).cancelled.is_empty()
+}
+
+// The records as they'd be if the excused units had never been ordered.
+fn never_ordered(owed: [Owed], trucks: [Truck], cuts: [Cut]) -> Records {
+  var loaded = records_of(owed, trucks, cuts)
+  for row in replace(edit loaded.cancellations, []) {
+    if row.cause is :supplier or row.date > day(deadline_of(owed[row.installment])) {
+      loaded.cancellations.push(row)
+      continue
+    }
+
+    line = loaded.lines.find_where(one => one.order == row.order and one.line == row.line)
+      else panic("the row has a line")
+    if loaded.lines[line].quantity > row.quantity {
+      loaded.lines[line].quantity -= row.quantity
+    } else {
+      _ = loaded.lines.remove(line)
+    }
+
+    at = loaded.promises.find_where(one => one.installment == row.installment)
+      else panic("the row has a promise")
+    if loaded.promises[at].quantity > row.quantity {
+      loaded.promises[at].quantity -= row.quantity
+    } else {
+      _ = loaded.promises.remove(at)
+      loaded.changes.retain(change => change.installment != row.installment)
+    }
+  }
+
+  loaded
+}
+
+test "excused units leave every score as if they had never been ordered" (
+  drawn: List<Owed>,
+  trucks: List<Truck>,
+  cuts: List<Cut>,
+) {
+  for (owed, came) in [(drawn, trucks), (promises_of_one_item(drawn), trucks_of_one_item(trucks))] {
+    found = review(records_of(owed, came, cuts), terms_with(2))
+    smaller = never_ordered(owed, came, cuts)
+    expected = review(smaller, terms_with(2))
+    expect found.traced.deliveries == expected.traced.deliveries
+    expect found.scorecards.filter(
+      card => smaller.lines.any(line => line.supplier == card.supplier)
+    ) == expected.scorecards
+  }
+}
+
+fn measured_against(found: Review) -> List<(Promise, Due)> {
+  found.traced.deliveries.map(one => (one.commitment.promise, one.commitment.due))
+}
+
+fn check_charged_rows(owed: [Owed], trucks: [Truck], cuts: [Cut]) {
+  loaded = records_of(owed, trucks, cuts)
+  found = review(loaded, terms_with(1))
+  for at, row in loaded.cancellations {
+    due = day(deadline_of(owed[row.installment]))
+    if row.cause is :buyer and row.date <= due { continue }
+    var others = copy loaded
+    _ = others.cancellations.remove(at)
+    without = review(others, terms_with(1))
+    last = if row.date > due { row.date } else { due }
+    expect measured_against(found) == measured_against(without)
+    if row.date > due or trucks.all(truck => truck.bad() == truck.quantity) {
+      expect trace_through(last, found) == trace_through(last, without)
+    }
+  }
+}
+
+test "a charged row shrinks nothing that's due, and a late one moves no receipt that had come" (
+  drawn: List<Owed>,
+  trucks: List<Truck>,
+  cuts: List<Cut>,
+) {
+  check_charged_rows(promises_of_one_item(drawn), trucks_of_one_item(trucks), cuts)
+}
+
+test "no charged row moves a wholly rejected receipt that had come" (
+  drawn: List<Owed>,
+  trucks: List<Truck>,
+  cuts: List<Cut>,
+) {
+  rejected = trucks_of_one_item(trucks).map(truck => Truck { ..truck, defects: truck.quantity })
+  check_charged_rows(promises_of_one_item(drawn), rejected, cuts)
 }

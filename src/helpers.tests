@@ -1,8 +1,10 @@
 // Short ways to write records in tests, and to review them. Unless a test says otherwise, they're
 // about bolts on line 1 of order A, from Acme.
 import time { Date }
-import ./rating { Minimum, Standards }
+import ./generator { Minimum }
+import ./rating { Standards }
 import ./records { Cancellation, DateChange, OrderLine, Party, Promise, Quantity, Receipt, Records }
+import ./report
 import ./scorecard { Period, Review, Scorecard, Terms }
 
 // Day 1 is 2026-10-01.
@@ -76,4 +78,10 @@ pub fn reviewed(loaded: Records, terms: Terms = quarter) -> Review {
 pub fn only_card(loaded: Records, terms: Terms = quarter) -> Scorecard {
   [card] = reviewed(loaded, terms).scorecards else panic("the test has one supplier")
   card
+}
+
+// The rows of the printed trace for the receipts that had come by `last`.
+pub fn trace_through(last: Date, found: Review) -> List<Text> {
+  rows = report.trace_table(found.traced).lines().map(row => Text(row))
+  rows[1..].filter(row => row.split(',').list()[1] <= "{last}")
 }

@@ -1,4 +1,10 @@
+import ./agreement { real_card }
+import ./generator {
+  Cut, Owed, Truck, promises_of_one_item, records_of, terms_with, trucks_of_one_item,
+}
 import ./helpers { day, ordered, promised, received }
+import ./records { Records }
+import ./scorecard { review }
 
 fn owed(
   quantity: Quantity,
@@ -86,4 +92,36 @@ test "a delivery counts its punctual, rejected and missing units" {
   receipts = [received("R1", 5, 10), received("R2", 3, 11)]
   delivery = trace_receipts([ordered(10)], [owed(10, 10)], receipts, [rejecting(1)]).deliveries[0]
   expect (delivery.on_time(), delivery.rejected(), delivery.missing()) == (4, 1, 3)
+}
+
+test "the order of the rows doesn't matter" (
+  owed: List<Owed>,
+  trucks: List<Truck>,
+  cuts: List<Cut>,
+) {
+  loaded = records_of(owed, trucks, cuts)
+  reversed = Records {
+    lines: loaded.lines.reversed(),
+    promises: loaded.promises.reversed(),
+    changes: loaded.changes.reversed(),
+    receipts: loaded.receipts.reversed(),
+    rejections: loaded.rejections.reversed(),
+    cancellations: loaded.cancellations.reversed(),
+  }
+
+  expect review(reversed, terms_with(2)) == review(loaded, terms_with(2))
+}
+
+// A receipt's id is its truck's position.
+test "the receipts' ids don't change any card" (
+  drawn: List<Owed>,
+  trucks: List<Truck>,
+  cuts: List<Cut>,
+) {
+  owed = promises_of_one_item(drawn)
+  came = trucks_of_one_item(trucks)
+  first = review(records_of(owed, came, cuts), terms_with(1))
+  renamed = review(records_of(owed, came.reversed(), cuts), terms_with(1))
+  expect renamed.scorecards.map(card => real_card(card))
+    == first.scorecards.map(card => real_card(card))
 }

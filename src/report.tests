@@ -1,5 +1,7 @@
+import ./generator { Cut, Owed, Truck, records_of, terms_with }
 import ./helpers { cancelled, moved, ordered, promised, quarter, received, reviewed }
 import ./records { Records, Rejection }
+import ./scorecard { review }
 
 // The first receipt is all rejected, and its replacement comes late and with spares, after the
 // buyer has put it off. The last receipt is for an item that nobody ordered.
@@ -69,4 +71,23 @@ test "charged units are shown as cancelled, and their section comes before the u
     "Receipt  Date        Order  Item  Units  Why",
     "R2       2026-10-20  A      bolt      4  more than was ordered",
   ]
+}
+
+test "the printed trace shows every unit that was received" (
+  owed: List<Owed>,
+  trucks: List<Truck>,
+  cuts: List<Cut>,
+) {
+  loaded = records_of(owed, trucks, cuts)
+  printed = trace_table(review(loaded, terms_with(1)).traced)
+  var shown = Map<Text, Int>()
+  for row in printed.lines()[1..] {
+    cells = row.split(',').list()
+    for cell in cells[7..] {
+      shown.get_or_insert(cells[0], 0) += cell.to_int()
+        else panic("the last three cells are counts")
+    }
+  }
+
+  expect shown == Map.of(loaded.receipts, one => (Text(one.receipt), Int(one.quantity)))
 }
