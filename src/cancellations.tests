@@ -1,6 +1,7 @@
 // Excused and charged cancellations. Those that are charged by the due date have more tests in
 // waiting_units.tests.
-import ./command { weekly_order }
+import server/scenarios
+import ./command { Rows, at_quarter_end, printed, refusal, run_on, weekly_order }
 import ./generator {
   Cut, Owed, Truck, promises_of_one_item, records_of, terms_with, trucks_of_one_item,
 }
@@ -59,30 +60,9 @@ test "a truck that the supplier skipped costs it that delivery alone" {
   expect card.tally.deliveries == 13 and card.tally.score() == 92.30
 }
 
-// Two trucks were promised for day 10, and one came. A third came on its own day, day 20.
-fn punctual_after_cancelling(installment: Int) -> List<Int> {
-  loaded = Records {
-    lines: [ordered(30)],
-    promises: [
-      promised(10, 10),
-      promised(10, 10, installment: 2),
-      promised(10, 20, installment: 3),
-    ],
-    receipts: [received("R1", 10, 10), received("R3", 10, 20)],
-    cancellations: [cancelled(:supplier, 10, 10, installment)],
-  }
-
-  reviewed(loaded).traced.deliveries.map(one => Int(one.on_time()))
-}
-
-test "of two trucks that are due on the same day, either may be the one that's cancelled" {
-  expect punctual_after_cancelling(2) == [10, 0, 10]
-  expect punctual_after_cancelling(1) == [0, 10, 10]
-}
-
 // Eight of the ten bolts for day 10 came early, and ten more are promised for day 30. A receipt of
 // four, with one rejected, comes on `on_day`. Gives the good and rejected units of each promise.
-fn units_after(cancellations: List<Cancellation>, on_day: Int) -> List<Text> {
+pub fn units_after(cancellations: List<Cancellation>, on_day: Int) -> List<Text> {
   loaded = Records {
     lines: [ordered(20)],
     promises: [promised(10, 10), promised(10, 30, installment: 2)],
@@ -92,10 +72,6 @@ fn units_after(cancellations: List<Cancellation>, on_day: Int) -> List<Text> {
   }
 
   reviewed(loaded).traced.deliveries.map(one => "{one.accepted}+{one.rejected()}")
-}
-
-test "units that are charged by the due date wait for those of a later promise" {
-  expect units_after([cancelled(:supplier, 2, each(5, 10))], each(10, 11)) == ["8+0", "3+1"]
 }
 
 test "units that are charged after the due date take receipts through the row's date" {
@@ -108,23 +84,6 @@ test "each charged row counts from its own day, and the promise keeps what it ha
   cancellations: List<Cancellation> = [cancelled(:buyer, 9, 20), cancelled(:supplier, 1, 12)]
   expect units_after(cancellations, 20) == ["9+1", "2+0"]
   expect units_after(cancellations, 21) == ["8+0", "3+1"]
-}
-
-// Had the receipt been good, its fifth unit would have gone to the cancelled promise, unless a
-// third one was open.
-test "cancelled units bear rejected ones in their usual turn, if the receipt would reach them" {
-  has_third = each(false, true)
-  var loaded = Records {
-    lines: [ordered(if has_third { 8 } else { 5 })],
-    promises: [promised(1, 1), promised(4, 2, installment: 2)],
-    receipts: [received("R1", 5, 1)],
-    rejections: [Rejection { receipt: "R1", quantity: 1 }],
-    cancellations: [cancelled(:supplier, 1, 1)],
-  }
-
-  if has_third { loaded.promises.push(promised(3, 11, installment: 3)) }
-  units = reviewed(loaded).traced.deliveries.map(one => "{one.accepted}+{one.rejected()}")
-  expect units.join(" ") == if has_third { "0+0 4+1 0+0" } else { "0+1 4+0" }
 }
 
 test "a receipt for an order that was closed short is surplus, even if it's rejected" {
@@ -145,6 +104,183 @@ test "cancellations are listed in the period of the due date, whenever the promi
   expect reviewed(loaded, over_days(20, 20)).cancelled.size == 1
   expect reviewed(loaded, over_days(1, 19)).cancelled.is_empty()
     and reviewed(loaded, over_days(21, 92)).cancelled.is_empty()
+}
+
+// The second of five weekly trucks never came.
+fn second_truck_skipped(cancellations: List<Text>) -> Rows {
+  Rows { ..weekly_order("PO-1", weeks: 5, first_day: 5, skipped: 2), cancellations }
+}
+
+test "promises that we cancel whole and in time are no deliveries" with scenarios {
+  at_quarter_end(() => {
+    var rows = second_truck_skipped([
+      "PO-2,1,1,buyer,2026-10-15,20", "PO-2,1,1,buyer,2026-10-15,20",
+      "PO-1,1,2,buyer,2026-10-06,100",
+    ])
+
+    rows.lines.push("PO-2,1,Borg,cover,40")
+    rows.promises.push("PO-2,1,1,40,2026-11-10")
+    rows.receipts.push("R9,2026-11-10,PO-2,cover,40")
+    outcome = run_on("", rows)
+    expect outcome == printed("""
+      Deliveries due from 2026-10-01 to 2026-12-31
+
+      Supplier  Rating   Deliveries   Score  Complete  Punctual  Defect-free  To move up
+      Acme      unrated           4  100.00   100.00%   100.00%      100.00%  1 perfect delivery
+      Borg      unrated           0       -         -         -            -  5 perfect deliveries
+
+      Cancelled units
+      Supplier  Order  Line  Item   Excused  Charged  Had come
+      Acme      PO-1   1/2   bolt       100        0         0
+      Borg      PO-2   1/1   cover       40        0         0
+
+      Units that went to no order line
+      Receipt  Date        Order  Item   Units  Why
+      R9       2026-11-10  PO-2   cover     40  more than was ordered
+      """)
+  })
+}
+
+test "a skipped truck is charged, and later trucks meet their own promises" with scenarios {
+  at_quarter_end(() => {
+    outcome = run_on("", second_truck_skipped(["PO-1,1,2,supplier,2026-10-12,100"]))
+    expect outcome == printed("""
+      Deliveries due from 2026-10-01 to 2026-12-31
+
+      Supplier  Rating    Deliveries  Score  Complete  Punctual  Defect-free  To move up
+      Acme      approved           5  80.00    80.00%    80.00%       80.00%  15 perfect deliveries
+
+      Orders that hurt Acme most
+        PO-1 cost 20.00 of the score
+          line 1/2, 100 x bolt due 2026-10-12: 100 cancelled
+
+      Cancelled units
+      Supplier  Order  Line  Item  Excused  Charged  Had come
+      Acme      PO-1   1/2   bolt        0      100         0
+      """)
+  })
+}
+
+test "a cancellation is excused up to the due date, as we postponed it" with scenarios {
+  at_quarter_end(() => {
+    outcome = run_on("--minimum 1", Rows {
+      lines: [
+        "PO-1,1,Acme,bolt,100", "PO-2,1,Borg,bolt,100", "PO-3,1,Cole,bolt,100",
+        "PO-4,1,Dent,bolt,100",
+      ],
+      promises: [
+        "PO-1,1,1,100,2026-10-10", "PO-2,1,1,100,2026-10-10", "PO-3,1,1,100,2026-10-10",
+        "PO-4,1,1,100,2026-10-10",
+      ],
+      receipts: [
+        "R1,2026-10-10,PO-1,bolt,80", "R2,2026-10-10,PO-2,bolt,80", "R3,2026-10-10,PO-3,bolt,80",
+        "R4,2026-10-10,PO-4,bolt,80",
+      ],
+      cancellations: [
+        "PO-1,1,1,buyer,2026-10-10,20", "PO-2,1,1,buyer,2026-10-11,20",
+        "PO-3,1,1,buyer,2026-10-20,20", "PO-4,1,1,buyer,2026-10-15,20",
+      ],
+      changes: ["PO-3,1,1,buyer,2026-10-05,2026-10-20", "PO-4,1,1,supplier,2026-10-05,2026-10-20"],
+    })
+
+    expect outcome == printed("""
+      Deliveries due from 2026-10-01 to 2026-12-31
+
+      Supplier  Rating     Deliveries   Score  Complete  Punctual  Defect-free  To move up
+      Acme      preferred           1  100.00   100.00%   100.00%      100.00%  -
+      Cole      preferred           1  100.00   100.00%   100.00%      100.00%  -
+      Borg      approved            1   86.00    80.00%    80.00%      100.00%  2 perfect deliveries
+      Dent      approved            1   86.00    80.00%    80.00%      100.00%  2 perfect deliveries
+
+      Orders that hurt Borg most
+        PO-2 cost 14.00 of the score
+          line 1/1, 100 x bolt due 2026-10-10: 20 cancelled
+
+      Orders that hurt Dent most
+        PO-4 cost 14.00 of the score
+          line 1/1, 100 x bolt due 2026-10-10: 20 cancelled
+            the supplier slipped to 2026-10-20
+
+      Cancelled units
+      Supplier  Order  Line  Item  Excused  Charged  Had come
+      Acme      PO-1   1/1   bolt       20        0         0
+      Borg      PO-2   1/1   bolt        0       20         0
+      Cole      PO-3   1/1   bolt       20        0         0
+      Dent      PO-4   1/1   bolt        0       20         0
+      """)
+  })
+}
+
+test "cancelled units are listed for the period, even with --worst 0" with scenarios {
+  at_quarter_end(() => {
+    outcome = run_on("--minimum 1 --worst 0", Rows {
+      lines: ["PO-1,1,Acme,bolt,100", "PO-1,2,Acme,nut,50", "PO-1,10,Acme,pin,30"],
+      promises: [
+        "PO-1,1,1,100,2026-10-10", "PO-1,2,1,25,2026-11-10", "PO-1,2,2,25,2027-01-05",
+        "PO-1,10,1,30,2026-12-01",
+      ],
+      receipts: [
+        "R1,2026-10-20,PO-1,bolt,70", "R2,2026-10-21,PO-1,bolt,30", "R3,2026-11-10,PO-1,nut,25",
+        "R4,2026-12-01,PO-1,pin,30",
+      ],
+      cancellations: [
+        "PO-1,10,1,buyer,2026-12-05,30", "PO-1,1,1,buyer,2026-10-20,50",
+        "PO-1,2,1,supplier,2026-11-01,25", "PO-1,2,2,buyer,2026-12-01,25",
+      ],
+    })
+
+    expect outcome == printed("""
+      Deliveries due from 2026-10-01 to 2026-12-31
+
+      Supplier  Rating    Deliveries  Score  Complete  Punctual  Defect-free  To move up
+      Acme      approved           3  83.66    90.00%    66.66%      100.00%  7 perfect deliveries
+
+      Cancelled units
+      Supplier  Order  Line  Item  Excused  Charged  Had come
+      Acme      PO-1   1/1   bolt        0       30        20
+      Acme      PO-1   2/1   nut         0        0        25
+      Acme      PO-1   10/1  pin         0        0        30
+
+      Units that went to no order line
+      Receipt  Date        Order  Item  Units  Why
+      R2       2026-10-21  PO-1   bolt     30  more than was ordered
+      """)
+  })
+}
+
+test "the trace shows receipts passing a promise that was closed short" with scenarios {
+  at_quarter_end(() => {
+    outcome = run_on("--trace", Rows {
+      lines: ["PO-1,1,Acme,bolt,200"],
+      promises: ["PO-1,1,1,100,2026-10-10", "PO-1,1,2,100,2026-11-10"],
+      receipts: [
+        "R1,2026-10-10,PO-1,bolt,60", "R2,2026-10-25,PO-1,bolt,30", "R3,2026-11-10,PO-1,bolt,90",
+      ],
+      cancellations: ["PO-1,1,1,supplier,2026-10-12,30", "PO-1,1,2,buyer,2026-10-12,10"],
+      rejections: ["R2,4"],
+    })
+
+    expect outcome == printed("""
+      receipt,date,order,item,line,installment,due,accepted,rejected,unapplied
+      R1,2026-10-10,PO-1,bolt,1,1,2026-10-10,60,0,0
+      R2,2026-10-25,PO-1,bolt,1,1,2026-10-10,10,2,0
+      R2,2026-10-25,PO-1,bolt,1,2,2026-11-10,16,2,0
+      R3,2026-11-10,PO-1,bolt,1,2,2026-11-10,74,0,0
+      R3,2026-11-10,PO-1,bolt,,,,0,0,16
+      """)
+  })
+}
+
+test "cancellations that contradict the promises are refused" with scenarios {
+  at_quarter_end(() => {
+    expect run_on("", second_truck_skipped([
+      "PO-1,1,2,buyer,2026-10-06,60", "PO-1,1,2,supplier,2026-10-14,41",
+    ])) == refusal(1, "more units of order PO-1 line 1 installment 2 were cancelled than promised")
+    expect run_on("", second_truck_skipped(["PO-7,1,1,buyer,2026-10-06,10"])) == refusal(
+      1,
+      "there's a cancellation for order PO-7 line 1 installment 1, but no such promise",
+    )
+  })
 }
 
 // The records as they'd be if the excused units had never been ordered.

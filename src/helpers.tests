@@ -62,6 +62,25 @@ pub fn cancelled(
   Cancellation { order: "A", line: 1, installment, cause, date: day(on_day), quantity }
 }
 
+// Ten bolts were promised for day 10, and came on day 20.
+pub fn came_late(changes: List<DateChange> = []) -> Records {
+  Records {
+    lines: [ordered(10)],
+    promises: [promised(10, 10)],
+    changes,
+    receipts: [received("R1", 10, 20)],
+  }
+}
+
+// Adds an order for ten bolts on day 10, of which `arrived` came on that day.
+pub fn add_order(edit loaded: Records, order: Str, supplier: Str, arrived: Int) {
+  loaded.lines.push(ordered(10, order, supplier: supplier))
+  loaded.promises.push(promised(10, 10, order))
+  if arrived > 0 {
+    loaded.receipts.push(received("R{order}", arrived, 10, order))
+  }
+}
+
 pub fn over_days(first: Int, last: Int, minimum: Minimum = 1) -> Terms {
   Terms {
     period: Period { first: day(first), last: day(last) },

@@ -1,5 +1,7 @@
 // The perfect deliveries that a supplier needs to move up, and the units that it still owes.
 // rating.tests has the cases of the arithmetic.
+import server/scenarios
+import ./command { Rows, at_quarter_end, printed, run_on, weekly_order }
 import ./generator {
   Cut, Floor, Minimum, Owed, Truck, last_day, promises_of_one_item, records_of, terms_with,
   trucks_of_one_item, with_own_trucks,
@@ -8,6 +10,58 @@ import ./helpers { day, ordered, promised, received, trace_through }
 import ./records { Records }
 import ./report
 import ./scorecard { Period, Review, Terms, review }
+
+test "a way up says how many of the period's units are still owed" with scenarios {
+  at_quarter_end(() => {
+    var rows = weekly_order()
+    rows.receipts[0] = "R1,2026-10-01,A,bolt,40"
+    rows.lines += ["B,1,Borg,bolt,1500", "C,1,Cole,bolt,200"]
+    rows.promises += ["B,1,1,1500,2026-11-02", "C,1,1,100,2026-11-02", "C,1,2,100,2027-01-05"]
+    rows.receipts.push("R14,2026-11-02,C,bolt,99")
+    rows.cancellations.push("B,1,1,supplier,2026-11-09,300")
+    outcome = run_on("--worst 0", rows)
+    expect outcome == printed("""
+      Deliveries due from 2026-10-01 to 2026-12-31
+
+      Supplier  Rating        Deliveries  Score  Complete  Punctual  Defect-free  To move up
+      Acme      on probation          13  74.61    95.38%    40.00%      100.00%  4 perfect deliveries (60 units still owed)
+      Borg      unrated                1   0.00     0.00%     0.00%        0.00%  4 perfect deliveries (1,200 units still owed)
+      Cole      unrated                1  99.30    99.00%    99.00%      100.00%  4 perfect deliveries (1 unit still owed)
+
+      Cancelled units
+      Supplier  Order  Line  Item  Excused  Charged  Had come
+      Borg      B      1/1   bolt        0      300         0
+      """)
+  })
+}
+
+test "equal scores are listed by name, and a threshold of 100 is out of reach for both"
+    with scenarios {
+  at_quarter_end(() => {
+    outcome = run_on("--preferred 100.00 --minimum 2 --worst 0", Rows {
+      lines: ["A,1,Cole,bolt,200", "B,1,Borg,bolt,200", "C,1,Acme,bolt,100", "D,1,Dent,bolt,200"],
+      promises: [
+        "A,1,1,100,2026-10-01", "A,1,2,100,2026-12-31", "B,1,1,100,2026-10-01",
+        "B,1,2,100,2026-12-31", "D,1,1,100,2026-10-01", "D,1,2,100,2026-12-31",
+        "C,1,1,100,2026-11-02",
+      ],
+      receipts: [
+        "R1,2026-10-01,A,bolt,100", "R2,2027-01-04,A,bolt,100", "R3,2026-10-02,B,bolt,200",
+        "R4,2026-11-02,C,bolt,100", "R5,2026-09-28,D,bolt,200",
+      ],
+    })
+
+    expect outcome == printed("""
+      Deliveries due from 2026-10-01 to 2026-12-31
+
+      Supplier  Rating     Deliveries   Score  Complete  Punctual  Defect-free  To move up
+      Dent      preferred           2  100.00   100.00%   100.00%      100.00%  -
+      Borg      approved            2   80.00   100.00%    50.00%      100.00%  out of reach
+      Cole      approved            2   80.00   100.00%    50.00%      100.00%  out of reach
+      Acme      unrated             1  100.00   100.00%   100.00%      100.00%  1 perfect delivery
+      """)
+  })
+}
 
 // Adds orders to `loaded` that came whole, sound and on their day.
 fn with_perfect_deliveries(loaded: Records, supplier: Str, count: Int) -> Records {

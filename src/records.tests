@@ -13,7 +13,7 @@ fn sound() -> Records {
   }
 }
 
-fn complaint(loaded: Records) -> Text {
+pub fn complaint(loaded: Records) -> Text {
   loaded.validate() catch conflict { return "{conflict}" }
   "none"
 }
@@ -80,63 +80,4 @@ test "a promise's cancellations add up, even identical ones, and can't exceed it
   extra = cancelled(each(Party.all), each(1, Int.max_value()), 20)
   expect complaint(Records { ..sound(), cancellations: [half, half, extra] })
     == "more units of order A line 1 installment 1 were cancelled than promised"
-}
-
-// A piece of a name. The pieces with the same `look` can't be told apart on a page.
-table Piece        | text: Str  | look: Str {
-  capital          | "U"        | "U"
-  letter           | "u"        | "u"
-  accent           | "\u{308}"  | ":"
-  composed         | "\u{fc}"   | "u:"
-  decomposed       | "u\u{308}" | "u:"
-  space            | " "        | " "
-  tab              | "\t"       | " "
-  next_line        | "\u{85}"   | " "
-  no_break_space   | "\u{a0}"   | " "
-  line_separator   | "\u{2028}" | " "
-  wide_space       | "\u{3000}" | " "
-  zero_width_space | "\u{200b}" | ""
-  non_joiner       | "\u{200c}" | ""
-  joiner           | "\u{200d}" | ""
-  word_joiner      | "\u{2060}" | ""
-  byte_order_mark  | "\u{feff}" | ""
-}
-
-fn check_names(one: [Piece], other: [Piece]) {
-  names = [one, other].map(pieces => pieces.map(piece => piece.text).join(""))
-  looks =
-    [one, other].map(pieces => pieces.map(piece => piece.look).join("").words().list().join(" "))
-  if names.any(name => name.is_blank()) { return }
-  loaded = Records {
-    lines: [ordered(1, "A", supplier: names[0]), ordered(1, "B", supplier: names[1])],
-    promises: [promised(1, 5, "A"), promised(1, 5, "B")],
-  }
-
-  expect (complaint(loaded) != "none") == (names[0] != names[1] and looks[0] == looks[1])
-}
-
-test "two suppliers are refused exactly when their names differ and look the same" (
-  before: List<Piece>,
-  after: List<Piece>,
-) {
-  for one in Piece.all {
-    check_names(before + [one] + after, before + after)
-    for other in Piece.all {
-      check_names(before + [one] + after, before + [other] + after)
-    }
-  }
-}
-
-test "every spelling of a name is reported with an order, even if one order has two" {
-  lines: List<OrderLine> = [
-    ordered(1, "A", supplier: "Gr\u{fc}n AG"),
-    ordered(1, "A", line: 2, supplier: "Gru\u{308}n AG"),
-    ordered(1, "B", supplier: "Gr\u{fc}n AG"),
-    ordered(1, "C", supplier: "Gr\u{fc}n ag"),
-    ordered(1, "D", supplier: "Gr\u{fc}n  AG"),
-  ]
-
-  expect complaint(Records { lines })
-    == "supplier Gr\u{fc}n AG has spellings that look alike: "
-      + `"Gr<U+00FC>n AG" on order A, "Gru<U+0308>n AG" on order A, "Gr<U+00FC>n  AG" on order D`
 }

@@ -1,3 +1,5 @@
+import server/scenarios
+import ./command { Rows, at_quarter_end, printed, run_on }
 import ./generator { Cut, Owed, Truck, records_of, terms_with }
 import ./helpers { cancelled, moved, ordered, promised, quarter, received, reviewed }
 import ./records { Records, Rejection }
@@ -71,6 +73,66 @@ test "charged units are shown as cancelled, and their section comes before the u
     "Receipt  Date        Order  Item  Units  Why",
     "R2       2026-10-20  A      bolt      4  more than was ordered",
   ]
+}
+
+test "a delivery's faults are missing, cancelled, late and rejected, in that order" with scenarios {
+  at_quarter_end(() => {
+    outcome = run_on("--minimum 1", Rows {
+      lines: ["PO-1,1,Acme,bolt,120"],
+      promises: ["PO-1,1,1,120,2026-10-10"],
+      receipts: ["R1,2026-10-10,PO-1,bolt,60", "R2,2026-10-15,PO-1,bolt,20"],
+      cancellations: ["PO-1,1,1,buyer,2026-10-02,20", "PO-1,1,1,supplier,2026-10-20,15"],
+      rejections: ["R2,5"],
+    })
+
+    expect outcome == printed("""
+      Deliveries due from 2026-10-01 to 2026-12-31
+
+      Supplier  Rating        Deliveries  Score  Complete  Punctual  Defect-free  To move up
+      Acme      on probation           1  74.62    75.00%    60.00%       93.75%  1 perfect delivery (10 units still owed)
+
+      Orders that hurt Acme most
+        PO-1 cost 25.38 of the score
+          line 1/1, 100 x bolt due 2026-10-10: 10 missing, 15 cancelled, 15 late, 5 rejected
+
+      Cancelled units
+      Supplier  Order  Line  Item  Excused  Charged  Had come
+      Acme      PO-1   1/1   bolt       20       15         0
+      """)
+  })
+}
+
+test "a delivery's notes give a postponement, a slip and a late postponement, in that order"
+    with scenarios {
+  at_quarter_end(() => {
+    outcome = run_on("--minimum 1", Rows {
+      lines: ["A,1,Acme,bolt,100"],
+      promises: ["A,1,1,100,2026-10-05"],
+      receipts: ["R1,2026-10-25,A,bolt,100", "R2,2026-10-25,A,nut,7"],
+      changes: [
+        "A,1,1,buyer,2026-10-01,2026-10-12", "A,1,1,supplier,2026-10-10,2026-10-20",
+        "A,1,1,buyer,2026-10-15,2026-10-25",
+      ],
+    })
+
+    expect outcome == printed("""
+      Deliveries due from 2026-10-01 to 2026-12-31
+
+      Supplier  Rating        Deliveries  Score  Complete  Punctual  Defect-free  To move up
+      Acme      on probation           1  60.00   100.00%     0.00%      100.00%  1 perfect delivery
+
+      Orders that hurt Acme most
+        A cost 40.00 of the score
+          line 1/1, 100 x bolt due 2026-10-12: 100 late
+            the buyer postponed it from 2026-10-05
+            the supplier slipped to 2026-10-20
+            the buyer postponed it to 2026-10-25 after its due date had passed
+
+      Units that went to no order line
+      Receipt  Date        Order  Item  Units  Why
+      R2       2026-10-25  A      nut       7  no line has that order and item
+      """)
+  })
 }
 
 test "the printed trace shows every unit that was received" (
