@@ -1,8 +1,7 @@
 // Short ways to write records in tests, and to review them. Unless a test says otherwise, they're
 // about bolts on line 1 of order A, from Acme.
 import time { Date }
-import ./generator { Minimum }
-import ./rating { Standards }
+import ./rating { Minimum, Standards }
 import ./records { Cancellation, DateChange, OrderLine, Party, Promise, Quantity, Receipt, Records }
 import ./report
 import ./scorecard { Period, Review, Scorecard, Terms }

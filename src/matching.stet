@@ -89,7 +89,7 @@ pub fn trace_receipts(
       receipts.has(spare.receipt) and is_spare(spare.receipt, deliveries)
     }
 
-    invariant commitments_of(deliveries) == owed and queue.is_queue_of(owed)
+    invariant commitments_of(deliveries) == owed and queue.is_valid_for(owed)
     invariant every later in in_turn[at..] { comes_last(later, deliveries) }
     invariant every later in in_turn[at..] { queue.skips_only_passed(later, deliveries) }
     invariant fills_in_turn(deliveries)

@@ -67,14 +67,14 @@ fn Account.awaits(self, truck: Truck) -> Bool {
 }
 
 // Whether the next unit that it lacks was charged by a row that's dated by its deadline.
-fn Account.is_holding_back(self) -> Bool {
+fn Account.lacks_only_waiting_units(self) -> Bool {
   @good >= @quantity - @charged.filter(cut => cut.day <= @deadline).sum(cut => cut.quantity)
 }
 
 fn next_to_fill(accounts: [Account], truck: Truck) -> Int? {
   first_open = accounts.find_where(account => account.awaits(truck))
   if truck.bad() == truck.quantity { return first_open }
-  accounts.find_where(account => account.awaits(truck) and not account.is_holding_back())
+  accounts.find_where(account => account.awaits(truck) and not account.lacks_only_waiting_units())
     else first_open
 }
 

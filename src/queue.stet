@@ -11,15 +11,15 @@ data Turn { at: Int, date: Date }
 data Queue { turns: List<Turn>, head: Int = 0, firm_head: Int = 0 }
 
 fn Queue.of(deliveries: [Delivery]) -> Queue {
-  claim result.is_queue_of(commitments_of(deliveries))
+  claim result.is_valid_for(commitments_of(deliveries))
   claim result.head == 0 and result.firm_head == 0
 
   Queue { turns: turns_of(deliveries) }
 }
 
 fn Queue.advance_to(edit self, receipt: Receipt, deliveries: [Delivery]) {
-  proved require @is_queue_of(commitments_of(deliveries)), @skips_only_passed(receipt, deliveries)
-  claim @is_queue_of(commitments_of(deliveries)) and @skips_only_passed(receipt, deliveries)
+  proved require @is_valid_for(commitments_of(deliveries)), @skips_only_passed(receipt, deliveries)
+  claim @is_valid_for(commitments_of(deliveries)) and @skips_only_passed(receipt, deliveries)
   claim is_queue_for(receipt, @turns[@head..], deliveries)
 
   @head = skip_passed(@turns, @head, deliveries, receipt, :all)
@@ -29,7 +29,7 @@ fn Queue.advance_to(edit self, receipt: Receipt, deliveries: [Delivery]) {
 // The open promises that this receipt may reach, in turn, if it goes first to their units in
 // `tier`.
 fn Queue.openings_for(self, receipt: Receipt, deliveries: [Delivery], tier: Tier) -> List<Opening> {
-  proved require @is_queue_of(commitments_of(deliveries)), @skips_only_passed(receipt, deliveries)
+  proved require @is_valid_for(commitments_of(deliveries)), @skips_only_passed(receipt, deliveries)
   proved require is_queue_for(receipt, @turns[@head..], deliveries)
   claim are_openings(result, receipt, deliveries)
   claim reaches_far_enough(result, receipt, deliveries)

@@ -5,19 +5,19 @@ import time { Date }
 import ./backlog { drop_needless_postponements, drops_just_the_needless, was_met }
 import ./cancellations {
   Cancelled, apply_cancellations, cancelled_units, has_right_charges, is_promise_less_excused,
-  units_left, select_cancelled,
+  select_cancelled, units_left,
 }
 import ./matching {
-  Commitment, Delivery, Trace, accounts_for, waiting_units_come_last, commitments_of,
-  uses_what_came, good_arrived_by, fills_in_turn, is_in_turn, is_spare, keeps_defects,
-  punctual_units, quotes_receipts, trace_receipts,
+  Commitment, Delivery, Trace, accounts_for, commitments_of, fills_in_turn, good_arrived_by,
+  is_in_turn, is_spare, keeps_defects, punctual_units, quotes_receipts, trace_receipts,
+  uses_what_came, waiting_units_come_last,
 }
 import ./measures {
-  Measures, Weights, are_averages, average, weakest_points_for, measure, points_for, weakest_points,
+  Measures, Weights, are_averages, average, measure, points_for, weakest_points, weakest_points_for,
 }
 import ./rating {
-  Hundredths, NextStep, Percent, Rating, Standards, Tally, full_points, is_right_step,
-  rating_by_score, earned_rating,
+  Hundredths, NextStep, Percent, Rating, Standards, Tally, earned_rating, full_points,
+  is_right_step, rating_by_score,
 }
 import ./records { DateChange, OrderLine, Promise, PromiseId, Records, is_consistent }
 import ./schedule {

@@ -35,7 +35,7 @@ test "units that are charged by the due date wait for those of a later promise" 
 
 // Had the receipt been good, its fifth unit would have gone to the cancelled promise, unless a
 // third one was open.
-test "cancelled units bear rejected ones in their usual turn, if the receipt would reach them" {
+test "waiting units bear rejected ones in their usual turn, if the receipt would reach them" {
   has_third = each(false, true)
   var loaded = Records {
     lines: [ordered(if has_third { 8 } else { 5 })],

@@ -47,7 +47,7 @@ spec fn has_every_turn(queue: [Turn], owed: [Commitment]) -> Bool {
   }
 }
 
-spec fn Queue.is_queue_of(self, owed: [Commitment]) -> Bool {
+spec fn Queue.is_valid_for(self, owed: [Commitment]) -> Bool {
   0 <= @head <= @firm_head <= @turns.size
     and is_sorted_queue(@turns, owed)
     and has_every_turn(@turns, owed)
