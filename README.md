@@ -1,23 +1,39 @@
 # Supplier Delivery Scorecard
 
-A library, with a small command, that rates suppliers on complete, punctual and defect-free
-deliveries. It traces partial receipts to order lines, sets aside the delays that the buyer caused,
-and rates each supplier preferred, approved or on probation. It also lists the orders that hurt most,
-and the number of perfect deliveries that are needed to move up.
+This program helps a purchasing manager prepare a quarterly review of suppliers. From the orders, the
+promised dates and the dock's receipts, it works out how complete, punctual and defect-free each
+supplier's deliveries were, and sets aside the delays that the buyer caused. It rates each supplier
+preferred, approved or on probation, lists the orders that hurt most, and says how many perfect
+deliveries it would take to move up. It's a library, with a small command that drives it.
 
-## The command
+## Running a review
+
+From the top of this project, build the command, and review the records in [example/](example):
 
     stet build
     tmp/main example --from 2026-10-01 --to 2026-12-31
-    tmp/main example --from 2026-10-01 --to 2026-12-31 --trace
 
-The first run prints [this report](test/example.out), and the second a CSV table of where each receipt
-went. `--help` lists the options for the weights, the thresholds, the floor and the minimum. It exits
-with 1 for bad records, 2 for a wrong option or a file that can't be read, and 3 if output was lost.
+The report begins with this summary:
 
-The folder has five CSV tables, and may have a sixth of cancellations, as [example/](example) does.
-Each needs its header, even if it has no rows. Other columns are ignored, but no two may have the same
-name. Dates are written as 2026-10-01, and quantities are whole units.
+    Deliveries due from 2026-10-01 to 2026-12-31
+
+    Supplier        Rating        Deliveries   Score  Complete  Punctual  Defect-free  To move up
+    Acme Fasteners  preferred              5  100.00   100.00%   100.00%      100.00%  -
+    Borg Castings   approved               5   90.65   100.00%    78.00%       98.18%  5 perfect deliveries
+    Cole Plastics   on probation           5   68.80    80.00%    52.00%       80.00%  3 perfect deliveries (50 units still owed)
+    Dent Tooling    unrated                1  100.00   100.00%   100.00%      100.00%  4 perfect deliveries
+
+[The rest of it](test/example.out) shows the orders that hurt each supplier most, the cancelled units,
+and the units that went to no order line. Add `--trace` to get a CSV table of where each receipt went
+instead. `--help` lists the options for the weights, the thresholds, the floor and the minimum. The
+command exits with 1 for bad records, 2 for a wrong option or a file that can't be read, and 3 if output
+was lost.
+
+## Preparing your records
+
+Put five CSV tables in a folder, and a sixth if you have cancellations. Each needs its header, even if
+it has no rows. Other columns are ignored, but no two may have the same name. Dates are written as
+2026-10-01, and quantities are whole units.
 
 | File | Columns | A row is |
 |-|-|-|
@@ -47,47 +63,6 @@ truck.
 
 **Don't record your acceptance of a supplier's slip as the buyer's change,** or it excuses the slip.
 Record it as asked by the `supplier`.
-
-### Limits
-- Tiny deliveries weigh like large ones, so many small installments can lift a rating.
-- Receipts' dates aren't questioned. A mistyped year can make a late truck punctual.
-- A rejected receipt that finds the order full costs nothing. It's listed as more than was ordered.
-- If a truck is partly rejected and those units are cancelled on its due date, the next promise bears
-  some of the defects. Dating the row the day after keeps them with that truck.
-- After a skipped truck, a postponement that you ask for late can move a delivery that came on time out
-  of the period. It's then listed under "Postponed past the period".
-- Only U+200B, U+200C, U+200D, U+2060 and U+FEFF count as invisible in a name. So a direction mark or a
-  soft hyphen isn't refused, and still splits a supplier in two.
-- Repeated rejections add up, as cancellations do, so a row that's exported twice counts twice.
-- A cancellations.csv that's there but can't be read is an error. File names must match exactly, so
-  where case matters, `Cancellations.csv` is ignored.
-- A table can't be a link to a file outside its folder.
-
-## The library
-
-`review`, in src/scorecard.stet, is the entry point, and does no input or output. Build the `Records`
-of src/records.stet yourself, or read them from CSV. `read_records` reads only the five tables that
-have to be there. This is a whole program, as a file in src/:
-
-```stet
-import io
-import time { Date }
-import ./scorecard { Period, Terms, review }
-import ./tables
-
-fn main() {
-  var loaded = tables.read_records(source => io.read_text("example/{source.file_name()}"))
-  loaded.cancellations = tables.read_cancellations(io.read_text("example/cancellations.csv"))
-  first = Date { year: 2026, month: 10, day: 1 }
-  last = Date { year: 2026, month: 12, day: 31 }
-  for card in review(loaded, Terms { period: Period { first, last } }).scorecards {
-    Console.print("{card.supplier}: {card.rating.title}")
-  }
-}
-```
-
-To set a floor, give the `Terms` a `standards: Standards { floor: 85 }`, from src/rating.stet. A card
-that's on probation only because of it has the rating `:probation`, and `is_floored` is true.
 
 ## How a rating is worked out
 
@@ -124,79 +99,90 @@ that's on probation only because of it has the rating `:probation`, and `is_floo
 
 [NOTES.md](NOTES.md) has the finer rules.
 
+## Limits
+
+- Every delivery weighs the same, whatever its size, so many small installments can lift a rating.
+- Receipts' dates aren't questioned. A mistyped year can make a late truck punctual.
+- A rejected receipt that finds the order full costs nothing. It's listed as more than was ordered.
+- If a truck is partly rejected and those units are cancelled on its due date, the next promise bears
+  some of the defects. Dating the row the day after keeps them with that truck.
+- After a skipped truck, a postponement that you ask for late can move a delivery that came on time out
+  of the period. It's then listed under "Postponed past the period".
+- Only U+200B, U+200C, U+200D, U+2060 and U+FEFF count as invisible in a name. So a direction mark or a
+  soft hyphen isn't refused, and still splits a supplier in two.
+- Repeated rejections add up, as cancellations do, so a row that's exported twice counts twice.
+- A cancellations.csv that's there but can't be read is an error. File names must match exactly, so
+  where case matters, `Cancellations.csv` is ignored.
+- A table can't be a link to a file outside its folder.
+- A million promises, with two million receipts or cancellations, take up to about 13 seconds and 4 GB.
+
+## The library
+
+`review`, in src/scorecard.stet, is the entry point, and does no input or output. Build the `Records`
+of src/records.stet yourself, or read them from CSV. `read_records` reads only the five tables that
+have to be there, and `read_all` also reads the cancellations if they exist. This is a whole program, as
+a file in src/:
+
+```stet
+import io
+import time { Date }
+import ./scorecard { Period, Terms, review }
+import ./tables
+
+fn main() {
+  var loaded = tables.read_records(source => io.read_text("example/{source.file_name()}"))
+  loaded.cancellations = tables.read_cancellations(io.read_text("example/cancellations.csv"))
+  first = Date { year: 2026, month: 10, day: 1 }
+  last = Date { year: 2026, month: 12, day: 31 }
+  for card in review(loaded, Terms { period: Period { first, last } }).scorecards {
+    Console.print("{card.supplier}: {card.rating.title}")
+  }
+}
+```
+
+To set a floor, give the `Terms` a `standards: Standards { floor: 85 }`, from src/rating.stet. A card
+that's on probation only because of it has the rating `:probation`, and `is_floored` is true.
+
 ## What's proved, and what's tested
 
-These are proved of `review`, for every call that returns. Its claims are in src/scorecard.stet, and
-most of the terms that they use are in src/rules/.
-- **Records.** They're refused exactly when they contradict each other in a way that NOTES.md lists. Which
-  names look alike is only tested.
-- **Promises.** Each one that was loaded is exactly one delivery, with its line's supplier and item,
-  unless all its units are excused. Its quantity, here and below, is what was promised less the excused
-  units, so a charged cancellation never shrinks what it's measured against.
-- **Charged cancellations.** Each lowers what its promise needs to be full, from the day after its own
-  date or the due date, whichever is later. A promise that's full takes no unit, good or rejected, and
-  none takes more good units than it needs on the day that they come.
-- **Due dates.** A delivery gets all the time that the buyer asked for before it was late, and not a
-  day more. It's wanted on the latest date that was promised or that the buyer asked for, or on its due
-  date if all that was due of that order and item had come by then.
-- **Units.** Each receipt's units add up exactly to those applied to promises plus those listed as
-  unapplied. Units are listed only if every promise for their order and item ends up full. No rejected
-  unit is credited as a good one, and if any of a receipt is applied, all its rejected units count as
-  defects.
-- **Matching.** No promise gets more good units than its quantity, or another order's or item's units.
-  None gets a good unit on a day when one with an earlier turn is left open, except for waiting units.
-  For as long as a promise is open, the promises for its order and item are credited with exactly the
-  good units that have come.
-- **Waiting units,** which are those that were charged by their due date, get no good unit on a day when
-  a unit of that order and item is left open that isn't waiting, or that has an earlier turn.
-- **The buyer's delays.** Whatever the buyer asked for, the good units that had come by a promise's due
-  date are punctual for it, apart from those that other promises were due by then. A promise that the
-  buyer postponed in time is fully punctual if enough had come by the new date for it and for those
-  ahead of it. Those are the promises that are wanted no later, and the punctual units of earlier ones
-  that were put off past it. Both rules leave out waiting units, which needn't be punctual, and don't
-  count as due or as ahead. Units that were charged after their due date still do.
-- **The supplier's dates.** Adding, altering or removing them leaves every scorecard the same.
-- **Cards.** Every supplier with an order line has exactly one, and nobody else has any. It counts the
-  supplier's deliveries that were wanted in the period, its points are the sum of their weighted
-  measures, and its three figures are the averages of those measures, rounded down.
-- **Ratings.** A supplier is unrated exactly when it has fewer deliveries than the minimum. Otherwise
-  it gets the rating that its score earns, unless one of its three figures is below the floor.
-- **The floor.** No supplier is preferred or approved with a figure below it. A rated one is on
-  probation instead, and its card gives the floor as the reason exactly when its score would have
-  earned more. Raising the floor changes no score, no figure and nothing in the trace, and never raises
-  a rating.
-- **Moving up.** The quoted number of perfect deliveries is enough for a higher rating, floor included,
-  and no smaller number is. An unrated supplier has to reach approved. If no number is quoted, the
-  supplier is preferred, or none would be enough.
+The compiler proves these things of every review that the library returns:
+- Records that contradict each other are refused, and no others are.
+- Every received unit is either applied to one promise or listed as unapplied, and no rejected unit is
+  credited as good. No promise gets more good units than it needs, or another order's or item's.
+- Due dates, cancellations and the order in which promises get good units follow steps 1 to 3 above,
+  except that a late postponement changes nothing if all that was due had already come.
+- Whatever the buyer asked for, the good units that came by a promise's due date are punctual for it,
+  apart from those that other promises were due by then. Waiting units needn't be punctual.
+- A supplier's own changes of date leave every scorecard the same.
+- Each supplier has one card. Its figures, score and rating follow steps 4 to 6 from the units that its
+  promises were given, and it's unrated exactly when it has too few deliveries.
+- Nobody is preferred or approved below the floor. Raising the floor changes no score or figure, and
+  never raises a rating.
+- The quoted number of perfect deliveries, added to the period's, is enough to move up, and no smaller
+  number is. If none is quoted, the supplier is preferred, or no number would be enough.
 
-**Defects are only partly proved.** The arithmetic in src/portions.stet is: shares of rejected units add
-up exactly, and each is within one of its proportion. That they go by what each promise would have
-taken, and are rounded up in turn, is only tested. So is that a wholly rejected receipt counts against an
-open promise, and isn't listed as surplus. The Defect-free figure depends on all of that, and so do the
-score and whether the floor is met.
+**Which promises bear rejected units is only tested.** It's proved that the shares add up, and that each
+is within one of its proportion. That they go by what each promise would have taken, and that a wholly
+rejected receipt counts against an open promise, are tested. The Defect-free figure depends on that, and
+so do the score and whether the floor is met.
 
-The proofs start at the `Records` and end at the `Review`. They can't tell if an export overwrote a
-promised date. They don't rule out a panic: overflow, and lookups in records that were validated, are
-checked at run time.
+The proofs don't cover reading CSV, the options, the exit codes or the printed report, which are tested.
+Nor do they rule out a crash, since overflow and lookups are checked as the program runs. These are also
+only tested, mostly on random records, and many against a slow model that moves one unit at a time:
+- which names look alike, and which conflict is reported
+- which receipts' units are the unapplied ones, and why
+- the orders that hurt most, the slips, the units still owed, the lists of cancelled and postponed
+  promises, and the order of the suppliers
+- that the order of the rows doesn't matter, that excused units leave every score as if they had never
+  been ordered, and that a cancellation dated after the due date moves no receipt that had come
 
-The rest is only tested:
-- **Against a unit-by-unit model,** on generated records: where rejected units go, which receipts'
-  units are the spare ones and the reason that's given, the orders that hurt most and their costs, the
-  order of the cards, the slips, the units still owed, and the rows and numbers under "Cancelled units"
-  and "Postponed past the period".
-- **On generated records:** that the order of the rows doesn't matter, that receipts' ids change no
-  score, that a sound receipt hides no defect of its own day, and that the printed trace shows every
-  unit. Also that late postponements cost no punctual unit, if nothing is cancelled. That each promise
-  bears its share of a receipt's rejected units, going by what it takes when that receipt is sound. That
-  shipping what's still owed, and then the quoted trucks on the same order, moves a supplier up, unless
-  their promises change where an old receipt went. And that just the names that look alike are refused.
-- **On generated cancellations:** that excused units leave every score as if they had never been
-  ordered, and that one that's dated after the due date moves no receipt that had come by its date.
-  Also that a truck that's cancelled by its due date makes no other one late, if each of those comes
-  by its own due date.
-- **By examples:** reading CSV, the options, the exit codes, which conflict is reported, and the
-  printed report, with its `on probation (floor)`.
+## Changing the program
 
-The tests run 100,000 promises through the built program. A million, with two million receipts, took
-6 to 13 seconds and 2.8 to 3.8 GB, the most if every promise was postponed after its due date. A
-million with two million cancellations and a million receipts took about 10 seconds.
+The claims on `review` are in src/scorecard.stet, and most of the terms that they use are in src/rules/.
+A rule's tests are in the file in src/ that's named for it, such as floor.tests or postponements.tests.
+They share helpers.tests for writing records, generator.tests for drawing them at random, and
+command.tests for running the command. The slow model is model.tests. The scripts in test/ run the built
+program, on up to 100,000 promises. To check everything, run:
+
+    stet prove --thorough
+    stet test --thorough --scripts

@@ -22,6 +22,10 @@ expect_text() {
 expect_exit 0 "$PROGRAM" "$here/../example" --from 2026-10-01 --to 2026-12-31
 diff "$here/example.out" out
 
+# README.md shows that report's summary.
+sed -n '/^    Deliveries due/,/^    Dent/{s/^    //;p;}' "$here/../README.md" > shown
+head -n 7 out | diff shown -
+
 expect_exit 2 "$PROGRAM" missing --from 2026-10-01 --to 2026-12-31
 expect_text err 'no such file or folder'
 
