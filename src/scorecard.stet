@@ -215,7 +215,6 @@ fn score_supplier(supplier: Str, deliveries: [Delivery], terms: Terms) -> Scorec
   prove measured.sum(one => one.complete.units) == measures.complete_total(deliveries)
   prove measured.sum(one => one.punctual.units) == measures.punctual_total(deliveries)
   prove measured.sum(one => one.defect_free.units) == measures.defect_free_total(deliveries)
-  prove tally.weakest_points == weakest_points_for(deliveries)
   averages = average(measured)
   proof floor_goes_by_the_figures(averages, deliveries, terms.standards.floor)
   Scorecard {

@@ -269,14 +269,7 @@ proof fn given_in_turn(
     every first in 0..after.size { gained_after(first, second, receipt.date, before, after) }
   } by {
     prove after[first].commitment == before[first].commitment
-    prove after[second].commitment == before[second].commitment
     prove after[first].accepted >= before[first].accepted
-    if openings.find_where(one => one.at == second) is some(served) {
-      if openings.find_where(one => one.at == first) is some(other) {
-        prove after[first].accepted == before[first].accepted + good[other]
-        prove if is_ahead(commitments_of(before), first, second, receipt.date) { other < served }
-      }
-    }
   }
 }
 

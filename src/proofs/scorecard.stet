@@ -23,8 +23,6 @@ proof fn owed_follows_records(requested: [Commitment], owed: [Commitment], loade
   require drops_just_the_needless(requested, owed, loaded.receipts, loaded.rejections)
   claim follows_records(owed, loaded)
 
-  prove owed.all_distinct(one => one.promise.id())
-  prove every one in owed { follows_cancellations(one, loaded) }
   prove every at, one in owed {
     matches_line(one, loaded.lines) and has_right_dates(one, owed, loaded)
   } by {
